@@ -25,6 +25,9 @@ test "work stops on Sundays, and outdoors in the rain" (trade: Trade, seed: u32)
 test "every trade works harder in its rush" (trade: Trade, seed: u32) {
   var rng = random.new(seed)
   work = draw_work(trade, List.filled(days_in_year, false), edit rng)
-  in_rush = work.tasks_between(trade.rush.first, trade.rush.first + 28)
-  expect 2 * in_rush > 3 * work.tasks_between(0, 28)
+  expect trade.busy >= 2 * trade.usual
+  for day, count in work.tasks {
+    average = if trade.rush.first <= day <= trade.rush.last { trade.busy } else { trade.usual }
+    expect day % 7 == 6 or average <= 2 * Int(count) <= 3 * Int(average)
+  }
 }
