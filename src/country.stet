@@ -1,0 +1,153 @@
+// Makes a countryside: a river, four villages on a ring road, and farms at the ends of lanes.
+import random { Rng }
+import ./ways { Direction, Spot, Way, Ways }
+
+// `effort` is how much the people who made the ways disliked crossing it.
+pub table Terrain | effort: u8 {
+  meadow          | 4
+  field           | 6
+  wood            | 10
+  hill            | 14
+  river           | 30
+}
+
+pub data Village { name: Text, green: Spot }
+
+pub type Country {
+  pub readonly terrain: List<Terrain>,
+  pub readonly network: Ways = Ways.new(),
+  pub readonly villages: List<Village> = [],
+  // Two for each village, in the villages' order, and then the farms.
+  pub readonly doors: List<Spot> = [],
+}
+
+pub const village_door_count = 8
+pub const farm_count = 8
+const back_lane_count = 2
+
+const village_names: [Str; 8] = [
+  "Ashby", "Thorne", "Wick", "Elmley", "Oxcott", "Marden", "Coombe", "Hatton",
+]
+
+pub fn Country.new(edit rng: Rng) -> Country {
+  var land = Country { terrain: draw_terrain(edit rng) }
+
+  // Ways bend around the rough ground, which keeps them from being straight.
+  effort = land.terrain.map(terrain => u32(terrain.effort + rng.below(7)))
+  land.add_villages(effort, edit rng)
+  for _ in 0..farm_count { land.add_farm(effort, edit rng) }
+
+  for farm in land.doors[village_door_count..].first_items(back_lane_count) {
+    if best_link(land.network, land.doors, farm, :lane) is some(course) {
+      land.network.lay(course, :lane)
+    }
+  }
+
+  land
+}
+
+pub fn Country.terrain_at(self, spot: Spot) -> Terrain { @terrain[spot.index()] }
+
+pub fn Country.village_near(self, spot: Spot) -> read Village {
+  @villages.min_by(village => village.green.distance(spot)) else panic("there are four villages")
+}
+
+fn draw_terrain(edit rng: Rng) -> List<Terrain> {
+  spots = ways.all_spots()
+  var terrain = List.filled(ways.spot_count, Terrain.meadow)
+  for (kind, patches) in [(Terrain.field, 12), (:hill, 4), (:wood, 8)] {
+    for _ in 0..patches {
+      middle = spots[rng.below(spots.size)]
+      for spot in spots {
+        if spot.distance(middle) <= 1 + rng.below(3) { terrain[spot.index()] = kind }
+      }
+    }
+  }
+
+  // The river wanders down the middle, between the eastern villages and the western ones.
+  var x = rng.between(11, 15)
+  for y in 0..ways.height {
+    terrain[Spot { x, y }.index()] = :river
+    x = (x + rng.between(-1, 1)).clamp(11, 15)
+    terrain[Spot { x, y }.index()] = :river
+  }
+
+  terrain
+}
+
+fn Country.add_villages(edit self, effort: [u32], edit rng: Rng) {
+  for corner, name in rng.sample(village_names, 4) {
+    x = rng.between(5, 8) + corner % 2 * 13
+    y = rng.between(3, 6) + corner / 2 * 9
+    street = [Spot { x: x - 1, y }, Spot { x, y }, Spot { x: x + 1, y }]
+    @network.lay(street, :road)
+    @villages.push(Village { name, green: street[1] })
+    @doors.extend([street[0], street[2]])
+  }
+
+  // The road runs clockwise from the northwest. It avoids itself, so that it makes a ring.
+  for (from, to) in [(1, 2), (3, 7), (6, 5), (4, 0)] {
+    course = ways.cheapest_course(
+      @doors[from],
+      spot => spot == @doors[to],
+      (at, direction) => {
+        next = try at.toward(direction)
+        if @has_way(next) { 200 } else { effort[next.index()] }
+      },
+    )
+
+    @network.lay(course else panic("any ground can be crossed"), :road)
+  }
+}
+
+fn Country.has_way(self, spot: Spot) -> Bool { not @network.exits(spot).is_empty() }
+
+fn Country.distance_to_a_door(self, spot: Spot) -> Size {
+  @doors.map(door => door.distance(spot)).min() else panic("the villages are built first")
+}
+
+// Puts a farm somewhere lonely, and runs a lane from it to the nearest way.
+fn Country.add_farm(edit self, effort: [u32], edit rng: Rng) {
+  sites = ways.all_spots().filter(spot => {
+    0 < spot.x < ways.width - 1
+      and 0 < spot.y < ways.height - 1
+      and @terrain_at(spot) is not :river
+      and not @has_way(spot)
+  })
+
+  farm = rng.sample(sites, 12).max_by(site => @distance_to_a_door(site))
+    else panic("the ways never cover the whole map")
+
+  course = ways.cheapest_course(
+    farm,
+    spot => @has_way(spot),
+    (at, direction) => { effort[(try at.toward(direction)).index()] },
+  )
+
+  @network.lay(course else panic("any ground can be crossed"), :lane)
+  @doors.push(farm)
+}
+
+// Returns a direct course from this door to the nearby one that it would save the most time to, or
+// none if there's little to save.
+fn best_link(network: Ways, doors: [Spot], from: Spot, way: Way) -> List<Spot>? {
+  neighbors = doors.filter(door => door != from).sorted_by(door => door.distance(from))
+  savings = neighbors.first_items(5).map(to => {
+    around = ways.hours_for(network.route(from, to) else panic("every door is on the ways"))
+    (around - from.distance(to) * way.hours, to)
+  })
+
+  (saving, to) = try savings.max_by(((hours, _)) => hours)
+  if saving < 4 { return none }
+
+  // Each step has to bring it nearer. Of such courses, it takes one that keeps off the other ways.
+  ways.cheapest_course(
+    from,
+    spot => spot == to,
+    (at, direction) => {
+      next = try at.toward(direction)
+      if next.distance(to) > at.distance(to) { return none }
+      if network.exits(next).is_empty() { u32(1 + next.index() * 7 % 3) } else { 9 }
+    },
+  )
+}

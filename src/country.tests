@@ -1,0 +1,17 @@
+fn country_from(seed: u32) -> Country {
+  var rng = random.new(seed)
+  Country.new(edit rng)
+}
+
+test "every door has a spot of its own on dry land, and can be reached" (seed: u32) {
+  land = country_from(seed)
+  expect Set.of(land.doors + land.villages.map(village => village.green)).size == 16 + 4
+  for door in land.doors {
+    expect land.terrain_at(door) is not :river
+    expect land.network.route(land.villages[0].green, door) is not none
+  }
+}
+
+test "a seed always makes the same countryside, and the next seed another" {
+  expect country_from(7) == country_from(7) and country_from(7) != country_from(8)
+}
