@@ -1,14 +1,95 @@
 // One year on the road. This module knows nothing about the screen.
-import ./calendar { Day, Hour }
+import random { Rng }
+import ./blades { Blades }
+import ./calendar { Day, Hour, hours_in_year }
+import ./chart { Chart }
+import ./country { Country }
+import ./household { Household }
+import ./trades { Trade }
+import ./ways { Direction, Spot }
 
-pub type Game { pub readonly now: Hour = 0 }
+// A household's place in `households`, in the country's `doors` and in the alphabet.
+pub const household_count = 16
+pub type HouseholdId = Int where 0 <= it < household_count
 
-pub fn Game.new() -> Game { Game {} }
+// Each name's initial is its mark on the map, and the key that walks there.
+const surnames = """
+  Abbot Bunce Cobb Dimmock Ellery Finch Gale Hobday
+  Ives Jolly Kemp Lovell Mudge Noakes Oakley Pym
+  """
+
+const village_trades: [Trade; country.village_door_count] = [
+  :butcher,
+  :butcher,
+  :butcher,
+  :cook,
+  :cook,
+  :tailor,
+  :tailor,
+  :cobbler,
+]
+
+const farm_trades: [Trade; country.farm_count] = [
+  :reaper,
+  :reaper,
+  :reaper,
+  :reaper,
+  :shepherd,
+  :shepherd,
+  :woodman,
+  :woodman,
+]
+
+pub type Game {
+  pub readonly seed: u32,
+  pub readonly land: Country,
+  pub readonly rain: List<Bool>,
+  pub readonly households: List<Household>,
+  pub readonly now: Hour = 0,
+  pub readonly at: Spot,
+  pub readonly map: Chart = Chart.new(),
+}
+
+pub fn Game.new(seed: u32) -> Game {
+  var rng = random.new(seed)
+  land = Country.new(edit rng)
+  rain = trades.draw_rain(edit rng)
+  households = draw_households(rain, edit rng)
+  var game = Game { seed, at: land.villages[rng.below(4)].green, land, rain, households }
+  game.map.look_around(game.at, game.land.network)
+  game
+}
+
+fn draw_households(rain: [Bool], edit rng: Rng) -> List<Household> {
+  all_trades =
+    rng.sample(village_trades, village_trades.size) + rng.sample(farm_trades, farm_trades.size)
+  names = surnames.words().list()
+  List.filled_by(household_count, id => {
+    work = trades.draw_work(all_trades[id], rain, edit rng)
+    Household.new(names[id], all_trades[id], Blades.new(work, rng.between(1_500, 5_500)))
+  })
+}
 
 pub fn Game.today(self) -> Day { calendar.day_at(@now) }
 
-pub fn Game.is_over(self) -> Bool { @now >= calendar.hours_in_year }
+pub fn Game.is_over(self) -> Bool { @now >= hours_in_year }
 
-pub fn Game.rest_until_morning(edit self) {
-  if not @is_over() { @now = calendar.morning_of(@today() + 1) }
+pub fn Game.household_at(self, spot: Spot) -> HouseholdId? {
+  HouseholdId(try @land.doors.find(spot))
 }
+
+pub fn Game.knows_of(self, id: HouseholdId) -> Bool { @map.has_seen(@land.doors[id]) }
+
+// Takes one step. Returns false if there's no way that he knows in that direction.
+pub fn Game.walk(edit self, direction: Direction) -> Bool {
+  step = @map.network.step(@at, direction) else return false
+  @at = step.to
+  @map.look_around(@at, @land.network)
+  @pass_hours(step.way.hours)
+  true
+}
+
+pub fn Game.rest_until_morning(edit self) { @pass_hours(calendar.morning_of(@today() + 1) - @now) }
+
+// The clock stops at the end of the year, even in the middle of a step or a job.
+fn Game.pass_hours(edit self, hours: Size) { @now = min(@now + hours, hours_in_year) }

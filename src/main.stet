@@ -1,4 +1,4 @@
-// grinders-round
+// grinders-round [--seed N]
 //
 // Plays a year of The Grinder's Round on the terminal.
 import cli
@@ -10,7 +10,11 @@ import ./game { Game }
 import ./view
 
 // Walk a countryside as a knife grinder for one year.
-data Options is cli.Cli {}
+data Options {
+  seed: u32?,  // play this countryside again, in place of a new one
+}
+
+Options is cli.Cli { seed as "--seed N" }
 
 // How long the program has to finish after a signal such as SIGTERM.
 const time_to_stop = 5s
@@ -29,8 +33,8 @@ fn run_on_screen(edit state: Game) -> ui.Ending {
 }
 
 fn main() -> u8 {
-  _ = cli.read<Options>("grinders-round") catch e { return cli.report(e) }
-  var state = Game.new()
+  options = cli.read<Options>("grinders-round") catch e { return cli.report(e) }
+  var state = Game.new(options.seed else u32(Random.below(100_000)))
   ending = run_on_screen(edit state) catch e {
     return io.report(1, "grinders-round: can't use the terminal: {e}")
   }

@@ -46,7 +46,7 @@ pub table Way | hours: u8 {
 }
 
 // A step onto a neighboring spot.
-pub data Step { to: Spot, way: Way }
+pub data Step { direction: Direction, to: Spot, way: Way }
 
 // Each way is listed from both of its ends.
 pub type Ways { links: Map<(Spot, Direction), Way> = Map() }
@@ -54,7 +54,7 @@ pub type Ways { links: Map<(Spot, Direction), Way> = Map() }
 pub fn Ways.new() -> Ways { Ways {} }
 
 pub fn Ways.step(self, from: Spot, direction: Direction) -> Step? {
-  Step { way: try @links.get((from, direction)), to: try from.toward(direction) }
+  Step { direction, way: try @links.get((from, direction)), to: try from.toward(direction) }
 }
 
 pub fn Ways.exits(self, from: Spot) -> List<Direction> {
