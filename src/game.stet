@@ -6,7 +6,7 @@ import ./chart { Chart }
 import ./country { Country }
 import ./household { Household }
 import ./trades { Trade }
-import ./ways { Direction, Spot }
+import ./ways { Direction, Spot, Step }
 
 // A household's place in `households`, in the country's `doors` and in the alphabet.
 pub const household_count = 16
@@ -79,6 +79,18 @@ pub fn Game.household_at(self, spot: Spot) -> HouseholdId? {
 }
 
 pub fn Game.knows_of(self, id: HouseholdId) -> Bool { @map.has_seen(@land.doors[id]) }
+
+// Returns the quickest way that he knows to a door.
+pub fn Game.route_to(self, id: HouseholdId) -> List<Step>? {
+  if @knows_of(id) { @map.network.route(@at, @land.doors[id]) } else { none }
+}
+
+// Returns which way the lane goes on after a step, or none at a door, a fork or a dead end.
+pub fn Game.way_onward(self, last_step: Direction) -> Direction? {
+  if @household_at(@at) is not none { return none }
+  [only] = @map.network.exits(@at).filter(exit => exit != ways.opposite(last_step)) else return none
+  only
+}
 
 // Takes one step. Returns false if there's no way that he knows in that direction.
 pub fn Game.walk(edit self, direction: Direction) -> Bool {

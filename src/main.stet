@@ -6,7 +6,7 @@ import io
 import screen_io { ScreenIo }
 import terminal
 import extra/term_ui as ui
-import ./game { Game }
+import ./app { App }
 import ./view
 
 // Walk a countryside as a knife grinder for one year.
@@ -20,9 +20,10 @@ Options is cli.Cli { seed as "--seed N" }
 const time_to_stop = 5s
 
 // Takes over the terminal, runs the view until it ends, and then puts the terminal back.
-fn run_on_screen(edit state: Game) -> ui.Ending {
+fn run_on_screen(edit app: App) -> ui.Ending {
+  options = ui.Options { uses_mouse: false, uses_alt: false }
   (ending, received) = terminal.full_screen(time_to_stop, screen => with ScreenIo = screen.io() {
-    ui.run(edit state, (edit draft, edit provider) => with ui.View = edit provider {
+    ui.run(edit app, options, (edit draft, edit provider) => with ui.View = edit provider {
       view.show(edit draft)
     })
   })
@@ -34,8 +35,8 @@ fn run_on_screen(edit state: Game) -> ui.Ending {
 
 fn main() -> u8 {
   options = cli.read<Options>("grinders-round") catch e { return cli.report(e) }
-  var state = Game.new(options.seed else u32(Random.below(100_000)))
-  ending = run_on_screen(edit state) catch e {
+  var app = App.new(options.seed else u32(Random.below(100_000)))
+  ending = run_on_screen(edit app) catch e {
     return io.report(1, "grinders-round: can't use the terminal: {e}")
   }
 

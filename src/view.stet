@@ -1,11 +1,58 @@
-// What the screen shows, and what each key does.
+// Puts the screen together, and passes keys and time to the app.
 import extra/term_ui as ui
+import extra/tui { Frame, Style }
+import ./app { App }
 import ./calendar
 import ./game { Game }
+import ./map_view
+import ./paint
 
-pub fn show(edit state: Game) {
-  ui.label("{calendar.full_date(state.today())}, {calendar.time_of_day(state.now)}")
-  if ui.is_pressed(:char('r'), help: "rest") { state.rest_until_morning() }
-  if ui.is_pressed(:char('q'), help: "quit") { ui.quit() }
-  ui.key_help()
+const step_time = 70ms
+
+pub fn show(edit current: App) {
+  ui.intercept_keys(event => {
+    :key(key, :plain) = event else return false
+    current.press(key)
+    true
+  })
+
+  if current.walk is not none and ui.every("step", step_time) { current.take_step() }
+  if current.has_quit { ui.quit() }
+
+  ui.canvas((edit frame) => {
+    frame = paint.blank(frame.columns, frame.rows)
+    if frame.columns < paint.columns or frame.rows < paint.rows {
+      paint.centered(edit frame, frame.rows / 2, "Needs an 80 by 24 window", paint.warning)
+    } else {
+      frame.put_frame(
+        (frame.columns - paint.columns) / 2,
+        (frame.rows - paint.rows) / 2,
+        draw(current),
+      )
+    }
+  })
+}
+
+fn draw(current: App) -> Frame {
+  var frame = paint.blank(paint.columns, paint.rows)
+  draw_header(edit frame, current.state)
+  frame.put_frame(0, 1, map_view.draw(current.state))
+  frame.put(1, 22, current.hint, paint.warning)
+  paint.key_help(edit frame, [
+    ("←↑↓→", "walk"),
+    ("a-p", "go to a door"),
+    ("r", "rest"),
+    ("q", "quit"),
+  ])
+  frame
+}
+
+fn draw_header(edit frame: Frame, state: Game) {
+  today = state.today()
+  weather = if state.rain.get(today) is some(true) { ", raining" } else { "" }
+  frame.put(0, 0, " ".repeat(paint.columns), paint.bar)
+  frame.put(1, 0, "{calendar.full_date(today)}, {calendar.time_of_day(state.now)}{weather}", Style {
+    ..paint.bar,
+    bold: true,
+  })
 }

@@ -1,0 +1,123 @@
+// Draws the grinder's map. Each spot is two cells wide, so that it looks square.
+import extra/tui { Color, Frame, Style }
+import ./calendar
+import ./country { Terrain }
+import ./game { Game, HouseholdId }
+import ./paint
+import ./ways { Direction, Spot, Way }
+
+pub const width = 2 * ways.width
+
+type Season = spring | summer | autumn | winter
+
+table season_of(month: Int) -> Season {
+  3..=5  => :spring
+  6..=8  => :summer
+  9..=11 => :autumn
+  else   => :winter
+}
+
+// Two ways to draw the ground, and the numbers of its ink and its background.
+table scenery(terrain: Terrain, season: Season) -> ([Str; 2], u8, u8) {
+  :meadow | :spring => (["  ", "· "], 150, 22)
+  :meadow | :summer => (["  ", ", "], 70, 22)
+  :meadow | :autumn => (["  ", ", "], 100, 58)
+  :meadow | :winter => (["  ", "· "], 255, 239)
+  :field  | :spring => ([",,", ",,"], 76, 22)
+  :field  | :summer => ([`""`, `""`], 178, 22)
+  :field  | :autumn => (["..", ".."], 179, 58)
+  :field  | :winter => (["..", ".."], 248, 239)
+  :wood   | :spring => (["♣ ", " ♣"], 77, 22)
+  :wood   | :summer => (["♣ ", " ♣"], 34, 22)
+  :wood   | :autumn => (["♣ ", " ♣"], 208, 58)
+  :wood   | :winter => (["♠ ", " ♠"], 109, 239)
+  :hill   | :autumn => (["∩ ", " ∩"], 144, 58)
+  :hill   | :winter => (["∩ ", " ∩"], 253, 239)
+  :hill   | _       => (["∩ ", " ∩"], 108, 22)
+  :river  | :winter => (["~ ", " ~"], 195, 60)
+  :river  | _       => (["~ ", " ~"], 117, 24)
+}
+
+// Every meeting of no line (0), a thin one (1) and a thick one (2), in the order of a base-3 number
+// whose digits are north, east, south and west.
+const junctions = (
+  " ╴╸╷╮┑╻┒┓╶─╾╭┬┭┎┰┱╺╼━┍┮┯┏┲┳" + "╵╯┙│┤┥╽┧┪╰┴┵├┼┽┟╁╅┕┶┷┝┾┿┢╆╈" + "╹┚┛╿┦┩┃┨┫┖┸┹┞╀╃┠╂╉┗┺┻┡╄╇┣╊╋"
+).char_list()
+
+const way_ink = Color.numbered(223)
+const you = Style { color: :numbered(16), background: :numbered(226), bold: true }
+
+pub fn letter(id: HouseholdId) -> Char { Char(u8('A' + id)) }
+
+pub fn draw(state: Game) -> Frame {
+  var frame = paint.blank(width, ways.height)
+  season = season_of(calendar.date_of(state.today()).month)
+  for spot in ways.all_spots() {
+    if state.map.has_seen(spot) {
+      draw_spot(edit frame, state, spot, season)
+    } else if not state.map.network.exits(spot).is_empty() {
+      put_at(edit frame, spot, "?", paint.faint)
+    }
+  }
+
+  for village in state.land.villages {
+    if state.map.has_seen(village.green) { draw_village(edit frame, state, village) }
+  }
+
+  for id, door in state.land.doors {
+    if state.map.has_seen(door) { put_at(edit frame, door, "{letter(id)}", door_style()) }
+  }
+
+  put_at(edit frame, state.at, "@", you)
+  frame
+}
+
+fn put_at(edit frame: Frame, spot: Spot, text: Str, style: Style) {
+  frame.put(2 * spot.x, spot.y, text, style)
+}
+
+fn draw_spot(edit frame: Frame, state: Game, spot: Spot, season: Season) {
+  (looks, ink, background) = scenery(state.land.terrain_at(spot), season)
+  ground = Style { color: :numbered(ink), background: :numbered(background) }
+  put_at(edit frame, spot, looks[(spot.x * 7 + spot.y * 11 + spot.x * spot.y) % 5 / 3], ground)
+
+  lines = Direction.all.map(direction => thickness(state.map.network.step(spot, direction)?.way))
+  if lines.all(line => line == 0) { return }
+
+  middle = junctions[lines[0] * 27 + lines[1] * 9 + lines[2] * 3 + lines[3]]
+  put_at(edit frame, spot, "{middle}{[" ", "─", "━"][lines[1]]}", Style {
+    ..ground,
+    color: way_ink,
+  })
+}
+
+fn thickness(way: Way?) -> Size {
+  match way {
+    none => 0
+    some(:lane) | some(:footpath) => 1
+    some(:road) => 2
+  }
+}
+
+// The name goes above or below the green, wherever it hides no way.
+fn draw_village(edit frame: Frame, state: Game, village: country.Village) {
+  for dy in [-1, 1, -2, 2] {
+    for dx in [-1, -2, 0, -3, 1] {
+      under = spots_under_name(village, dx, dy)
+      if under.all(spot => state.map.network.exits(spot).is_empty()) {
+        style = Style { ..paint.plain, italic: true }
+        return put_at(edit frame, under[0], village.name, style)
+      }
+    }
+  }
+}
+
+fn spots_under_name(village: country.Village, dx: Int, dy: Int) -> List<Spot> {
+  List.filled_by(village.name.size.ceil_div(2), i => {
+    Spot { x: village.green.x + dx + i, y: village.green.y + dy }
+  })
+}
+
+fn door_style() -> Style {
+  Style { color: :numbered(16), background: :numbered(253), bold: true }
+}
