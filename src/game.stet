@@ -1,10 +1,10 @@
 // One year on the road. This module knows nothing about the screen.
 import random { Rng }
-import ./blades { Blades }
+import ./blades { Blades, Job }
 import ./calendar { Day, Hour, hours_in_year }
 import ./chart { Chart }
 import ./country { Country }
-import ./household { Household }
+import ./household { Household, Pence }
 import ./trades { Trade }
 import ./ways { Direction, Spot, Step }
 
@@ -48,6 +48,7 @@ pub type Game {
   pub readonly now: Hour = 0,
   pub readonly at: Spot,
   pub readonly map: Chart = Chart.new(),
+  pub readonly purse: Pence = 0,
 }
 
 pub fn Game.new(seed: u32) -> Game {
@@ -92,13 +93,35 @@ pub fn Game.way_onward(self, last_step: Direction) -> Direction? {
   only
 }
 
-// Takes one step. Returns false if there's no way that he knows in that direction.
+// Takes one step. Returns false if there's no way that he knows in that direction, or the year is
+// over.
 pub fn Game.walk(edit self, direction: Direction) -> Bool {
+  if @is_over() { return false }
   step = @map.network.step(@at, direction) else return false
   @at = step.to
   @map.look_around(@at, @land.network)
   @pass_hours(step.way.hours)
   true
+}
+
+pub type Refusal = year_is_over | no_door | not_wanted | bad_date
+
+// He can promise any day after the one on which the job ends, up to a year from today.
+pub fn Game.first_day_to_promise(self, job: Job) -> Day { calendar.day_at(@now + job.hours) + 1 }
+
+pub fn Game.last_day_to_promise(self) -> Day { @today() + calendar.days_in_year }
+
+// Does a job at this door, and promises to be back by `due`. The promise that brought him is met as
+// he starts, so a job that runs overnight can't make him late.
+pub fn Game.serve(edit self, job: Job, due: Day) {
+  if @is_over() { fail Refusal.year_is_over }
+  id = @household_at(@at) else fail Refusal.no_door
+  today = @today()
+  if not @households[id].would_accept(job, today) { fail Refusal.not_wanted }
+  if not @first_day_to_promise(job) <= due <= @last_day_to_promise() { fail Refusal.bad_date }
+
+  @purse += @households[id].serve(job, today, due)
+  @pass_hours(job.hours)
 }
 
 pub fn Game.rest_until_morning(edit self) { @pass_hours(calendar.morning_of(@today() + 1) - @now) }

@@ -33,3 +33,50 @@ test "the year ends after 365 nights, and the clock stops" {
 test "each household's name begins with its letter" {
   for id, home in Game.new(1).households { expect home.name[0] == 'A' + id }
 }
+
+// Ellery's door is a step west of where he starts in countryside 1.
+const ellery: HouseholdId = 4
+
+fn at_ellerys_door() -> Game {
+  var game = Game.new(1)
+  _ = game.walk(:west)
+  game
+}
+
+test "a job takes its hours, pays what was quoted and leaves a promise" {
+  job = each(Job.all)
+  var game = at_ellerys_door()
+  quote = game.households[ellery].quote(job, 0)
+  game.serve(job, 20)
+  expect game.now == 2 + job.hours and game.purse == quote.pay and quote.pay > 0
+  expect game.households[ellery].standing(0) == :waiting(20)
+}
+
+test "a job needs a door, and a date that he could keep" {
+  var game = Game.new(1)
+  expect game.serve(:quick, 20) fails :no_door
+
+  game = at_ellerys_door()
+  expect game.serve(:quick, 0) fails :bad_date
+  expect game.serve(:quick, 366) fails :bad_date
+  game.serve(:quick, 1)
+
+  // This one would run into tomorrow.
+  expect game.serve(:lasting, 1) fails :bad_date
+  game.serve(:lasting, 365)
+}
+
+test "a job that's begun in the promised day's last hour keeps the promise" {
+  var game = at_ellerys_door()
+  game.serve(:lasting, 1)
+  game.now = 19
+  game.serve(:lasting, 30)
+  expect game.today() == 2 and game.households[ellery].promises.all[0].outcome(2) == :kept
+}
+
+test "nothing can be done once the year is over" {
+  var game = at_ellerys_door()
+  while not game.is_over() { game.rest_until_morning() }
+  expect game.serve(:quick, 400) fails :year_is_over
+  expect not game.walk(:east)
+}
