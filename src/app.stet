@@ -1,5 +1,7 @@
 // The state of the interface, and what each key does to it.
 import extra/tui { Key }
+import ./blades { Job }
+import ./calendar { Day }
 import ./game { Game, HouseholdId }
 import ./ways { Direction }
 
@@ -8,9 +10,16 @@ pub type Walk =
   | along(Direction)  // as far as the next door or fork
   | to(HouseholdId)
 
+// A call at a door. It has a `due` once the job is chosen, while he picks the day to promise.
+pub data Visit { id: HouseholdId, job: Job, due: Day? = none }
+
+// Where the calendar's cursor starts, in days from today.
+const usual_absence = 28
+
 pub type App {
   pub readonly state: Game,
   pub readonly walk: Walk? = none,
+  pub readonly visit: Visit? = none,
   // Why the last key did nothing.
   pub readonly hint: Text = "",
   pub readonly has_quit: Bool = false,
@@ -29,15 +38,74 @@ pub fn App.press(edit self, key: Key) {
 
   while @walk is not none { @take_step() }
 
+  match @visit {
+    none => @press_on_road(key)
+    some(visit) => match visit.due {
+      none => @press_at_door(key, visit)
+      some(due) => @press_on_calendar(key, visit, due)
+    }
+  }
+}
+
+fn App.press_on_road(edit self, key: Key) {
   match key {
     :up => @walk_along(:north)
     :right => @walk_along(:east)
     :down => @walk_along(:south)
     :left => @walk_along(:west)
+    :enter => @knock()
     :char('r') => @state.rest_until_morning()
     :char('q') => @has_quit = true
     else => if household_for(key) is some(id) { @walk_to(id) }
   }
+}
+
+fn App.knock(edit self) {
+  if @state.is_over() { return }
+  @visit = @state.household_at(@state.at).map(id => Visit { id, job: :lasting })
+}
+
+fn App.press_at_door(edit self, key: Key, visit: Visit) {
+  match key {
+    :up => @visit = Visit { ..visit, job: :quick }
+    :down => @visit = Visit { ..visit, job: :lasting }
+    :char('1') => @choose_job(visit.id, :quick)
+    :char('2') => @choose_job(visit.id, :lasting)
+    :enter => @choose_job(visit.id, visit.job)
+    :escape => @visit = none
+    else => {}
+  }
+}
+
+fn App.choose_job(edit self, id: HouseholdId, job: Job) {
+  if @state.households[id].would_accept(job, @state.today()) {
+    @visit = Visit { id, job, due: @state.today() + usual_absence }
+  } else {
+    @hint = "They don't want that."
+  }
+}
+
+fn App.press_on_calendar(edit self, key: Key, visit: Visit, due: Day) {
+  match key {
+    :left => @move_date(visit, due - 1)
+    :right => @move_date(visit, due + 1)
+    :up => @move_date(visit, due - 7)
+    :down => @move_date(visit, due + 7)
+    :page_up => @move_date(visit, due - 28)
+    :page_down => @move_date(visit, due + 28)
+    :escape => @visit = Visit { ..visit, due: none }
+    :enter => {
+      @state.serve(visit.job, due) catch e { panic("the door offered a job that's refused: {e}") }
+      @visit = none
+    }
+    else => {}
+  }
+}
+
+// The cursor stops at the first and last days that he can promise.
+fn App.move_date(edit self, visit: Visit, day: Int) {
+  due = day.clamp(@state.first_day_to_promise(visit.job), @state.last_day_to_promise())
+  @visit = Visit { ..visit, due }
 }
 
 fn household_for(key: Key) -> HouseholdId? {
@@ -76,4 +144,5 @@ pub fn App.take_step(edit self) {
   }
 
   if @state.is_over() { @walk = none }
+  if @walk is none { @knock() }
 }

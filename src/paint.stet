@@ -13,6 +13,8 @@ pub const heading = Style { color: :numbered(222), background: night, bold: true
 pub const good = Style { color: :numbered(114), background: night }
 pub const warning = Style { color: :numbered(215), background: night }
 pub const bad = Style { color: :numbered(203), background: night }
+pub const past = Style { color: :numbered(239), background: night }
+pub const chosen = Style { ..heading, reverse: true }
 pub const bar = Style { color: :numbered(230), background: :numbered(58) }
 
 pub fn blank(width: Size, height: Size, style: Style = plain) -> Frame {
@@ -27,6 +29,21 @@ pub fn right(edit frame: Frame, end: Int, row: Int, text: Str, style: Style) {
 
 pub fn centered(edit frame: Frame, row: Int, text: Str, style: Style) {
   frame.put((frame.columns - tui.display_width(text)) / 2, row, text, style)
+}
+
+pub fn padded(text: Str, width: Int) -> Text {
+  text + " ".repeat(max(width - tui.display_width(text), 0))
+}
+
+// Wraps the text to the frame, with the same margin on each side.
+pub fn paragraph(edit frame: Frame, margin: Size, top: Int, text: Str, style: Style) {
+  for row, runs in tui.wrap([Run { text, style }], frame.columns - 2 * margin) {
+    frame.put_row(margin, top + row, runs)
+  }
+}
+
+pub fn for_edge(percent: Int) -> Style {
+  if percent > 40 { good } else if percent > 15 { warning } else { bad }
 }
 
 // Lists keys and what they do, along the last row.

@@ -3,7 +3,9 @@ import extra/term_ui as ui
 import extra/tui { Frame, Style }
 import ./app { App }
 import ./calendar
+import ./door_view
 import ./game { Game }
+import ./household
 import ./map_view
 import ./paint
 
@@ -36,15 +38,27 @@ pub fn show(edit current: App) {
 fn draw(current: App) -> Frame {
   var frame = paint.blank(paint.columns, paint.rows)
   draw_header(edit frame, current.state)
-  frame.put_frame(0, 1, map_view.draw(current.state))
+  scene = match current.visit {
+    some(visit) => door_view.draw(current.state, visit)
+    none => map_view.draw(current.state)
+  }
+
+  frame.put_frame(0, 1, scene)
   frame.put(1, 22, current.hint, paint.warning)
-  paint.key_help(edit frame, [
-    ("←↑↓→", "walk"),
-    ("a-p", "go to a door"),
-    ("r", "rest"),
-    ("q", "quit"),
-  ])
+  paint.key_help(edit frame, keys_for(current))
   frame
+}
+
+fn keys_for(current: App) -> List<(Str, Str)> {
+  match current.visit {
+    none => [("←↑↓→", "walk"), ("a-p", "go to a door"), ("r", "rest"), ("q", "quit")]
+    some(visit) if visit.due is none => [
+      ("↑↓", "choose"),
+      ("Enter", "do the job"),
+      ("Esc", "leave"),
+    ]
+    some(_) => [("←→", "day"), ("↑↓", "week"), ("Enter", "promise"), ("Esc", "back")]
+  }
 }
 
 fn draw_header(edit frame: Frame, state: Game) {
@@ -55,4 +69,6 @@ fn draw_header(edit frame: Frame, state: Game) {
     ..paint.bar,
     bold: true,
   })
+
+  paint.right(edit frame, paint.columns - 1, 0, "Purse {household.money(state.purse)}", paint.bar)
 }

@@ -28,3 +28,26 @@ test "a window that's too small says so" {
   var current = App.new(1), session = ui.Session.new(each((79, 24), (80, 23)))
   expect screen_of(edit current, edit session).contains("Needs an 80 by 24 window")
 }
+
+test "a walk ends at a door, which shows the blades and what each job would pay" {
+  screen = screen_after("e")
+  expect screen.contains("Ellery the ") and screen.contains("at Wick")
+  expect screen.contains("1 quick   2 hours  to 60%")
+    and screen.contains("2 lasting 7 hours  to 100%")
+}
+
+test "the arrows move the promise by days and weeks, but not into the past" {
+  expect screen_after("e2").contains("back by Mon 29 Mar 1830")
+  expect screen_after("e2\x1b[B\x1b[D").contains("back by Sun 4 Apr 1830")
+  expect screen_after("e2\x1b[5~\x1b[5~").contains("back by Tue 2 Mar 1830")
+}
+
+test "nothing is done or promised until the date is confirmed" {
+  expect screen_after("e2\x1b\x1b").contains("10 am")
+    and screen_after("e2\x1b\x1b").contains("Purse 0d")
+  expect screen_after("e2\r").contains("5 pm") and not screen_after("e2\r").contains("Purse 0d")
+}
+
+test "the calendar names whoever else is promised that day" {
+  expect screen_after("e1\rf1").contains("Also promised that day: Ellery")
+}

@@ -1,0 +1,126 @@
+// Draws a visit: first the door and the choice of job, and then the calendar for the promise.
+import extra/tui { Frame, Run, Style }
+import ./app { Visit }
+import ./blades { Job }
+import ./calendar { Day }
+import ./game { Game }
+import ./household { Household }
+import ./map_view
+import ./paint
+import ./trades { Trade }
+import ./ways
+import ./words
+
+table picture(trade: Trade) -> [Str; 3] {
+  :butcher  => [" ┌────────┐____ ", " │o       │____)", " ╰────────╯     "]
+  :cook     => ["   ________ ____", " <'_______|____)", "                "]
+  :tailor   => [`   (_)\  /      `, `       ><       `, `   (_)/  \      `]
+  :cobbler  => ["      (__)      ", "       ||       ", `    \______/    `]
+  :reaper   => ["  .-------.__   ", " '~~~~~~~~~/    ", "         -/     "]
+  :shepherd => ["  .---._____    ", " (     >====    ", "  '---'         "]
+  :woodman  => ["   _            ", "  | |========== ", ` /___\          `]
+}
+
+pub fn draw(state: Game, visit: Visit) -> Frame {
+  var frame = paint.blank(map_view.width, ways.height)
+  home = state.households[visit.id]
+  frame.put(1, 1, "{words.title(home)}, {words.address(state, visit.id)}", paint.heading)
+  paint.right(edit frame, frame.columns - 1, 1, words.hearts(home.goodwill), paint.bad)
+
+  match visit.due {
+    none => draw_door(edit frame, state, visit)
+    some(due) => draw_promise(edit frame, state, visit, due)
+  }
+
+  frame
+}
+
+fn draw_door(edit frame: Frame, state: Game, visit: Visit) {
+  home = state.households[visit.id]
+  today = state.today()
+  paint.paragraph(edit frame, 1, 3, "“{words.greeting(home, today)}”", Style {
+    ..paint.plain,
+    italic: true,
+  })
+
+  for row, line in picture(home.trade) { frame.put(1, 6 + row, line, paint.faint) }
+  edge = blades.percent(home.blades.edge_on(today))
+  frame.put(19, 6, "Edge on their {home.trade.tools}", paint.plain)
+  frame.put(19, 7, "{words.meter(edge)} {edge}%", paint.for_edge(edge))
+  if home.standing(today) is not :stranger {
+    since = home.blades.ground_on
+    tasks = home.blades.work.tasks_between(since, today)
+    frame.put(19, 8, "{tasks} {home.trade.tasks} since {calendar.short_date(since)}", paint.faint)
+  }
+
+  for job in Job.all {
+    style = if job == visit.job { paint.chosen } else { paint.plain }
+    mark = if job == visit.job { "▶" } else { " " }
+    line = "{mark} {Int(job) + 1} {job.name.pad_end(8)}{job.hours} hours  {offer(home, job, today)}"
+    frame.put(1, 14 + 2 * Int(job), paint.padded(line, frame.columns - 2), style)
+  }
+}
+
+fn offer(home: Household, job: Job, today: Day) -> Text {
+  if not home.would_accept(job, today) { return "not wanted" }
+  quote = home.quote(job, today)
+  edge = "to {blades.percent(quote.edge)}%"
+  "{edge.pad_end(9)}{household.money(quote.pay).pad_end(9)}{words.hearts(quote.goodwill)}"
+}
+
+const weeks_shown = 8
+
+fn draw_promise(edit frame: Frame, state: Game, visit: Visit, due: Day) {
+  days_off = due - state.today()
+  frame.put(1, 3, "“I'll be back by {calendar.full_date(due)}.”", paint.good)
+  paint.right(
+    edit frame,
+    frame.columns - 1,
+    3,
+    "in {days_off.with_noun("day", "days")}",
+    paint.plain,
+  )
+
+  for weekday, name in calendar.weekday_names { frame.put(8 + 6 * weekday, 5, name, paint.faint) }
+  first_week = max(state.today() / 7, due / 7 - weeks_shown + 2)
+  for row in 0..weeks_shown {
+    monday = 7 * (first_week + row)
+    if row == 0 or calendar.date_of(monday + 6).day <= 7 {
+      frame.put(1, 6 + row, calendar.month_name(monday + 6).first_bytes(3), paint.heading)
+    }
+
+    for weekday in 0..7 {
+      frame.put_row(7 + 6 * weekday, 6 + row, calendar_cell(state, visit, monday + weekday))
+    }
+  }
+
+  others = promised_for(state, visit, due)
+  if not others.is_empty() {
+    frame.put(1, 18, "* Also promised that day: {others.join(", ")}", paint.plain)
+  }
+}
+
+fn calendar_cell(state: Game, visit: Visit, day: Day) -> List<Run> {
+  style = if day == visit.due {
+    paint.chosen
+  } else if day < state.first_day_to_promise(visit.job) {
+    paint.past
+  } else {
+    paint.plain
+  }
+
+  number = "{calendar.date_of(day).day}".pad_start(2)
+  (left, right) = if day == visit.due { ("[", "]") } else { (" ", " ") }
+  mark = if promised_for(state, visit, day).is_empty() { " " } else { "*" }
+  [Run { text: "{left}{number}{mark}{right}", style }]
+}
+
+// The other households that expect him on this day.
+fn promised_for(state: Game, visit: Visit, day: Day) -> List<Text> {
+  var names = List<Text>()
+  for id, home in state.households {
+    if id != visit.id and home.standing(state.today()) == :waiting(day) { names.push(home.name) }
+  }
+
+  names
+}

@@ -1,0 +1,44 @@
+// What people say, and the phrases that several screens share.
+import ./calendar { Day }
+import ./country
+import ./game { Game, HouseholdId }
+import ./household { Goodwill, Household }
+
+pub fn title(home: Household) -> Text { "{home.name} the {home.trade.name}" }
+
+pub fn address(state: Game, id: HouseholdId) -> Text {
+  village = state.land.village_near(state.land.doors[id])
+  "{if id < country.village_door_count { "at" } else { "near" }} {village.name}"
+}
+
+pub fn hearts(goodwill: Goodwill) -> Text {
+  "♥".repeat(goodwill) + "♡".repeat(household.max_goodwill - goodwill)
+}
+
+pub fn meter(percent: Int) -> Text {
+  full = percent.ceil_div(5)
+  "█".repeat(full) + "░".repeat(20 - full)
+}
+
+pub fn greeting(home: Household, today: Day) -> Text {
+  tools = home.trade.tools
+  rush = home.trade.rush
+  opening = match home.timing(today) {
+    :first_visit => "A grinder! We've not seen one since the autumn."
+    :early => "You're early. We hadn't looked for you yet."
+    :on_time => "Just when you said! There's something extra for that."
+    :late => "You gave us your word. We'd already sent for Rook."
+    :after_rival if home.would_accept(:lasting, today) =>
+      return "Rook's edges don't last. Do the {tools} properly, and we'll say no more about it."
+    :after_rival => return "Rook sees to our {tools} now. Try us when his edge has worn off."
+  }
+
+  complaint: Text = match home.grievance(today) {
+    :blunt_in_rush => " Blunt {tools}, and in the thick of the {rush.title}!"
+    :blunt => " We've been hacking away with blunt {tools}."
+    :no_grievance if rush.has(today) => " We'll pay well, what with the {rush.title}."
+    :no_grievance => ""
+  }
+
+  opening + complaint
+}
