@@ -5,6 +5,7 @@ import ./calendar { Day, Hour, hours_in_year }
 import ./chart { Chart }
 import ./country { Country }
 import ./household { Household, Pence }
+import ./rival { Rival }
 import ./trades { Trade }
 import ./ways { Direction, Spot, Step }
 
@@ -49,6 +50,8 @@ pub type Game {
   pub readonly at: Spot,
   pub readonly map: Chart = Chart.new(),
   pub readonly purse: Pence = 0,
+  pub readonly rook: Rival,
+  pub readonly rooks_purse: Pence = 0,
 }
 
 pub fn Game.new(seed: u32) -> Game {
@@ -56,7 +59,12 @@ pub fn Game.new(seed: u32) -> Game {
   land = Country.new(edit rng)
   rain = trades.draw_rain(edit rng)
   households = draw_households(rain, edit rng)
-  var game = Game { seed, at: land.villages[rng.below(4)].green, land, rain, households }
+
+  // The two grinders start in opposite corners.
+  corner = rng.below(4)
+  at = land.villages[corner].green
+  rook = Rival.new(land.villages[3 - corner].green)
+  var game = Game { seed, land, rain, households, at, rook }
   game.map.look_around(game.at, game.land.network)
   game
 }
@@ -127,4 +135,15 @@ pub fn Game.serve(edit self, job: Job, due: Day) {
 pub fn Game.rest_until_morning(edit self) { @pass_hours(calendar.morning_of(@today() + 1) - @now) }
 
 // The clock stops at the end of the year, even in the middle of a step or a job.
-fn Game.pass_hours(edit self, hours: Size) { @now = min(@now + hours, hours_in_year) }
+fn Game.pass_hours(edit self, hours: Size) {
+  for _ in 0..hours {
+    if @is_over() { return }
+    @move_rival()
+    @now += 1
+  }
+}
+
+fn Game.move_rival(edit self) {
+  id = @rook.act(@now, @land, @households) else return
+  if @households[id].receive_rival(@today()) is some(pay) { @rooks_purse += pay }
+}

@@ -80,3 +80,43 @@ test "nothing can be done once the year is over" {
   expect game.serve(:quick, 400) fails :year_is_over
   expect not game.walk(:east)
 }
+
+fn Game.rest_until(edit self, day: Day) {
+  while @today() < day { @rest_until_morning() }
+}
+
+test "even from the doorstep, the rival gets nothing until the promised day is over" {
+  var game = at_ellerys_door()
+  game.serve(:lasting, 5)
+  while game.today() <= 5 {
+    game.rook = Rival.new(game.at)
+    game.pass_hours(1)
+    expect game.households[ellery].promises.all[0].lost_to_rival is none
+  }
+
+  game.rook = Rival.new(game.at)
+  game.pass_hours(1)
+  expect game.households[ellery].promises.all[0].lost_to_rival == 6
+}
+
+test "the rival walks to a disappointed household, and goes on serving it" {
+  var game = at_ellerys_door()
+  game.serve(:quick, 20)
+  game.rest_until(40)
+  expect game.households[ellery].standing(40) == :with_rival and game.rooks_purse > 0
+  expect game.households.count(home => home.standing(40) is :stranger) == 15
+
+  game.rest_until(200)
+  expect game.households[ellery].blades.ground_on > 150
+  expect game.serve(:quick, 220) fails :not_wanted
+}
+
+test "a grinder who is late can still beat the rival to the door" {
+  var game = at_ellerys_door()
+  game.serve(:lasting, 1)
+  game.rest_until(2)
+  game.serve(:lasting, 100)
+  game.rest_until(100)
+  expect game.households[ellery].promises.all[0].outcome(100) == :came_late
+  expect game.households[ellery].standing(100) == :waiting(100) and game.rooks_purse == 0
+}

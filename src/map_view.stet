@@ -3,6 +3,7 @@ import extra/tui { Color, Frame, Style }
 import ./calendar
 import ./country { Terrain }
 import ./game { Game, HouseholdId }
+import ./household
 import ./paint
 import ./ways { Direction, Spot, Way }
 
@@ -46,6 +47,7 @@ const junctions = (
 
 const way_ink = Color.numbered(223)
 const you = Style { color: :numbered(16), background: :numbered(226), bold: true }
+const rook = Style { color: :numbered(231), background: :numbered(90), bold: true }
 
 pub fn letter(id: HouseholdId) -> Char { Char(u8('A' + id)) }
 
@@ -65,9 +67,12 @@ pub fn draw(state: Game) -> Frame {
   }
 
   for id, door in state.land.doors {
-    if state.map.has_seen(door) { put_at(edit frame, door, "{letter(id)}", door_style()) }
+    if state.map.has_seen(door) {
+      put_at(edit frame, door, "{letter(id)}", door_style(state, id))
+    }
   }
 
+  if state.map.has_seen(state.rook.at) { put_at(edit frame, state.rook.at, "R", rook) }
   put_at(edit frame, state.at, "@", you)
   frame
 }
@@ -118,6 +123,13 @@ fn spots_under_name(village: country.Village, dx: Int, dy: Int) -> List<Spot> {
   })
 }
 
-fn door_style() -> Style {
-  Style { color: :numbered(16), background: :numbered(253), bold: true }
+pub fn door_style(state: Game, id: HouseholdId) -> Style {
+  background: u8 = match state.households[id].standing(state.today()) {
+    :stranger => 253
+    :waiting(due) => if due - state.today() <= household.days_of_grace { 215 } else { 114 }
+    :disappointed(_) => 203
+    :with_rival => 140
+  }
+
+  Style { color: :numbered(16), background: :numbered(background), bold: true }
 }
