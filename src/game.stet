@@ -5,6 +5,7 @@ import ./calendar { Day, Hour, hours_in_year }
 import ./chart { Chart }
 import ./country { Country }
 import ./household { Household, Pence }
+import ./news { News }
 import ./rival { Rival }
 import ./trades { Trade }
 import ./ways { Direction, Spot, Step }
@@ -52,6 +53,7 @@ pub type Game {
   pub readonly purse: Pence = 0,
   pub readonly rook: Rival,
   pub readonly rooks_purse: Pence = 0,
+  pub readonly heard: List<News> = [],
 }
 
 pub fn Game.new(seed: u32) -> Game {
@@ -88,6 +90,10 @@ pub fn Game.household_at(self, spot: Spot) -> HouseholdId? {
 }
 
 pub fn Game.knows_of(self, id: HouseholdId) -> Bool { @map.has_seen(@land.doors[id]) }
+
+pub fn Game.known_households(self) -> List<HouseholdId> {
+  List.filled_by(household_count, id => HouseholdId(id)).filter(id => @knows_of(id))
+}
 
 // Returns the quickest way that he knows to a door.
 pub fn Game.route_to(self, id: HouseholdId) -> List<Step>? {
@@ -128,7 +134,9 @@ pub fn Game.serve(edit self, job: Job, due: Day) {
   if not @households[id].would_accept(job, today) { fail Refusal.not_wanted }
   if not @first_day_to_promise(job) <= due <= @last_day_to_promise() { fail Refusal.bad_date }
 
-  @purse += @households[id].serve(job, today, due)
+  pay = @households[id].serve(job, today, due)
+  @purse += pay
+  @heard.push(news.of_a_job(@households[id], pay, today, due))
   @pass_hours(job.hours)
 }
 
@@ -140,10 +148,17 @@ fn Game.pass_hours(edit self, hours: Size) {
     if @is_over() { return }
     @move_rival()
     @now += 1
+    if @now == calendar.morning_of(@today()) {
+      @heard.append(news.of_the_morning(@households, @today()))
+    }
   }
 }
 
 fn Game.move_rival(edit self) {
   id = @rook.act(@now, @land, @households) else return
-  if @households[id].receive_rival(@today()) is some(pay) { @rooks_purse += pay }
+  today = @today()
+  was_his = @households[id].standing(today) is :with_rival
+  pay = @households[id].receive_rival(today) else return
+  @rooks_purse += pay
+  if not was_his { @heard.push(news.of_a_loss(@households[id], today)) }
 }

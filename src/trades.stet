@@ -17,15 +17,15 @@ pub fn Rush.has(self, day: Day) -> Bool { @first <= day <= @last }
 
 // `usual` and `busy` are the tasks in an average working day. `price` is in pence, for an edge
 // that's ground from blunt to its best.
-pub table Trade | tools: Str | tasks: Str | usual: u8 | busy: u8 | rush: Rush | is_outdoors: Bool
-    | price: u8 {
-  butcher  | "knives"   | "joints cut"     | 8 | 16 | :pig_killing | false | 30
-  cook     | "knives"   | "dinners carved" | 6 | 13 | :fair        | false | 28
-  tailor   | "shears"   | "yards cut"      | 4 | 12 | :weddings    | false | 44
-  cobbler  | "skivers"  | "soles trimmed"  | 4 | 11 | :boots       | false | 36
-  reaper   | "scythes"  | "swathes mown"   | 2 | 22 | :harvest     | true  | 40
-  shepherd | "clippers" | "sheep clipped"  | 2 | 22 | :shearing    | true  | 40
-  woodman  | "axes"     | "poles felled"   | 4 | 18 | :felling     | true  | 36
+pub table Trade | plural: Str | tools: Str | tasks: Str | usual: u8 | busy: u8 | rush: Rush
+    | is_outdoors: Bool | price: u8 {
+  butcher  | "butchers"  | "knives"   | "joints cut"     | 8 | 16 | :pig_killing | false | 30
+  cook     | "cooks"     | "knives"   | "dinners carved" | 6 | 13 | :fair        | false | 28
+  tailor   | "tailors"   | "shears"   | "yards cut"      | 4 | 12 | :weddings    | false | 44
+  cobbler  | "cobblers"  | "skivers"  | "soles trimmed"  | 4 | 11 | :boots       | false | 36
+  reaper   | "reapers"   | "scythes"  | "swathes mown"   | 2 | 22 | :harvest     | true  | 40
+  shepherd | "shepherds" | "clippers" | "sheep clipped"  | 2 | 22 | :shearing    | true  | 40
+  woodman  | "woodmen"   | "axes"     | "poles felled"   | 4 | 18 | :felling     | true  | 36
 }
 
 // What a household does with its blades on each day of the year. `wear_per_task` is in hundredths

@@ -8,6 +8,7 @@ import ./game { Game }
 import ./household
 import ./map_view
 import ./paint
+import ./sidebar
 
 const step_time = 70ms
 
@@ -44,7 +45,8 @@ fn draw(current: App) -> Frame {
   }
 
   frame.put_frame(0, 1, scene)
-  frame.put(1, 22, current.hint, paint.warning)
+  frame.put_frame(sidebar.left, 1, sidebar.draw(current.state))
+  draw_news(edit frame, current)
   paint.key_help(edit frame, keys_for(current))
   frame
 }
@@ -71,4 +73,24 @@ fn draw_header(edit frame: Frame, state: Game) {
   })
 
   paint.right(edit frame, paint.columns - 1, 0, "Purse {household.money(state.purse)}", paint.bar)
+}
+
+const news_top = 20
+const news_rows = 3
+
+// A hint takes the place of the oldest line.
+fn draw_news(edit frame: Frame, current: App) {
+  rows = if current.hint.is_empty() { news_rows } else { news_rows - 1 }
+  for row, item in current.state.heard.last_items(rows) {
+    style = match item.tone {
+      :plain => paint.plain
+      :good => paint.good
+      :bad => paint.bad
+    }
+
+    frame.put(1, news_top + row, calendar.short_date(item.day).pad_start(6), paint.faint)
+    frame.put(9, news_top + row, item.text, style)
+  }
+
+  frame.put(1, news_top + news_rows - 1, current.hint, paint.warning)
 }

@@ -51,3 +51,23 @@ test "nothing is done or promised until the date is confirmed" {
 test "the calendar names whoever else is promised that day" {
   expect screen_after("e1\rf1").contains("Also promised that day: Ellery")
 }
+
+test "the sidebar counts down to each promise, and the news tells of one that's missed" {
+  promised = "e2\x1b[5~\x1b[C\r"
+  expect screen_after(promised).contains("E Ellery    3 Mar      2")
+  expect screen_after(promised).contains("Ellery paid 1s 5d, and will look for you by 3 Mar.")
+  expect screen_after(promised + "rr").contains("E Ellery    3 Mar  today")
+  expect not screen_after(promised + "rr").contains("Rook")
+  expect screen_after(promised + "rrr").contains("E Ellery    3 Mar  late!")
+  expect screen_after(promised + "rrr")
+    .contains("Ellery waited all of 3 Mar, and has now sent for Rook.")
+
+  later = screen_after(promised + "r".repeat(20))
+  expect later.contains("Rook has taken over Ellery's knives.")
+    and later.contains("E Ellery   with Rook")
+}
+
+test "a rush is announced a fortnight ahead, and as it begins" {
+  expect screen_after("r".repeat(42)).contains("12 Apr  A fortnight to the Whitsun weddings")
+  expect screen_after("r".repeat(56)).contains("26 Apr  Now for the Whitsun weddings")
+}
