@@ -3,9 +3,10 @@ import extra/tui { Frame, Run, Style }
 import ./app { Visit }
 import ./blades { Job }
 import ./calendar { Day }
-import ./game { Game }
-import ./household { Household }
+import ./game { Game, HouseholdId }
+import ./household
 import ./map_view
+import ./notes { Forecast }
 import ./paint
 import ./trades { Trade }
 import ./ways
@@ -53,19 +54,43 @@ fn draw_door(edit frame: Frame, state: Game, visit: Visit) {
     frame.put(19, 8, "{tasks} {home.trade.tasks} since {calendar.short_date(since)}", paint.faint)
   }
 
+  note = state.note_at_door(visit.id)
+  rush = home.trade.rush
+  frame.put(1, 10, "How long a full edge lasts here", paint.faint)
+  for row, season in ["Most of the year", "{words.dates(rush)}, {rush.title}"] {
+    frame.put(1, 11 + row, season, paint.plain)
+    paint.right(
+      edit frame,
+      frame.columns - 1,
+      11 + row,
+      words.lifetime(note.pace(row == 1)),
+      paint.plain,
+    )
+  }
+
+  frame.put(1, 14, "    job      takes  edge  until    pay     goodwill", paint.faint)
   for job in Job.all {
     style = if job == visit.job { paint.chosen } else { paint.plain }
     mark = if job == visit.job { "▶" } else { " " }
-    line = "{mark} {Int(job) + 1} {job.name.pad_end(8)}{job.hours} hours  {offer(home, job, today)}"
-    frame.put(1, 14 + 2 * Int(job), paint.padded(line, frame.columns - 2), style)
+    line =
+      "{mark} {Int(job) + 1} {job.name.pad_end(9)}{job.hours} hrs  {offer(state, visit.id, job)}"
+    frame.put(1, 15 + Int(job), paint.padded(line, frame.columns - 2), style)
   }
 }
 
-fn offer(home: Household, job: Job, today: Day) -> Text {
-  if not home.would_accept(job, today) { return "not wanted" }
-  quote = home.quote(job, today)
-  edge = "to {blades.percent(quote.edge)}%"
-  "{edge.pad_end(9)}{household.money(quote.pay).pad_end(9)}{words.hearts(quote.goodwill)}"
+fn offer(state: Game, id: HouseholdId, job: Job) -> Text {
+  home = state.households[id]
+  if not home.would_accept(job, state.today()) { return "not wanted" }
+  quote = home.quote(job, state.today())
+  "{blades.percent(quote.edge)}%".pad_end(6)
+    + words.blunt_date(forecast_after(state, id, job)).pad_end(9)
+    + household.money(quote.pay).pad_end(8)
+    + words.hearts(quote.goodwill)
+}
+
+fn forecast_after(state: Game, id: HouseholdId, job: Job) -> Forecast? {
+  edge = state.households[id].blades.edge_after(job, state.today())
+  state.note_at_door(id).forecast(edge, state.today())
 }
 
 const weeks_shown = 8
@@ -82,6 +107,7 @@ fn draw_promise(edit frame: Frame, state: Game, visit: Visit, due: Day) {
   )
 
   for weekday, name in calendar.weekday_names { frame.put(8 + 6 * weekday, 5, name, paint.faint) }
+  forecast = forecast_after(state, visit.id, visit.job)
   first_week = max(state.today() / 7, due / 7 - weeks_shown + 2)
   for row in 0..weeks_shown {
     monday = 7 * (first_week + row)
@@ -90,8 +116,19 @@ fn draw_promise(edit frame: Frame, state: Game, visit: Visit, due: Day) {
     }
 
     for weekday in 0..7 {
-      frame.put_row(7 + 6 * weekday, 6 + row, calendar_cell(state, visit, monday + weekday))
+      frame.put_row(
+        7 + 6 * weekday,
+        6 + row,
+        calendar_cell(state, visit, forecast, monday + weekday),
+      )
     }
+  }
+
+  (outlook, style) = outlook_for(forecast, due)
+  frame.put(1, 15, outlook, style)
+  rush = state.households[visit.id].trade.rush
+  if 7 * first_week <= rush.last and rush.first < 7 * (first_week + weeks_shown) {
+    frame.put(1, 16, "Underlined: {rush.title}, {words.dates(rush)}.", paint.plain)
   }
 
   others = promised_for(state, visit, due)
@@ -100,11 +137,24 @@ fn draw_promise(edit frame: Frame, state: Game, visit: Visit, due: Day) {
   }
 }
 
-fn calendar_cell(state: Game, visit: Visit, day: Day) -> List<Run> {
+fn outlook_for(forecast: Forecast?, due: Day) -> (Text, Style) {
+  found = forecast else return ("The edge should see the year out.", paint.good)
+  date = calendar.short_date(found.blunt_on)
+  match (due <= found.blunt_on, found.is_guess) {
+    (true, false) => ("The edge should hold until {date}.", paint.good)
+    (true, true) => ("At a guess, the edge will hold until {date}.", paint.good)
+    (false, true) => ("They might be blunt as soon as {date}.", paint.warning)
+    (false, false) => ("They'll be blunt by about {date}!", paint.bad)
+  }
+}
+
+fn calendar_cell(state: Game, visit: Visit, forecast: Forecast?, day: Day) -> List<Run> {
   style = if day == visit.due {
     paint.chosen
   } else if day < state.first_day_to_promise(visit.job) {
     paint.past
+  } else if forecast is some(found) and day > found.blunt_on {
+    if found.is_guess { paint.warning } else { paint.bad }
   } else {
     paint.plain
   }
@@ -112,7 +162,12 @@ fn calendar_cell(state: Game, visit: Visit, day: Day) -> List<Run> {
   number = "{calendar.date_of(day).day}".pad_start(2)
   (left, right) = if day == visit.due { ("[", "]") } else { (" ", " ") }
   mark = if promised_for(state, visit, day).is_empty() { " " } else { "*" }
-  [Run { text: "{left}{number}{mark}{right}", style }]
+  is_rush = state.households[visit.id].trade.rush.has(day)
+  [
+    Run { text: left, style },
+    Run { text: number, style: Style { ..style, underline: is_rush } },
+    Run { text: "{mark}{right}", style },
+  ]
 }
 
 // The other households that expect him on this day.

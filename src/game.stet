@@ -6,6 +6,7 @@ import ./chart { Chart }
 import ./country { Country }
 import ./household { Household, Pence }
 import ./news { News }
+import ./notes { Note }
 import ./rival { Rival }
 import ./trades { Trade }
 import ./ways { Direction, Spot, Step }
@@ -50,6 +51,8 @@ pub type Game {
   pub readonly now: Hour = 0,
   pub readonly at: Spot,
   pub readonly map: Chart = Chart.new(),
+  // He has a note for each door that he has stood at.
+  pub readonly observed: Map<HouseholdId, Note> = Map(),
   pub readonly purse: Pence = 0,
   pub readonly rook: Rival,
   pub readonly rooks_purse: Pence = 0,
@@ -145,13 +148,26 @@ pub fn Game.rest_until_morning(edit self) { @pass_hours(calendar.morning_of(@tod
 // The clock stops at the end of the year, even in the middle of a step or a job.
 fn Game.pass_hours(edit self, hours: Size) {
   for _ in 0..hours {
-    if @is_over() { return }
+    if @is_over() { break }
     @move_rival()
     @now += 1
     if @now == calendar.morning_of(@today()) {
       @heard.append(news.of_the_morning(@households, @today()))
     }
   }
+
+  @take_notes()
+}
+
+fn Game.take_notes(edit self) {
+  id = @household_at(@at) else return
+  home = @households[id]
+  today = @today()
+  @observed.get_or_insert(id, Note.new(home, today)).update(home, today)
+}
+
+pub fn Game.note_at_door(self, id: HouseholdId) -> read Note {
+  @observed.get(id) else panic("he takes a note as he comes to a door")
 }
 
 fn Game.move_rival(edit self) {

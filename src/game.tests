@@ -120,3 +120,13 @@ test "a grinder who is late can still beat the rival to the door" {
   expect game.households[ellery].promises.all[0].outcome(100) == :came_late
   expect game.households[ellery].standing(100) == :waiting(100) and game.rooks_purse == 0
 }
+
+test "he learns nothing of a household while he's away from its door" {
+  var game = at_ellerys_door()
+  _ = game.walk(:east)
+  game.rest_until(30)
+  expect game.observed.keys() == [ellery] and game.note_at_door(ellery).seen_on == 0
+
+  _ = game.walk(:west)
+  expect game.note_at_door(ellery).seen_on == 30 and game.note_at_door(ellery).edge_seen == 0
+}

@@ -28,6 +28,17 @@ pub table Trade | plural: Str | tools: Str | tasks: Str | usual: u8 | busy: u8 |
   woodman  | "woodmen"   | "axes"     | "poles felled"   | 4 | 18 | :felling     | true  | 36
 }
 
+// The least and the most that one task takes off an edge.
+pub const lightest_hand = 33
+pub const heaviest_hand = 67
+
+// The wear in an average day, allowing for Sundays and for rain.
+pub fn Trade.average_wear(self, is_rush: Bool, wear_per_task: u8) -> Size {
+  in_a_working_day = Int(if is_rush { @busy } else { @usual }) * wear_per_task
+  dry_percent = if @is_outdoors { 76 } else { 100 }
+  in_a_working_day * 6 * dry_percent / 700
+}
+
 // What a household does with its blades on each day of the year. `wear_per_task` is in hundredths
 // of a percent of an edge, and differs because some hands are heavier than others.
 pub data Work { tasks: List<u8>, wear_per_task: u8 } where tasks.size == days_in_year
@@ -51,7 +62,7 @@ pub fn draw_work(trade: Trade, rain: [Bool], edit rng: Rng) -> Work {
     u8(rng.between(average - average / 2, average + average / 2))
   })
 
-  Work { tasks, wear_per_task: u8(rng.between(33, 67)) }
+  Work { tasks, wear_per_task: u8(rng.between(lightest_hand, heaviest_hand)) }
 }
 
 // Counts the tasks from the morning of `from` to the morning of `until`.

@@ -32,8 +32,7 @@ test "a window that's too small says so" {
 test "a walk ends at a door, which shows the blades and what each job would pay" {
   screen = screen_after("e")
   expect screen.contains("Ellery the ") and screen.contains("at Wick")
-  expect screen.contains("1 quick   2 hours  to 60%")
-    and screen.contains("2 lasting 7 hours  to 100%")
+  expect screen.contains("1 quick    2 hrs  60%") and screen.contains("2 lasting  7 hrs  100%")
 }
 
 test "the arrows move the promise by days and weeks, but not into the past" {
@@ -70,4 +69,12 @@ test "the sidebar counts down to each promise, and the news tells of one that's 
 test "a rush is announced a fortnight ahead, and as it begins" {
   expect screen_after("r".repeat(42)).contains("12 Apr  A fortnight to the Whitsun weddings")
   expect screen_after("r".repeat(56)).contains("26 Apr  Now for the Whitsun weddings")
+}
+
+test "a second call turns hearsay into the household's own pace" {
+  expect screen_after("e").contains("21-44 days?")
+  expect screen_after("e2").contains("They might be blunt as soon as 23 Mar.")
+
+  again = screen_after("e2\r" + "r".repeat(18) + "e")
+  expect again.contains(" 30 days") and not again.contains("21-44 days?")
 }

@@ -1,8 +1,11 @@
 // What people say, and the phrases that several screens share.
+import ./blades { best_edge }
 import ./calendar { Day }
 import ./country
 import ./game { Game, HouseholdId }
 import ./household { Goodwill, Household }
+import ./notes { Forecast, Pace }
+import ./trades { Rush }
 
 pub fn title(home: Household) -> Text { "{home.name} the {home.trade.name}" }
 
@@ -18,6 +21,23 @@ pub fn hearts(goodwill: Goodwill) -> Text {
 pub fn meter(percent: Int) -> Text {
   full = percent.ceil_div(5)
   "█".repeat(full) + "░".repeat(20 - full)
+}
+
+// How long a lasting edge holds at this pace.
+pub fn lifetime(pace: Pace) -> Text {
+  match pace {
+    :measured(daily) => "{best_edge / daily} days"
+    :hearsay(lightest, heaviest) => "{best_edge / heaviest}-{best_edge / lightest} days?"
+  }
+}
+
+pub fn blunt_date(forecast: Forecast?) -> Text {
+  found = forecast else return "spring"
+  "{calendar.short_date(found.blunt_on)}{if found.is_guess { "?" } else { "" }}"
+}
+
+pub fn dates(rush: Rush) -> Text {
+  "{calendar.short_date(rush.first)} to {calendar.short_date(rush.last)}"
 }
 
 pub fn greeting(home: Household, today: Day) -> Text {
