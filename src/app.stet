@@ -3,6 +3,7 @@ import extra/tui { Key }
 import ./blades { Job }
 import ./calendar { Day }
 import ./game { Game, HouseholdId }
+import ./round { Stop }
 import ./ways { Direction }
 
 // A walk is shown a step at a time.
@@ -13,7 +14,7 @@ pub type Walk =
 // A call at a door. It has a `due` once the job is chosen, while he picks the day to promise.
 pub data Visit { id: HouseholdId, job: Job, due: Day? = none }
 
-// Where the calendar's cursor starts, in days from today.
+// Where the calendar's cursor starts if the round is no guide, in days from today.
 const usual_absence = 28
 
 pub type App {
@@ -54,6 +55,8 @@ fn App.press_on_road(edit self, key: Key) {
     :down => @walk_along(:south)
     :left => @walk_along(:west)
     :enter => @knock()
+    :char(' ') => @walk_to_next_stop()
+    :char('s') => @skip_stop()
     :char('r') => @state.rest_until_morning()
     :char('q') => @has_quit = true
     else => if household_for(key) is some(id) { @walk_to(id) }
@@ -62,7 +65,21 @@ fn App.press_on_road(edit self, key: Key) {
 
 fn App.knock(edit self) {
   if @state.is_over() { return }
-  @visit = @state.household_at(@state.at).map(id => Visit { id, job: :lasting })
+  id = @state.household_at(@state.at) else return
+  planned = @state.circuit.stops.first_where(stop => stop.id == id)?.job else :lasting
+  is_wanted = @state.households[id].would_accept(planned, @state.today())
+  @visit = Visit { id, job: if is_wanted { planned } else { :lasting } }
+}
+
+fn App.walk_to_next_stop(edit self) {
+  match @state.circuit.stops.first()?.id {
+    some(id) => @walk_to(id)
+    none => @hint = "Your round is empty. Follow the lanes, and find some customers."
+  }
+}
+
+fn App.skip_stop(edit self) {
+  if not @state.circuit.stops.is_empty() { @state.circuit.start_at(1) }
 }
 
 fn App.press_at_door(edit self, key: Key, visit: Visit) {
@@ -79,10 +96,18 @@ fn App.press_at_door(edit self, key: Key, visit: Visit) {
 
 fn App.choose_job(edit self, id: HouseholdId, job: Job) {
   if @state.households[id].would_accept(job, @state.today()) {
-    @visit = Visit { id, job, due: @state.today() + usual_absence }
+    @move_date(Visit { id, job }, @suggested_day(Stop { id, job }))
   } else {
     @hint = "They don't want that."
   }
+}
+
+// This is the day after the round would bring him back. While he's finding new customers the round
+// is still growing, so it's no guide.
+fn App.suggested_day(self, call: Stop) -> Day {
+  is_stranger = @state.households[call.id].standing(@state.today()) is :stranger
+  if not is_stranger and @state.day_of_return(call) is some(day) { return day + 1 }
+  @state.today() + usual_absence
 }
 
 fn App.press_on_calendar(edit self, key: Key, visit: Visit, due: Day) {

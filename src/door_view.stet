@@ -8,6 +8,7 @@ import ./household
 import ./map_view
 import ./notes { Forecast }
 import ./paint
+import ./round { Stop }
 import ./trades { Trade }
 import ./ways
 import ./words
@@ -128,7 +129,15 @@ fn draw_promise(edit frame: Frame, state: Game, visit: Visit, due: Day) {
   frame.put(1, 15, outlook, style)
   rush = state.households[visit.id].trade.rush
   if 7 * first_week <= rush.last and rush.first < 7 * (first_week + weeks_shown) {
-    frame.put(1, 16, "Underlined: {rush.title}, {words.dates(rush)}.", paint.plain)
+    frame.put(1, 17, "Underlined: {rush.title}, {words.dates(rush)}.", paint.plain)
+  }
+
+  match state.day_of_return(Stop { id: visit.id, job: visit.job }) {
+    none => frame.put(1, 16, "Your round doesn't bring you back here yet.", paint.faint)
+    some(day) => {
+      text = "Your round as it stands is back here on {calendar.short_date(day)}."
+      frame.put(1, 16, text, if day > due { paint.bad } else { paint.plain })
+    }
   }
 
   others = promised_for(state, visit, due)

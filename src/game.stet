@@ -8,6 +8,7 @@ import ./household { Household, Pence }
 import ./news { News }
 import ./notes { Note }
 import ./rival { Rival }
+import ./round { Arrival, Round, Stop }
 import ./trades { Trade }
 import ./ways { Direction, Spot, Step }
 
@@ -53,6 +54,8 @@ pub type Game {
   pub readonly map: Chart = Chart.new(),
   // He has a note for each door that he has stood at.
   pub readonly observed: Map<HouseholdId, Note> = Map(),
+  // The player may rearrange this freely, among the doors that he knows a way to.
+  pub circuit: Round = Round.new(),
   pub readonly purse: Pence = 0,
   pub readonly rook: Rival,
   pub readonly rooks_purse: Pence = 0,
@@ -121,6 +124,20 @@ pub fn Game.walk(edit self, direction: Direction) -> Bool {
   true
 }
 
+pub fn Game.timetable(self) -> List<Arrival> {
+  @circuit.timetable(@map.network, @land.doors, @at, @now)
+}
+
+// Returns the day on which the round would bring him back to this door, after this call. It's none
+// if the round doesn't come here, or has no other stop to make first.
+pub fn Game.day_of_return(self, call: Stop) -> Day? {
+  var after = copy @circuit
+  after.record_call(call, @households[call.id].standing(@today()) is :stranger)
+  arrivals = after.timetable(@map.network, @land.doors, @at, @now + call.job.hours)
+  position = try arrivals.find_where(arrival => arrival.stop.id == call.id)
+  if position == 0 { none } else { calendar.day_at(arrivals[position].hour) }
+}
+
 pub type Refusal = year_is_over | no_door | not_wanted | bad_date
 
 // He can promise any day after the one on which the job ends, up to a year from today.
@@ -137,6 +154,7 @@ pub fn Game.serve(edit self, job: Job, due: Day) {
   if not @households[id].would_accept(job, today) { fail Refusal.not_wanted }
   if not @first_day_to_promise(job) <= due <= @last_day_to_promise() { fail Refusal.bad_date }
 
+  @circuit.record_call(Stop { id, job }, @households[id].standing(today) is :stranger)
   pay = @households[id].serve(job, today, due)
   @purse += pay
   @heard.push(news.of_a_job(@households[id], pay, today, due))

@@ -53,7 +53,14 @@ fn draw(current: App) -> Frame {
 
 fn keys_for(current: App) -> List<(Str, Str)> {
   match current.visit {
-    none => [("←↑↓→", "walk"), ("a-p", "go to a door"), ("r", "rest"), ("q", "quit")]
+    none => [
+      ("←↑↓→", "walk"),
+      ("Space", "next stop"),
+      ("s", "skip"),
+      ("a-p", "door"),
+      ("r", "rest"),
+      ("q", "quit"),
+    ]
     some(visit) if visit.due is none => [
       ("↑↓", "choose"),
       ("Enter", "do the job"),

@@ -78,3 +78,22 @@ test "a second call turns hearsay into the household's own pace" {
   again = screen_after("e2\r" + "r".repeat(18) + "e")
   expect again.contains(" 30 days") and not again.contains("21-44 days?")
 }
+
+test "Space walks the round, and s skips a stop" {
+  two_customers = "e2\rf2\r"
+  expect screen_after(" ").contains("Your round is empty")
+  expect screen_after(two_customers).contains("Next: Ellery, 3 Mar")
+  expect screen_after(two_customers + " ").contains("Ellery the butcher")
+  expect screen_after(two_customers + "s ").contains("Finch the butcher")
+}
+
+test "for an old customer, the calendar starts the day after the round would be back" {
+  screen = screen_after("e2\rf2\r 2")
+  expect screen.contains("is back here on 5 Mar") and screen.contains("back by Sat 6 Mar 1830")
+}
+
+test "the sidebar marks a promise that the round would break" {
+  expect screen_after("e2\x1b[5~\rf2\r").contains("E Ellery    2 Mar  late!")
+  expect screen_after("e1\x1b[5~\rf2\rs").contains("E Ellery    2 Mar  today!")
+  expect not screen_after("e1\x1b[5~\rf2\r").contains("today!")
+}

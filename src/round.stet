@@ -1,0 +1,60 @@
+// The grinder's round: the stops that he means to make, over and over. A household can be on it
+// more than once.
+import ./blades { Job }
+import ./calendar { Hour }
+import ./game { HouseholdId }
+import ./ways { Spot, Ways }
+
+pub data Stop { id: HouseholdId, job: Job }
+
+// The next stop is first.
+pub type Round { pub readonly stops: List<Stop> = [] }
+
+pub fn Round.new() -> Round { Round {} }
+
+pub fn Round.insert(edit self, position: Size, stop: Stop) { @stops.insert(position, stop) }
+
+pub fn Round.remove(edit self, position: Size) { @stops.remove(position) }
+
+pub fn Round.swap(edit self, one: Size, other: Size) { @stops.swap(one, other) }
+
+pub fn Round.set_job(edit self, position: Size, job: Job) { @stops[position].job = job }
+
+// Makes this stop the next one, without changing the order of the circuit.
+pub fn Round.start_at(edit self, position: Size) {
+  require position <= @stops.size
+
+  @stops = @stops[position..] + @stops[..position]
+}
+
+// The round moves on if he has served its next stop. A new customer goes on the end, so a first
+// round is simply the way that he came. Any other call leaves the round as it is.
+pub fn Round.record_call(edit self, call: Stop, is_new_customer: Bool) {
+  if @stops.first()?.id == call.id {
+    @set_job(0, call.job)
+    @start_at(1)
+  } else if is_new_customer and not @stops.any(stop => stop.id == call.id) {
+    @stops.push(call)
+  }
+}
+
+pub data Arrival { stop: Stop, hour: Hour, steps: List<ways.Step> }
+
+// Returns when he'd reach each stop if he set out now, did each planned job and never rested.
+pub fn Round.timetable(self, network: Ways, doors: [Spot], from: Spot, now: Hour) -> List<Arrival> {
+  var at = from, hour = now
+  @stops.map(stop => {
+    steps = network.route(at, doors[stop.id]) else panic("a stop is a door that he can reach")
+    arrival = Arrival { stop, hour: hour + ways.hours_for(steps), steps }
+    at = doors[stop.id]
+    hour = arrival.hour + stop.job.hours
+    arrival
+  })
+}
+
+// The hours that it takes to go once around, with the jobs.
+pub fn Round.lap_hours(self, network: Ways, doors: [Spot]) -> Size {
+  last = @stops.last() else return 0
+  @timetable(network, doors, doors[last.id], 0)
+    .sum(arrival => { ways.hours_for(arrival.steps) + arrival.stop.job.hours })
+}
