@@ -24,3 +24,9 @@ pub fn Chart.look_around(edit self, from: Spot, real: Ways) {
     }
   }
 }
+
+// A household describes a footpath, and the country along it.
+pub fn Chart.add_footpath(edit self, course: [Spot], real: Ways) {
+  for spot in course { @look_around(spot, real) }
+  @network.lay(course, :footpath)
+}

@@ -13,12 +13,21 @@ pub table Terrain | effort: u8 {
 
 pub data Village { name: Text, green: Spot }
 
+// A footpath from one door to another, which only the household at its start can show.
+pub data Shortcut { course: List<Spot> } where course.size >= 2
+
+pub fn Shortcut.start(self) -> Spot { @course[0] }
+
+pub fn Shortcut.end(self) -> Spot { @course[@course.size - 1] }
+
 pub type Country {
   pub readonly terrain: List<Terrain>,
   pub readonly network: Ways = Ways.new(),
   pub readonly villages: List<Village> = [],
   // Two for each village, in the villages' order, and then the farms.
   pub readonly doors: List<Spot> = [],
+  // These aren't part of `network`.
+  pub readonly shortcuts: List<Shortcut> = [],
 }
 
 pub const village_door_count = 8
@@ -43,6 +52,7 @@ pub fn Country.new(edit rng: Rng) -> Country {
     }
   }
 
+  land.add_shortcuts()
   land
 }
 
@@ -128,13 +138,31 @@ fn Country.add_farm(edit self, effort: [u32], edit rng: Rng) {
   @doors.push(farm)
 }
 
+// Each shortcut saves time even for someone who knows all the earlier ones.
+fn Country.add_shortcuts(edit self) {
+  var known = copy @network
+  for door in @doors.reversed() {
+    course = best_link(known, @doors, door, :footpath) else continue
+    shortcut = Shortcut { course }
+    var improved = copy known
+    improved.lay(course, :footpath)
+    if hours_between(improved, door, shortcut.end()) < hours_between(known, door, shortcut.end()) {
+      known = improved
+      @shortcuts.push(shortcut)
+    }
+  }
+}
+
+fn hours_between(network: Ways, door: Spot, other: Spot) -> Size {
+  ways.hours_for(network.route(door, other) else panic("every door is on the ways"))
+}
+
 // Returns a direct course from this door to the nearby one that it would save the most time to, or
 // none if there's little to save.
 fn best_link(network: Ways, doors: [Spot], from: Spot, way: Way) -> List<Spot>? {
   neighbors = doors.filter(door => door != from).sorted_by(door => door.distance(from))
   savings = neighbors.first_items(5).map(to => {
-    around = ways.hours_for(network.route(from, to) else panic("every door is on the ways"))
-    (around - from.distance(to) * way.hours, to)
+    (hours_between(network, from, to) - from.distance(to) * way.hours, to)
   })
 
   (saving, to) = try savings.max_by(((hours, _)) => hours)

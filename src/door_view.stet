@@ -30,7 +30,10 @@ pub fn draw(state: Game, visit: Visit) -> Frame {
   paint.right(edit frame, frame.columns - 1, 1, words.hearts(home.goodwill), paint.bad)
 
   match visit.due {
-    none => draw_door(edit frame, state, visit)
+    none => {
+      draw_door(edit frame, state, visit)
+      draw_secret(edit frame, state, visit.id)
+    }
     some(due) => draw_promise(edit frame, state, visit, due)
   }
 
@@ -77,6 +80,12 @@ fn draw_door(edit frame: Frame, state: Game, visit: Visit) {
       "{mark} {Int(job) + 1} {job.name.pad_end(9)}{job.hours} hrs  {offer(state, visit.id, job)}"
     frame.put(1, 15 + Int(job), paint.padded(line, frame.columns - 2), style)
   }
+}
+
+fn draw_secret(edit frame: Frame, state: Game, id: HouseholdId) {
+  if state.secret_of(id) is none { return }
+  hearts = "♥".repeat(game.goodwill_for_a_shortcut)
+  frame.put(1, 18, "They know a footpath, and would show you at {hearts}.", paint.good)
 }
 
 fn offer(state: Game, id: HouseholdId, job: Job) -> Text {

@@ -3,7 +3,7 @@ import random { Rng }
 import ./blades { Blades, Job }
 import ./calendar { Day, Hour, hours_in_year }
 import ./chart { Chart }
-import ./country { Country }
+import ./country { Country, Shortcut }
 import ./household { Household, Pence }
 import ./news { News }
 import ./notes { Note }
@@ -44,6 +44,8 @@ const farm_trades: [Trade; country.farm_count] = [
   :woodman,
 ]
 
+pub const goodwill_for_a_shortcut = 4
+
 pub type Game {
   pub readonly seed: u32,
   pub readonly land: Country,
@@ -52,6 +54,7 @@ pub type Game {
   pub readonly now: Hour = 0,
   pub readonly at: Spot,
   pub readonly map: Chart = Chart.new(),
+  pub readonly shortcuts_known: List<Shortcut> = [],
   // He has a note for each door that he has stood at.
   pub readonly observed: Map<HouseholdId, Note> = Map(),
   // The player may rearrange this freely, among the doors that he knows a way to.
@@ -158,7 +161,23 @@ pub fn Game.serve(edit self, job: Job, due: Day) {
   pay = @households[id].serve(job, today, due)
   @purse += pay
   @heard.push(news.of_a_job(@households[id], pay, today, due))
+  if @households[id].goodwill >= goodwill_for_a_shortcut { @learn_shortcut(id) }
   @pass_hours(job.hours)
+}
+
+// Returns the shortcut that this household knows and hasn't shown him yet.
+pub fn Game.secret_of(self, id: HouseholdId) -> read Shortcut? {
+  @land.shortcuts.first_where(
+    each => each.start() == @land.doors[id] and not @shortcuts_known.has(each)
+  )
+}
+
+fn Game.learn_shortcut(edit self, id: HouseholdId) {
+  shortcut = copy (@secret_of(id) else return)
+  @map.add_footpath(shortcut.course, @land.network)
+  neighbor = @household_at(shortcut.end()) else panic("a shortcut ends at a door")
+  @heard.push(news.of_a_shortcut(@households[id], @households[neighbor], @today()))
+  @shortcuts_known.push(shortcut)
 }
 
 pub fn Game.rest_until_morning(edit self) { @pass_hours(calendar.morning_of(@today() + 1) - @now) }

@@ -13,7 +13,7 @@ pub type Goodwill = Int where 0 <= it <= max_goodwill
 pub const days_of_grace = 3
 
 // A visit earns goodwill only if the blades needed it, or calling every day would pay.
-const worn_edge = 8_000
+pub const worn_edge = 9_000
 
 // The rival's customers listen to another grinder only once their blades are this dull.
 pub const neglected_edge = 3_000

@@ -46,6 +46,7 @@ const junctions = (
 ).char_list()
 
 const way_ink = Color.numbered(223)
+const footpath_ink = Color.numbered(159)
 const you = Style { color: :numbered(16), background: :numbered(226), bold: true }
 const rook = Style { color: :numbered(231), background: :numbered(90), bold: true }
 
@@ -84,24 +85,39 @@ fn put_at(edit frame: Frame, spot: Spot, text: Str, style: Style) {
 fn draw_spot(edit frame: Frame, state: Game, spot: Spot, season: Season) {
   (looks, ink, background) = scenery(state.land.terrain_at(spot), season)
   ground = Style { color: :numbered(ink), background: :numbered(background) }
-  put_at(edit frame, spot, looks[(spot.x * 7 + spot.y * 11 + spot.x * spot.y) % 5 / 3], ground)
+  put_at(edit frame, spot, looks[spot.index() * spot.index() % 47 % 3 / 2], ground)
 
-  lines = Direction.all.map(direction => thickness(state.map.network.step(spot, direction)?.way))
-  if lines.all(line => line == 0) { return }
+  exits = Direction.all.map(direction => state.map.network.step(spot, direction)?.way)
+  if exits.all(way => way is none) { return }
 
-  middle = junctions[lines[0] * 27 + lines[1] * 9 + lines[2] * 3 + lines[3]]
-  put_at(edit frame, spot, "{middle}{[" ", "─", "━"][lines[1]]}", Style {
-    ..ground,
-    color: way_ink,
-  })
+  is_footpath = exits.all(way => way is none | some(:footpath))
+  style = Style { ..ground, color: if is_footpath { footpath_ink } else { way_ink } }
+  put_at(edit frame, spot, "{junction(exits)}{eastward(exits[Int(Direction.east)])}", style)
 }
 
-fn thickness(way: Way?) -> Size {
-  match way {
-    none => 0
-    some(:lane) | some(:footpath) => 1
-    some(:road) => 2
+fn junction(exits: [Way?]) -> Char {
+  match exits {
+    [some(:footpath), none, some(:footpath), none] => '┆'
+    [none, some(:footpath), none, some(:footpath)] => '┄'
+    else => {
+      var index = 0
+      for way in exits { index = 3 * index + thickness(way) }
+      junctions[index]
+    }
   }
+}
+
+table thickness(way: Way?) -> Size {
+  none                           => 0
+  some(:lane) or some(:footpath) => 1
+  some(:road)                    => 2
+}
+
+table eastward(way: Way?) -> Char {
+  none            => ' '
+  some(:footpath) => '┄'
+  some(:lane)     => '─'
+  some(:road)     => '━'
 }
 
 // The name goes above or below the green, wherever it hides no way.

@@ -41,3 +41,11 @@ pub fn of_a_job(home: Household, pay: household.Pence, today: Day, due: Day) -> 
 pub fn of_a_loss(home: Household, today: Day) -> News {
   News { day: today, tone: :bad, text: "Rook has taken over {home.name}'s {home.trade.tools}." }
 }
+
+pub fn of_a_shortcut(home: Household, neighbor: Household, today: Day) -> News {
+  News {
+    day: today,
+    tone: :good,
+    text: "{home.name} shows you a footpath to {neighbor.name}'s door!",
+  }
+}
