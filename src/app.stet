@@ -3,6 +3,7 @@ import extra/tui { Key }
 import ./blades { Job }
 import ./calendar { Day }
 import ./game { Game, HouseholdId }
+import ./notebook { Notebook }
 import ./round { Stop }
 import ./ways { Direction }
 
@@ -21,6 +22,8 @@ pub type App {
   pub readonly state: Game,
   pub readonly walk: Walk? = none,
   pub readonly visit: Visit? = none,
+  // He can open it on the road, or in the middle of a visit.
+  pub readonly book: Notebook? = none,
   // Why the last key did nothing.
   pub readonly hint: Text = "",
   pub readonly has_quit: Bool = false,
@@ -39,12 +42,28 @@ pub fn App.press(edit self, key: Key) {
 
   while @walk is not none { @take_step() }
 
+  if key is :tab { return @turn_page() }
+  if @book is not none { return @press_in_notebook(key) }
+
   match @visit {
     none => @press_on_road(key)
     some(visit) => match visit.due {
       none => @press_at_door(key, visit)
       some(due) => @press_on_calendar(key, visit, due)
     }
+  }
+}
+
+// Turning the last page closes the notebook.
+fn App.turn_page(edit self) {
+  @book = if @book is none { Notebook {} } else { none }
+}
+
+fn App.press_in_notebook(edit self, key: Key) {
+  if key is :escape {
+    @book = none
+  } else if edit @book is some(open) and open.press(key, edit @state) is some(hint) {
+    @hint = hint
   }
 }
 
@@ -59,7 +78,8 @@ fn App.press_on_road(edit self, key: Key) {
     :char('s') => @skip_stop()
     :char('r') => @state.rest_until_morning()
     :char('q') => @has_quit = true
-    else => if household_for(key) is some(id) { @walk_to(id) }
+    :char(letter) => if game.household_with(letter) is some(id) { @walk_to(id) }
+    else => {}
   }
 }
 
@@ -131,11 +151,6 @@ fn App.press_on_calendar(edit self, key: Key, visit: Visit, due: Day) {
 fn App.move_date(edit self, visit: Visit, day: Int) {
   due = day.clamp(@state.first_day_to_promise(visit.job), @state.last_day_to_promise())
   @visit = Visit { ..visit, due }
-}
-
-fn household_for(key: Key) -> HouseholdId? {
-  :char(letter) = key else return none
-  HouseholdId.of(Int(letter.lower_ascii()) - 'a')
 }
 
 fn App.walk_along(edit self, direction: Direction) {

@@ -90,6 +90,10 @@ fn draw_households(rain: [Bool], edit rng: Rng) -> List<Household> {
   })
 }
 
+pub fn household_with(initial: Char) -> HouseholdId? {
+  HouseholdId.of(Int(initial.lower_ascii()) - 'a')
+}
+
 pub fn Game.today(self) -> Day { calendar.day_at(@now) }
 
 pub fn Game.is_over(self) -> Bool { @now >= hours_in_year }

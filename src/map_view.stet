@@ -52,12 +52,12 @@ const rook = Style { color: :numbered(231), background: :numbered(90), bold: tru
 
 pub fn letter(id: HouseholdId) -> Char { Char(u8('A' + id)) }
 
-pub fn draw(state: Game) -> Frame {
+pub fn draw(state: Game, highlighted: [Spot] = []) -> Frame {
   var frame = paint.blank(width, ways.height)
   season = season_of(calendar.date_of(state.today()).month)
   for spot in ways.all_spots() {
     if state.map.has_seen(spot) {
-      draw_spot(edit frame, state, spot, season)
+      draw_spot(edit frame, state, spot, season, highlighted.has(spot))
     } else if not state.map.network.exits(spot).is_empty() {
       put_at(edit frame, spot, "?", paint.faint)
     }
@@ -82,7 +82,7 @@ fn put_at(edit frame: Frame, spot: Spot, text: Str, style: Style) {
   frame.put(2 * spot.x, spot.y, text, style)
 }
 
-fn draw_spot(edit frame: Frame, state: Game, spot: Spot, season: Season) {
+fn draw_spot(edit frame: Frame, state: Game, spot: Spot, season: Season, is_highlighted: Bool) {
   (looks, ink, background) = scenery(state.land.terrain_at(spot), season)
   ground = Style { color: :numbered(ink), background: :numbered(background) }
   put_at(edit frame, spot, looks[spot.index() * spot.index() % 47 % 3 / 2], ground)
@@ -91,7 +91,12 @@ fn draw_spot(edit frame: Frame, state: Game, spot: Spot, season: Season) {
   if exits.all(way => way is none) { return }
 
   is_footpath = exits.all(way => way is none | some(:footpath))
-  style = Style { ..ground, color: if is_footpath { footpath_ink } else { way_ink } }
+  style = Style {
+    ..ground,
+    color: if is_footpath { footpath_ink } else { way_ink },
+    reverse: is_highlighted,
+  }
+
   put_at(edit frame, spot, "{junction(exits)}{eastward(exits[Int(Direction.east)])}", style)
 }
 

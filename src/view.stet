@@ -8,6 +8,7 @@ import ./game { Game }
 import ./household
 import ./map_view
 import ./paint
+import ./round_view
 import ./sidebar
 
 const step_time = 70ms
@@ -39,6 +40,20 @@ pub fn show(edit current: App) {
 fn draw(current: App) -> Frame {
   var frame = paint.blank(paint.columns, paint.rows)
   draw_header(edit frame, current.state)
+  match current.book {
+    some(open) => round_view.draw(edit frame, current.state, open.cursor)
+    none => draw_outdoors(edit frame, current)
+  }
+
+  if not current.hint.is_empty() {
+    frame.put(1, hint_row, paint.padded(current.hint, paint.columns), paint.warning)
+  }
+
+  paint.key_help(edit frame, keys_for(current))
+  frame
+}
+
+fn draw_outdoors(edit frame: Frame, current: App) {
   scene = match current.visit {
     some(visit) => door_view.draw(current.state, visit)
     none => map_view.draw(current.state)
@@ -47,11 +62,21 @@ fn draw(current: App) -> Frame {
   frame.put_frame(0, 1, scene)
   frame.put_frame(sidebar.left, 1, sidebar.draw(current.state))
   draw_news(edit frame, current)
-  paint.key_help(edit frame, keys_for(current))
-  frame
 }
 
 fn keys_for(current: App) -> List<(Str, Str)> {
+  if current.book is not none {
+    return [
+      ("↑↓", "choose"),
+      ("←→", "move"),
+      ("1 2", "job"),
+      ("x", "drop"),
+      ("Enter", "go next"),
+      ("Tab", "page"),
+      ("Esc", "close"),
+    ]
+  }
+
   match current.visit {
     none => [
       ("←↑↓→", "walk"),
@@ -59,14 +84,22 @@ fn keys_for(current: App) -> List<(Str, Str)> {
       ("s", "skip"),
       ("a-p", "door"),
       ("r", "rest"),
+      ("Tab", "notebook"),
       ("q", "quit"),
     ]
     some(visit) if visit.due is none => [
       ("↑↓", "choose"),
       ("Enter", "do the job"),
+      ("Tab", "notebook"),
       ("Esc", "leave"),
     ]
-    some(_) => [("←→", "day"), ("↑↓", "week"), ("Enter", "promise"), ("Esc", "back")]
+    some(_) => [
+      ("←→", "day"),
+      ("↑↓", "week"),
+      ("Enter", "promise"),
+      ("Tab", "notebook"),
+      ("Esc", "back"),
+    ]
   }
 }
 
@@ -84,6 +117,7 @@ fn draw_header(edit frame: Frame, state: Game) {
 
 const news_top = 20
 const news_rows = 3
+const hint_row = news_top + news_rows - 1
 
 // A hint takes the place of the oldest line.
 fn draw_news(edit frame: Frame, current: App) {
@@ -98,6 +132,4 @@ fn draw_news(edit frame: Frame, current: App) {
     frame.put(1, news_top + row, calendar.short_date(item.day).pad_start(6), paint.faint)
     frame.put(9, news_top + row, item.text, style)
   }
-
-  frame.put(1, news_top + news_rows - 1, current.hint, paint.warning)
 }

@@ -97,3 +97,14 @@ test "the sidebar marks a promise that the round would break" {
   expect screen_after("e1\x1b[5~\rf2\rs").contains("E Ellery    2 Mar  today!")
   expect not screen_after("e1\x1b[5~\rf2\r").contains("today!")
 }
+
+test "the round's page gives each arrival, the days to spare and the length of a lap" {
+  screen = screen_after("e2\rf1\r\t")
+  expect screen.contains("E Ellery  L   2 Mar    27")
+    and screen.contains("F Finch   Q   4 Mar    26")
+  expect screen.contains("Once around: 2 days")
+}
+
+test "the notebook can be opened in the middle of a visit" {
+  expect screen_after("e2\x1b[C\t\x1b").contains("back by Tue 30 Mar 1830")
+}
