@@ -3,7 +3,7 @@ import extra/tui { Key }
 import ./blades { Job }
 import ./calendar { Day }
 import ./game { Game, HouseholdId }
-import ./notebook { Notebook }
+import ./notebook { Notebook, Page }
 import ./round { Stop }
 import ./ways { Direction }
 
@@ -56,7 +56,8 @@ pub fn App.press(edit self, key: Key) {
 
 // Turning the last page closes the notebook.
 fn App.turn_page(edit self) {
-  @book = if @book is none { Notebook {} } else { none }
+  next = if @book is some(open) { Int(open.page) + 1 } else { 0 }
+  @book = Page.all.get(next).map(page => Notebook { page })
 }
 
 fn App.press_in_notebook(edit self, key: Key) {

@@ -7,6 +7,7 @@ import ./country { Country, Shortcut }
 import ./household { Household, Pence }
 import ./news { News }
 import ./notes { Note }
+import ./promises { Promise }
 import ./rival { Rival }
 import ./round { Arrival, Round, Stop }
 import ./trades { Trade }
@@ -106,6 +107,18 @@ pub fn Game.knows_of(self, id: HouseholdId) -> Bool { @map.has_seen(@land.doors[
 
 pub fn Game.known_households(self) -> List<HouseholdId> {
   List.filled_by(household_count, id => HouseholdId(id)).filter(id => @knows_of(id))
+}
+
+pub data Entry { id: HouseholdId, promise: Promise }
+
+// Every promise that he has made, in the order of the days on which he made them.
+pub fn Game.promises(self) -> List<Entry> {
+  var entries = List<Entry>()
+  for id, home in @households {
+    for promise in home.promises.all { entries.push(Entry { id, promise }) }
+  }
+
+  entries.sorted_by(entry => entry.promise.made)
 }
 
 // Returns the quickest way that he knows to a door.

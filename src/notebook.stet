@@ -3,8 +3,10 @@ import extra/tui { Key }
 import ./game { Game }
 import ./round { Stop }
 
-// `cursor` is the chosen stop of the round.
-pub data Notebook { cursor: Size = 0 }
+pub type Page = round | households | promises
+
+// `cursor` is the chosen stop of the round, or the promise that's at the top of its page.
+pub data Notebook { page: Page = :round, cursor: Size = 0 }
 
 // Returns why the key did nothing, if that needs saying.
 pub fn Notebook.press(edit self, key: Key, edit state: Game) -> Text? {
@@ -13,14 +15,19 @@ pub fn Notebook.press(edit self, key: Key, edit state: Game) -> Text? {
     :down => @move_cursor(1, state)
     :page_up => @move_cursor(-15, state)
     :page_down => @move_cursor(15, state)
-    else => return @edit_round(key, edit state)
+    else => if @page is :round { return @edit_round(key, edit state) }
   }
 
   none
 }
 
 fn Notebook.move_cursor(edit self, rows: Int, state: Game) {
-  count = state.circuit.stops.size
+  count = match @page {
+    :round => state.circuit.stops.size
+    :households => 0  // They all fit.
+    :promises => state.promises().size
+  }
+
   @cursor = max(min(@cursor + rows, count - 1), 0)
 }
 

@@ -7,6 +7,7 @@ import ./door_view
 import ./game { Game }
 import ./household
 import ./map_view
+import ./pages_view
 import ./paint
 import ./round_view
 import ./sidebar
@@ -41,7 +42,11 @@ fn draw(current: App) -> Frame {
   var frame = paint.blank(paint.columns, paint.rows)
   draw_header(edit frame, current.state)
   match current.book {
-    some(open) => round_view.draw(edit frame, current.state, open.cursor)
+    some(open) => match open.page {
+      :round => round_view.draw(edit frame, current.state, open.cursor)
+      :households => pages_view.draw_households(edit frame, current.state)
+      :promises => pages_view.draw_promises(edit frame, current.state, open.cursor)
+    }
     none => draw_outdoors(edit frame, current)
   }
 
@@ -65,7 +70,9 @@ fn draw_outdoors(edit frame: Frame, current: App) {
 }
 
 fn keys_for(current: App) -> List<(Str, Str)> {
-  if current.book is not none {
+  if current.book?.page == :households { return [("Tab", "promises"), ("Esc", "close")] }
+  if current.book?.page == :promises { return [("↑↓ PgUp PgDn", "scroll"), ("Esc", "close")] }
+  if current.book?.page == :round {
     return [
       ("↑↓", "choose"),
       ("←→", "move"),

@@ -108,3 +108,29 @@ test "the round's page gives each arrival, the days to spare and the length of a
 test "the notebook can be opened in the middle of a visit" {
   expect screen_after("e2\x1b[C\t\x1b").contains("back by Tue 30 Mar 1830")
 }
+
+test "the households' page shows what he has learned, and no more" {
+  screen = screen_after("e2\r\t\t")
+  expect screen.contains(
+    "E Ellery  butcher  ♥♥♡♡♡  21-44?    8 Nov-24 Dec    10-22?   23 Mar?   29 Mar"
+  )
+  expect screen.contains("F Finch   butcher  not met") and not screen.contains("Abbot")
+}
+
+test "the promises' page gives each exact date, and what came of it" {
+  soon = "\x1b[5~\r"
+  keys = "e2\r" + "e1" + soon + "rre1" + soon + "f2" + "\x1b[6~".repeat(13) + "\r" + "r".repeat(30)
+  screen = screen_after(keys + "\t\t\t")
+  expect screen.contains("1   1 Mar  Ellery    Mon 29 Mar 1830    kept on 1 Mar")
+  expect screen.contains("2   1 Mar  Ellery    Wed 3 Mar 1830     came late on 4 Mar")
+  expect screen.contains("3   4 Mar  Ellery    Fri 5 Mar 1830     lost to Rook on ")
+  expect screen.contains("4   4 Mar  Finch     Fri 4 Mar 1831     still waiting")
+  expect screen.contains("1 kept, 2 broken, 1 open")
+}
+
+test "the oldest of many promises can be scrolled to" {
+  keys = "e1\r".repeat(30) + "\t\t\t"
+  first = "  1   1 Mar  Ellery    Mon 29 Mar 1830"
+  expect screen_after(keys).contains("↓ 13 more") and not screen_after(keys).contains(first)
+  expect screen_after(keys + "\x1b[6~".repeat(5)).contains(first)
+}

@@ -24,10 +24,10 @@ pub fn meter(percent: Int) -> Text {
 }
 
 // How long a lasting edge holds at this pace.
-pub fn lifetime(pace: Pace) -> Text {
+pub fn lifetime(pace: Pace, unit: Str = " days") -> Text {
   match pace {
-    :measured(daily) => "{best_edge / daily} days"
-    :hearsay(lightest, heaviest) => "{best_edge / heaviest}-{best_edge / lightest} days?"
+    :measured(daily) => "{best_edge / daily}{unit}"
+    :hearsay(lightest, heaviest) => "{best_edge / heaviest}-{best_edge / lightest}{unit}?"
   }
 }
 
@@ -38,6 +38,13 @@ pub fn blunt_date(forecast: Forecast?) -> Text {
 
 pub fn dates(rush: Rush) -> Text {
   "{calendar.short_date(rush.first)} to {calendar.short_date(rush.last)}"
+}
+
+pub fn record_of(state: Game) -> Text {
+  outcomes = state.promises().map(entry => entry.promise.outcome(state.today()))
+  kept = outcomes.count(outcome => outcome is :kept)
+  open = outcomes.count(outcome => outcome is :open)
+  "{kept} kept, {outcomes.size - kept - open} broken, {open} open"
 }
 
 pub fn greeting(home: Household, today: Day) -> Text {
