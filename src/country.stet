@@ -34,6 +34,9 @@ pub const village_door_count = 8
 pub const farm_count = 8
 const back_lane_count = 2
 
+// A back lane or a footpath has to save this many hours.
+const least_saving = 12
+
 const village_names: [Str; 8] = [
   "Ashby", "Thorne", "Wick", "Elmley", "Oxcott", "Marden", "Coombe", "Hatton",
 ]
@@ -166,7 +169,7 @@ fn best_link(network: Ways, doors: [Spot], from: Spot, way: Way) -> List<Spot>? 
   })
 
   (saving, to) = try savings.max_by(((hours, _)) => hours)
-  if saving < 4 { return none }
+  if saving < least_saving { return none }
 
   // Each step has to bring it nearer. Of such courses, it takes one that keeps off the other ways.
   ways.cheapest_course(
