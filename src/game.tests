@@ -1,3 +1,5 @@
+import ./players
+
 test "he starts on a green between two doors, with the rest to discover" (seed: u32) {
   game = Game.new(seed)
   expect game.household_at(game.at) is none
@@ -150,4 +152,104 @@ test "a household shows its footpath once, after two calls on time" {
 
   route = game.map.network.route(game.at, shortcut.end()) else panic("it's on his map")
   expect route.any(step => step.way is :footpath)
+}
+
+test "by following the lanes, he finds every household" (seed: u32) {
+  var game = Game.new(seed)
+  players.explore(edit game, 300)
+  expect game.circuit.stops.size == household_count and game.today() < 100
+}
+
+test "he's never later than his timetable, and is exactly on it until he learns a footpath" (
+  seed: u32,
+) {
+  var game = Game.new(seed)
+  players.explore(edit game, 100)
+  game.circuit.set_job(3, :quick)
+  for _ in 0..2 {
+    footpaths = game.shortcuts_known.size
+    for arrival in game.timetable() {
+      players.go_to(edit game, arrival.stop.id)
+      expect game.now <= arrival.hour
+      expect game.now == arrival.hour or game.shortcuts_known.size > footpaths
+      players.make_next_stop(edit game, 0)
+    }
+  }
+}
+
+test "a grinder who promises the day that his round gives never loses a customer" {
+  set_time_limit(120s)
+  game = players.plod(u32(each(1..4)), 0)
+  outcomes = game.promises().map(entry => entry.promise.outcome(game.today()))
+  expect outcomes.size > 80 and outcomes.all(outcome => outcome is :kept | :open)
+  expect game.rooks_purse == 0 and not game.shortcuts_known.is_empty()
+}
+
+// With few doors and short absences, random calls often fall on or near a promised day.
+type FewDoors = Int where 3 <= it <= 6
+type Days = Int where 0 <= it <= 40
+type Action = step(Direction) | rest(Days) | call(FewDoors, Job, Days)
+type Actions = List<Action> where it.size <= 40
+
+data ModelPromise { made: Day, due: Day, came_back: Day? = none }
+
+// The spec's own words: each night's work comes off the edge, and each promise is written down.
+// `edge` is none while the rival has the household.
+data ModelHousehold { edge: Int?, promises: List<ModelPromise> = [] }
+
+fn check_against_model(game: Game, edit model: List<ModelHousehold>, since: Day) {
+  for id, home in game.households {
+    edit plain = model[id]
+    work = home.blades.work
+    for day in since..game.today() {
+      plain.edge = plain.edge.map(edge => max(edge - Int(work.tasks[day]) * work.wear_per_task, 0))
+    }
+
+    written = home.promises.all
+    expect written.map(p => ModelPromise { made: p.made, due: p.due, came_back: p.came_back })
+      == plain.promises
+    for promise in written {
+      if promise.came_back is some(day) and day <= promise.due {
+        expect promise.outcome(game.today()) == :kept
+      }
+    }
+
+    if home.standing(game.today()) is :with_rival {
+      expect plain.promises.last() is some(latest) and game.today() > latest.due
+      plain.edge = none
+    } else {
+      expect Int(home.blades.edge_on(game.today())) == plain.edge
+    }
+  }
+}
+
+test "blades, promises and pay agree with a plain model" (seed: u8, actions: Actions) {
+  var game = Game.new(seed), earned = 0
+  for spot in ways.all_spots() { game.map.look_around(spot, game.land.network) }
+  var model = game.households.map(home => ModelHousehold { edge: home.blades.ground_to })
+
+  for action in actions {
+    since = game.today()
+    match action {
+      :step(direction) => _ = game.walk(direction)
+      :rest(days) => for _ in 0..days { game.rest_until_morning() }
+      :call(id, _, _) => players.go_to(edit game, id)
+    }
+
+    check_against_model(game, edit model, since)
+    :call(id, job, days) = action else continue
+    today = game.today()
+    if game.is_over() or not game.households[id].would_accept(job, today) { continue }
+
+    due = game.first_day_to_promise(job) + days
+    earned += game.households[id].quote(job, today).pay
+    game.serve(job, due)
+
+    edit plain = model[id]
+    plain.edge = if job is :lasting { 10_000 } else { plain.edge.map(edge => max(edge, 6_000)) }
+    if edit plain.promises.last() is some(latest) { latest.came_back = today }
+    plain.promises.push(ModelPromise { made: today, due })
+    check_against_model(game, edit model, today)
+    expect game.purse == earned
+  }
 }

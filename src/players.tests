@@ -1,0 +1,57 @@
+// Simple players, for tests that need a whole year. They use only what's on the grinder's map.
+import ./calendar { Day }
+import ./game { Game, HouseholdId }
+import ./ways { Step }
+
+pub fn follow(edit state: Game, steps: [Step]) {
+  for step in steps { _ = state.walk(step.direction) }
+}
+
+pub fn go_to(edit state: Game, id: HouseholdId) {
+  steps = state.route_to(id) else panic("he doesn't know the way")
+  follow(edit state, copy steps)
+}
+
+// Follows every lane to its end, nearest first, and does a lasting job for each household.
+pub fn explore(edit state: Game, absence: Day) {
+  loop {
+    course = ways.cheapest_course(
+      state.at,
+      spot => not state.map.has_seen(spot) or is_strangers_door(state, spot),
+      (at, direction) => u32((try state.map.network.step(at, direction)).way.hours),
+    ) else return
+
+    if course.size == 1 {
+      state.serve(:lasting, state.today() + absence)
+    } else {
+      steps = state.map.network.route(state.at, course[1]) else panic("it's one step away")
+      follow(edit state, copy steps)
+    }
+  }
+}
+
+fn is_strangers_door(state: Game, spot: ways.Spot) -> Bool {
+  state.household_at(spot) is some(id) and state.households[id].standing(state.today()) is :stranger
+}
+
+// Makes the round's next stop, and promises the day that's this long after the round is back.
+pub fn make_next_stop(edit state: Game, days_to_spare: Int) {
+  stop = copy state.circuit.stops[0]
+  go_to(edit state, stop.id)
+  if state.is_over() { return }
+
+  if state.households[stop.id].would_accept(stop.job, state.today()) {
+    back = state.day_of_return(stop) else panic("the round has other stops")
+    state.serve(stop.job, max(back + days_to_spare, state.first_day_to_promise(stop.job)))
+  } else {
+    state.circuit.start_at(1)
+  }
+}
+
+// Explores, and then walks the round in the order that he met it.
+pub fn plod(seed: u32, days_to_spare: Int) -> Game {
+  var state = Game.new(seed)
+  explore(edit state, 60)
+  while not state.is_over() { make_next_stop(edit state, days_to_spare) }
+  state
+}
