@@ -44,6 +44,10 @@ pub fn App.press(edit self, key: Key) {
 
   if key is :tab { return @turn_page() }
   if @book is not none { return @press_in_notebook(key) }
+  if @state.is_over() {
+    @has_quit = key is :char('q')
+    return
+  }
 
   match @visit {
     none => @press_on_road(key)

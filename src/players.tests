@@ -1,6 +1,7 @@
 // Simple players, for tests that need a whole year. They use only what's on the grinder's map.
 import ./calendar { Day }
 import ./game { Game, HouseholdId }
+import ./round { Round }
 import ./ways { Step }
 
 pub fn follow(edit state: Game, steps: [Step]) {
@@ -54,4 +55,45 @@ pub fn plod(seed: u32, days_to_spare: Int) -> Game {
   explore(edit state, 60)
   while not state.is_over() { make_next_stop(edit state, days_to_spare) }
   state
+}
+
+// Explores, puts the round in a good order, and does a quick job wherever his notes say that it
+// will last.
+pub fn plan(seed: u32) -> Game {
+  var state = Game.new(seed)
+  explore(edit state, 70)
+  while shorten_round(edit state) {}
+
+  while not state.is_over() {
+    id = state.circuit.stops[0].id
+    today = state.today()
+    back = today + lap_hours(state, state.circuit) / 10 + 5
+    will_last =
+      not (state.note_at_door(id).forecast(6_000, today) is some(found) and found.blunt_on <= back)
+    is_rivals = state.households[id].standing(today) is :with_rival
+    state.circuit.set_job(0, if will_last and not is_rivals { :quick } else { :lasting })
+    make_next_stop(edit state, 1)
+  }
+
+  state
+}
+
+fn lap_hours(state: Game, circuit: Round) -> Size {
+  circuit.lap_hours(state.map.network, state.land.doors)
+}
+
+// Reverses each stretch of the round that's quicker the other way. Returns whether any was.
+fn shorten_round(edit state: Game) -> Bool {
+  before = lap_hours(state, state.circuit)
+  var best = before
+  for first in 0..state.circuit.stops.size {
+    for last in first + 1..state.circuit.stops.size {
+      var trial = copy state.circuit
+      for i in 0..(last - first + 1) / 2 { trial.swap(first + i, last - i) }
+      hours = lap_hours(state, trial)
+      if hours < best { (best, state.circuit) = (hours, trial) }
+    }
+  }
+
+  best < before
 }

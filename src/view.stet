@@ -11,6 +11,8 @@ import ./pages_view
 import ./paint
 import ./round_view
 import ./sidebar
+import ./story_view
+import ./verdict
 
 const step_time = 70ms
 
@@ -47,6 +49,7 @@ fn draw(current: App) -> Frame {
       :households => pages_view.draw_households(edit frame, current.state)
       :promises => pages_view.draw_promises(edit frame, current.state, open.cursor)
     }
+    none if current.state.is_over() => story_view.draw_ending(edit frame, current.state)
     none => draw_outdoors(edit frame, current)
   }
 
@@ -84,6 +87,7 @@ fn keys_for(current: App) -> List<(Str, Str)> {
     ]
   }
 
+  if current.state.is_over() { return [("Tab", "notebook"), ("q", "quit")] }
   match current.visit {
     none => [
       ("←↑↓→", "walk"),
@@ -112,14 +116,16 @@ fn keys_for(current: App) -> List<(Str, Str)> {
 
 fn draw_header(edit frame: Frame, state: Game) {
   today = state.today()
-  weather = if state.rain.get(today) is some(true) { ", raining" } else { "" }
+  weather = if state.rain.get(today) is some(true) { ", rain" } else { "" }
   frame.put(0, 0, " ".repeat(paint.columns), paint.bar)
   frame.put(1, 0, "{calendar.full_date(today)}, {calendar.time_of_day(state.now)}{weather}", Style {
     ..paint.bar,
     bold: true,
   })
 
-  paint.right(edit frame, paint.columns - 1, 0, "Purse {household.money(state.purse)}", paint.bar)
+  progress = "Regulars {verdict.regulars(state)} of {verdict.regulars_needed}   "
+    + "Purse {household.money(state.purse)} of {household.money(verdict.lease)}"
+  paint.right(edit frame, paint.columns - 1, 0, progress, paint.bar)
 }
 
 const news_top = 20

@@ -134,3 +134,11 @@ test "the oldest of many promises can be scrolled to" {
   expect screen_after(keys).contains("↓ 13 more") and not screen_after(keys).contains(first)
   expect screen_after(keys + "\x1b[6~".repeat(5)).contains(first)
 }
+
+test "the year ends with a verdict, and the notebook can still be read" {
+  year = "e2\r" + "r".repeat(365)
+  expect not screen_after("r".repeat(364)).contains("Rook's country")
+  expect screen_after(year + "e").contains("Rook's country")
+  expect screen_after(year).contains("0 kept, 1 broken, 0 open")
+  expect screen_after(year + "\t\t\t").contains("Mon 29 Mar 1830    lost to Rook")
+}
