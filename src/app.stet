@@ -18,12 +18,16 @@ pub data Visit { id: HouseholdId, job: Job, due: Day? = none }
 // Where the calendar's cursor starts if the round is no guide, in days from today.
 const usual_absence = 28
 
+// A screen that covers the game until the next key.
+pub type Notice = welcome | help | quit_question
+
 pub type App {
   pub readonly state: Game,
   pub readonly walk: Walk? = none,
   pub readonly visit: Visit? = none,
   // He can open it on the road, or in the middle of a visit.
   pub readonly book: Notebook? = none,
+  pub readonly notice: Notice? = :welcome,
   // Why the last key did nothing.
   pub readonly hint: Text = "",
   pub readonly has_quit: Bool = false,
@@ -42,12 +46,28 @@ pub fn App.press(edit self, key: Key) {
 
   while @walk is not none { @take_step() }
 
-  if key is :tab { return @turn_page() }
-  if @book is not none { return @press_in_notebook(key) }
-  if @state.is_over() {
-    @has_quit = key is :char('q')
-    return
+  if @notice is some(shown) { return @dismiss(shown, key) }
+  match key {
+    :tab => @turn_page()
+    :char('?') => @notice = :help
+    :char('q') => if @state.is_over() { @has_quit = true } else { @notice = :quit_question }
+    else => @press_in_game(key)
   }
+}
+
+fn App.dismiss(edit self, shown: Notice, key: Key) {
+  @has_quit = match shown {
+    :quit_question => key is :char('y')
+    :welcome => key is :char('q')
+    :help => false
+  }
+
+  @notice = if shown is :welcome and key is :char('?') { :help } else { none }
+}
+
+fn App.press_in_game(edit self, key: Key) {
+  if @book is not none { return @press_in_notebook(key) }
+  if @state.is_over() { return }
 
   match @visit {
     none => @press_on_road(key)
@@ -82,7 +102,6 @@ fn App.press_on_road(edit self, key: Key) {
     :char(' ') => @walk_to_next_stop()
     :char('s') => @skip_stop()
     :char('r') => @state.rest_until_morning()
-    :char('q') => @has_quit = true
     :char(letter) => if game.household_with(letter) is some(id) { @walk_to(id) }
     else => {}
   }

@@ -8,6 +8,7 @@ import terminal
 import extra/term_ui as ui
 import ./app { App }
 import ./view
+import ./words
 
 // Walk a countryside as a knife grinder for one year.
 data Options {
@@ -39,6 +40,9 @@ fn main() -> u8 {
   ending = run_on_screen(edit app) catch e {
     return io.report(1, "grinders-round: can't use the terminal: {e}")
   }
+
+  // The screen is gone by now, so this is all that's left of the year.
+  if app.state.now > 0 { Console.print(words.summary(app.state)) }
 
   match ending {
     :quit => 0

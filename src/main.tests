@@ -13,10 +13,10 @@ with Env = FakeEnv.new(),
 test "q quits, and the terminal is put back" {
   // If the q were lost, the program would rightly keep running.
   run_as_written()
-  Stdin.after(1s, "r")
-  Stdin.after(2s, "q")
+  Stdin.after(1s, "\rr")
+  Stdin.after(2s, "qy")
   expect main() == 0 and Terminal.mode is :normal
-  expect Stdout.out.contains("1830")
+  expect Stdout.out.contains("Tue 2 Mar 1830: earned 0d.")
 }
 
 test "Ctrl-C isn't a success" {
@@ -35,4 +35,20 @@ test "the terminal is put back after SIGTERM" {
 test "it says so if there's no terminal" {
   Terminal.attached = false
   expect main() == 1 and Log.lines.any(line => line.contains("can't use the terminal"))
+}
+
+test "a seed chooses the countryside" {
+  run_as_written()
+  Env.arguments = ["--seed", "1"]
+  Stdin.after(1s, "\re2\rqy")
+  expect main() == 0
+  expect Stdout.out.contains(
+    "Countryside 1, Mon 1 Mar 1830: earned 1s 5d. Promises: 0 kept, 0 broken, 1 open."
+  )
+}
+
+test "a seed that isn't a whole number in range is refused" {
+  run_as_written()
+  Env.arguments = ["--seed", each("-1", "4294967296", "ten")]
+  expect main() == 2
 }

@@ -46,10 +46,11 @@ pub fn for_edge(percent: Int) -> Style {
   if percent > 40 { good } else if percent > 15 { warning } else { bad }
 }
 
-// Lists keys and what they do, along the last row.
-pub fn key_help(edit frame: Frame, keys: [(Str, Str)]) {
+// Lists keys and what they do, along the last row. They're written as in "r: rest, q: quit".
+pub fn key_help(edit frame: Frame, keys: Str) {
   var runs = List<Run>()
-  for (key, action) in keys {
+  for entry in keys.split_text(", ") {
+    (key, some(action)) = entry.cut_text(": ") else panic("each key has an action")
     runs.push(Run { text: " {key} ", style: Style { ..bar, bold: true } })
     runs.push(Run { text: "{action} ", style: Style { ..bar, color: :numbered(187) } })
   }

@@ -22,6 +22,51 @@ fn draw_wheel(edit frame: Frame, top: Int) {
   for row, line in wheel { frame.put(28, top + row, line, paint.warning) }
 }
 
+pub fn draw_welcome(edit frame: Frame) {
+  draw_wheel(edit frame, 2)
+  paint.centered(edit frame, 10, "T H E   G R I N D E R ' S   R O U N D", paint.heading)
+  story = "You come into the county with a pedal wheel and an empty notebook. Follow the lanes, "
+    + "knock at doors, and tell each household when you'll be back. They'll wait through that "
+    + "day. After it, they'll send for Silas Rook.\n\n"
+    + "A cutler's shop comes up for lease a year from today. You'll need "
+    + "{household.money(verdict.lease)}, and {verdict.regulars_needed} regulars with "
+    + "{"♥".repeat(verdict.regulars_goodwill)} or more."
+  paint.paragraph(edit frame, margin, 12, story, paint.plain)
+}
+
+const help: [(Str, Str); 17] = [
+  ("Walking", "An arrow follows a way to its next door or fork, and a letter"),
+  ("", "walks to that door. Esc stops, and Enter knocks where you stand."),
+  ("The map", "@ is you, R is Rook, and ? is a way that you haven't tried. Roads ━"),
+  ("", "and footpaths ┄ take 2 hours a step, lanes ─ 3, and a day has 10."),
+  ("Blades", "They dull as their owners work. Call twice to learn how fast."),
+  ("", "Each trade has a rush, when it works harder and pays half again."),
+  ("Jobs", "A quick job brings an edge to 60%, and a lasting one to 100%."),
+  ("", "You're paid for the edge that you put back, and more for each ♥."),
+  ("Promises", "Do a job on the promised day, or up to 3 days before, for a tip"),
+  ("", "and a ♥. Sooner keeps your word, but earns neither. Late costs ♥♥."),
+  ("", "Leaving them blunt costs ♥, or ♥♥ in their rush."),
+  ("Rook", "He's sent for the morning after a promise runs out, but he has to"),
+  ("", "walk. When his edge is down to 30%, a lasting job wins them back."),
+  ("Your round", "New customers join it as you meet them, and Space walks to the"),
+  ("", "next. Tab opens the notebook, where you can put it in better"),
+  ("", "order. A ! beside a promise means that the round would miss it."),
+  ("Footpaths", "Some households know one, and will show you at ♥♥♥♥."),
+]
+
+pub fn draw_help(edit frame: Frame) {
+  for row, (topic, line) in help {
+    frame.put(1, 3 + row, topic, paint.heading)
+    frame.put(12, 3 + row, line, paint.plain)
+  }
+}
+
+pub fn draw_quit_question(edit frame: Frame) {
+  draw_wheel(edit frame, 2)
+  paint.centered(edit frame, 10, "Give up the round?", paint.heading)
+  paint.centered(edit frame, 12, "The year so far isn't saved.", paint.plain)
+}
+
 pub fn draw_ending(edit frame: Frame, state: Game) {
   outcome = verdict.of(state)
   draw_wheel(edit frame, 2)

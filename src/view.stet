@@ -43,6 +43,22 @@ pub fn show(edit current: App) {
 fn draw(current: App) -> Frame {
   var frame = paint.blank(paint.columns, paint.rows)
   draw_header(edit frame, current.state)
+  match current.notice {
+    some(:welcome) => story_view.draw_welcome(edit frame)
+    some(:help) => story_view.draw_help(edit frame)
+    some(:quit_question) => story_view.draw_quit_question(edit frame)
+    none => draw_game(edit frame, current)
+  }
+
+  if not current.hint.is_empty() {
+    frame.put(1, hint_row, paint.padded(current.hint, paint.columns), paint.warning)
+  }
+
+  paint.key_help(edit frame, keys_for(current))
+  frame
+}
+
+fn draw_game(edit frame: Frame, current: App) {
   match current.book {
     some(open) => match open.page {
       :round => round_view.draw(edit frame, current.state, open.cursor)
@@ -52,13 +68,6 @@ fn draw(current: App) -> Frame {
     none if current.state.is_over() => story_view.draw_ending(edit frame, current.state)
     none => draw_outdoors(edit frame, current)
   }
-
-  if not current.hint.is_empty() {
-    frame.put(1, hint_row, paint.padded(current.hint, paint.columns), paint.warning)
-  }
-
-  paint.key_help(edit frame, keys_for(current))
-  frame
 }
 
 fn draw_outdoors(edit frame: Frame, current: App) {
@@ -72,45 +81,20 @@ fn draw_outdoors(edit frame: Frame, current: App) {
   draw_news(edit frame, current)
 }
 
-fn keys_for(current: App) -> List<(Str, Str)> {
-  if current.book?.page == :households { return [("Tab", "promises"), ("Esc", "close")] }
-  if current.book?.page == :promises { return [("↑↓ PgUp PgDn", "scroll"), ("Esc", "close")] }
-  if current.book?.page == :round {
-    return [
-      ("↑↓", "choose"),
-      ("←→", "move"),
-      ("1 2", "job"),
-      ("x", "drop"),
-      ("Enter", "go next"),
-      ("Tab", "page"),
-      ("Esc", "close"),
-    ]
-  }
-
-  if current.state.is_over() { return [("Tab", "notebook"), ("q", "quit")] }
-  match current.visit {
-    none => [
-      ("←↑↓→", "walk"),
-      ("Space", "next stop"),
-      ("s", "skip"),
-      ("a-p", "door"),
-      ("r", "rest"),
-      ("Tab", "notebook"),
-      ("q", "quit"),
-    ]
-    some(visit) if visit.due is none => [
-      ("↑↓", "choose"),
-      ("Enter", "do the job"),
-      ("Tab", "notebook"),
-      ("Esc", "leave"),
-    ]
-    some(_) => [
-      ("←→", "day"),
-      ("↑↓", "week"),
-      ("Enter", "promise"),
-      ("Tab", "notebook"),
-      ("Esc", "back"),
-    ]
+fn keys_for(current: App) -> Str {
+  match (current.notice, current.book?.page, current.visit) {
+    (some(:welcome), _, _) => "Enter: set out, ?: how to play, q: quit"
+    (some(:help), _, _) => "Enter: back"
+    (some(:quit_question), _, _) => "y: quit, n: carry on"
+    (_, some(:round), _) =>
+      "↑↓: choose, ←→: move, 1 2: job, x: drop, Enter: go next, Tab: page, Esc: close"
+    (_, some(:households), _) => "Tab: promises, Esc: close"
+    (_, some(:promises), _) => "↑↓ PgUp PgDn: scroll, Esc: close"
+    _ if current.state.is_over() => "Tab: notebook, q: quit"
+    (_, _, some(visit)) if visit.due is none =>
+      "↑↓: choose, Enter: do the job, Tab: notebook, Esc: leave, ?: help"
+    (_, _, some(_)) => "←→: day, ↑↓: week, Enter: promise, Tab: notebook, Esc: back, ?: help"
+    else => "←↑↓→ a-p: walk, Space: next stop, s: skip, r: rest, Tab: notebook, ?: help, q: quit"
   }
 }
 

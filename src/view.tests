@@ -2,10 +2,11 @@ fn screen_of(edit current: App, edit session: ui.Session) -> Text {
   session.render((edit provider) => with ui.View = edit provider { show(edit current) }).text()
 }
 
-// Returns the text on the screen after these keys are typed in countryside 1, and any walk is over.
+// Returns the text on the screen after these keys are typed in countryside 1, after its
+// welcome, and any walk is over.
 fn screen_after(keys: Str) -> Text {
   var current = App.new(1), session = ui.Session.new((80, 24))
-  session.send_keys(keys, uses_alt: false)
+  session.send_keys("\r" + keys, uses_alt: false)
   _ = screen_of(edit current, edit session)
   while current.walk is not none { current.take_step() }
   screen_of(edit current, edit session)
@@ -18,7 +19,7 @@ test "resting brings the next morning" {
 
 test "a walk goes on by itself" {
   var current = App.new(1), session = ui.Session.new((80, 24))
-  session.send_keys("\x1b[C")
+  session.send_keys("\r\x1b[C")
   expect screen_of(edit current, edit session).contains("8 am")
   session.advance(step_time)
   expect screen_of(edit current, edit session).contains("10 am")
@@ -141,4 +142,36 @@ test "the year ends with a verdict, and the notebook can still be read" {
   expect screen_after(year + "e").contains("Rook's country")
   expect screen_after(year).contains("0 kept, 1 broken, 0 open")
   expect screen_after(year + "\t\t\t").contains("Mon 29 Mar 1830    lost to Rook")
+}
+
+test "help and the question about quitting go back to where he was" {
+  expect screen_after("e2?").contains("Late costs")
+    and screen_after("e2q").contains("Give up the round?")
+  expect screen_after("e2" + each("?\r", "qn", "q\r")) == screen_after("e2")
+}
+
+type Keys = List<u8> where it.size <= 80
+
+test "no keys make the screen fail, or end the game unasked" (seed: u8, choices: Keys) {
+  var current = App.new(seed)
+  keys: List<tui.Key> = [
+    :enter,
+    :enter,
+    :enter,
+    :escape,
+    :tab,
+    :up,
+    :down,
+    :left,
+    :right,
+    :page_up,
+    :page_down,
+    :delete,
+  ]
+  all_keys = keys + " srx12?qabcdefghé".char_list().map(char => tui.Key.char(char))
+  current.press(:enter)
+  for choice in choices {
+    current.press(all_keys[choice % all_keys.size])
+    expect draw(current).text().contains("Purse") and not current.has_quit
+  }
 }

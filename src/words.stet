@@ -47,6 +47,11 @@ pub fn record_of(state: Game) -> Text {
   "{kept} kept, {outcomes.size - kept - open} broken, {open} open"
 }
 
+pub fn summary(state: Game) -> Text {
+  "Countryside {state.seed}, {calendar.full_date(state.today())}: earned {household.money(state.purse)}. "
+    + "Promises: {record_of(state)}."
+}
+
 pub fn greeting(home: Household, today: Day) -> Text {
   tools = home.trade.tools
   rush = home.trade.rush
