@@ -45,7 +45,7 @@ const farm_trades: [Trade; country.farm_count] = [
   :woodman,
 ]
 
-pub const goodwill_for_a_shortcut = 4
+pub const goodwill_for_a_shortcut = 3
 
 pub type Game {
   pub readonly seed: u32,

@@ -133,18 +133,16 @@ test "he learns nothing of a household while he's away from its door" {
   expect game.note_at_door(ellery).seen_on == 30 and game.note_at_door(ellery).edge_seen == 0
 }
 
-test "a household shows its footpath once, after two calls on time" {
+test "a household shows its footpath once, after a call on time" {
   var game = Game.new(1)
   shortcut = game.land.shortcuts[0]
 
   // This is a reaper's door, whose scythes lose only 16% in the first month.
   game.at = shortcut.start()
   game.serve(:lasting, 30)
-  game.rest_until(30)
-  game.serve(:lasting, 70)
   expect game.shortcuts_known.is_empty()
 
-  for due in [70, 110] {
+  for due in [30, 70] {
     game.rest_until(due)
     game.serve(:lasting, due + 40)
     expect game.shortcuts_known == [shortcut]

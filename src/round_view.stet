@@ -17,8 +17,8 @@ pub fn draw(edit frame: Frame, state: Game, cursor: Size) {
   frame.put_frame(0, 1, map_view.draw(state, highlighted))
   frame.put_frame(sidebar.left, 1, draw_stops(state, timetable, cursor))
 
-  help = "Type a door's letter to add it below the chosen stop. A door can be on the round twice. "
-    + "“Spare” is how many days you'd arrive before your promise runs out."
+  help = "Type a door's letter to add it below the chosen stop. It can be on the round twice. "
+    + "“Spare” is how many days you'd be ahead of your promise."
   paint.paragraph(edit frame, 1, 20, help, paint.faint)
 }
 

@@ -19,6 +19,10 @@ pub fn draw(state: Game) -> Frame {
     (note, style) = status(state, id)
     frame.put(0, row + 1, "{map_view.letter(id)}", map_view.door_style(state, id))
     frame.put(2, row + 1, "{state.households[id].name.pad_end(9)}{note}", style)
+    if state.households[id].trade.rush.has(state.today()) {
+      frame.put(9, row + 1, "▲", paint.warning)
+    }
+
     if is_at_risk(state, timetable, id) { frame.put(width - 1, row + 1, "!", paint.bad) }
   }
 

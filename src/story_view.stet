@@ -27,7 +27,8 @@ pub fn draw_welcome(edit frame: Frame) {
   paint.centered(edit frame, 10, "T H E   G R I N D E R ' S   R O U N D", paint.heading)
   story = "You come into the county with a pedal wheel and an empty notebook. Follow the lanes, "
     + "knock at doors, and tell each household when you'll be back. They'll wait through that "
-    + "day. After it, they'll send for Silas Rook.\n\n"
+    + "day. After it, they'll send for Silas Rook. The whole county takes seven weeks to "
+    + "walk at first, so don't promise more than your legs can do.\n\n"
     + "A cutler's shop comes up for lease a year from today. You'll need "
     + "{household.money(verdict.lease)}, and {verdict.regulars_needed} regulars with "
     + "{"♥".repeat(verdict.regulars_goodwill)} or more."
@@ -40,7 +41,7 @@ const help: [(Str, Str); 17] = [
   ("The map", "@ is you, R is Rook, and ? is a way that you haven't tried. Roads ━"),
   ("", "and footpaths ┄ take 2 hours a step, lanes ─ 3, and a day has 10."),
   ("Blades", "They dull as their owners work. Call twice to learn how fast."),
-  ("", "Each trade has a rush, when it works harder and pays half again."),
+  ("", "Each trade has a rush ▲, when it works harder and pays half again."),
   ("Jobs", "A quick job brings an edge to 60%, and a lasting one to 100%."),
   ("", "You're paid for the edge that you put back, and more for each ♥."),
   ("Promises", "Do a job on the promised day, or up to 3 days before, for a tip"),
@@ -51,7 +52,7 @@ const help: [(Str, Str); 17] = [
   ("Your round", "New customers join it as you meet them, and Space walks to the"),
   ("", "next. Tab opens the notebook, where you can put it in better"),
   ("", "order. A ! beside a promise means that the round would miss it."),
-  ("Footpaths", "Some households know one, and will show you at ♥♥♥♥."),
+  ("Footpaths", "Some households know one, and will show you at ♥♥♥."),
 ]
 
 pub fn draw_help(edit frame: Frame) {

@@ -78,6 +78,7 @@ fn draw_outdoors(edit frame: Frame, current: App) {
 
   frame.put_frame(0, 1, scene)
   frame.put_frame(sidebar.left, 1, sidebar.draw(current.state))
+  for row in 1..news_top { frame.put(sidebar.left - 1, row, "│", paint.past) }
   draw_news(edit frame, current)
 }
 

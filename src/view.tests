@@ -175,3 +175,8 @@ test "no keys make the screen fail, or end the game unasked" (seed: u8, choices:
     expect draw(current).text().contains("Purse") and not current.has_quit
   }
 }
+
+test "the sidebar marks the households that are in their rush" {
+  expect not screen_after("r".repeat(251)).contains("▲")
+  expect screen_after("r".repeat(252)).contains("E Ellery ▲ a butcher")
+}
