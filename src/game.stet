@@ -65,6 +65,32 @@ pub type Game {
   pub readonly rooks_purse: Pence = 0,
   pub readonly heard: List<News> = [],
 }
+  claim every method { keeps_the_record(old @households, @households) }
+
+// No promise is lost or altered, and nothing changes what work a household does on any day.
+spec fn keeps_the_record(before: [Household], after: [Household]) -> Bool {
+  before.size == after.size and every id in 0..before.size {
+    promises.keeps_every_promise(before[id].promises.all, after[id].promises.all)
+      and after[id].blades.work == before[id].blades.work
+  }
+}
+
+// Whether a household has had no promise, or has one that's still good on this day.
+spec fn is_not_let_down(home: Household, day: Int) -> Bool {
+  if home.promises.all.last() is some(latest) {
+    day <= latest.due and latest.lost_to_rival is none
+  } else {
+    true
+  }
+}
+
+// Until a promise runs out, nothing at all happens to its household, wherever either grinder goes.
+// So it's still waiting, and its blades have been dulled only by its own work.
+spec fn leaves_alone(before: [Household], after: [Household], day: Int) -> Bool {
+  before.size == after.size and every id in 0..before.size {
+    if is_not_let_down(before[id], day) { identical(after[id], before[id]) }
+  }
+}
 
 pub fn Game.new(seed: u32) -> Game {
   var rng = random.new(seed)
@@ -111,11 +137,22 @@ pub fn Game.known_households(self) -> List<HouseholdId> {
 
 pub data Entry { id: HouseholdId, promise: Promise }
 
+spec fn lists_all(entries: [Entry], id: Int, all: [Promise]) -> Bool {
+  every promise in all {
+    any entry in entries { entry.id == id and entry.promise == promise }
+  }
+}
+
 // Every promise that he has made, in the order of the days on which he made them.
 pub fn Game.promises(self) -> List<Entry> {
+  claim result.size == @households.sum(home => home.promises.all.size)
+  claim every id, home in @households { lists_all(result, id, home.promises.all) }
+
   var entries = List<Entry>()
   for id, home in @households {
-    for promise in home.promises.all { entries.push(Entry { id, promise }) }
+    invariant every done in 0..id { lists_all(entries, done, @households[done].promises.all) }
+
+    entries.append(home.promises.all.map(promise => Entry { id, promise }))
   }
 
   entries.sorted_by(entry => entry.promise.made)
@@ -136,6 +173,8 @@ pub fn Game.way_onward(self, last_step: Direction) -> Direction? {
 // Takes one step. Returns false if there's no way that he knows in that direction, or the year is
 // over.
 pub fn Game.walk(edit self, direction: Direction) -> Bool {
+  claim leaves_alone(old @households, @households, @today())
+
   if @is_over() { return false }
   step = @map.network.step(@at, direction) else return false
   @at = step.to
@@ -165,9 +204,42 @@ pub fn Game.first_day_to_promise(self, job: Job) -> Day { calendar.day_at(@now +
 
 pub fn Game.last_day_to_promise(self) -> Day { @today() + calendar.days_in_year }
 
+// The new promise is written down as it was given, and one that was still good is kept.
+spec fn was_served(before: Household, after: Household, today: Day, due: Day) -> Bool {
+  count = before.promises.all.size
+  after.promises.all.size == count + 1
+    and after.promises.all[count] == Promise { made: today, due }
+    and if count > 0 and is_not_let_down(before, today) {
+      every later: Day { after.promises.all[count - 1].outcome(later) is :kept }
+    } else {
+      true
+    }
+}
+
 // Does a job at this door, and promises to be back by `due`. The promise that brought him is met as
 // he starts, so a job that runs overnight can't make him late.
 pub fn Game.serve(edit self, job: Job, due: Day) {
+  spec start = old self
+  claim if fails { identical(self, start) }
+  claim succeeds
+    == (not start.is_over()
+      and start.household_at(start.at) is some(id)
+      and start.households[id].would_accept(job, start.today())
+      and start.first_day_to_promise(job) <= due <= start.last_day_to_promise())
+
+  claim if succeeds and start.household_at(start.at) is some(id) {
+    was_served(start.households[id], @households[id], start.today(), due)
+      and @purse == start.purse + start.households[id].quote(job, start.today()).pay
+      and @households[id].blades.edge_on(start.today())
+        == start.households[id].quote(job, start.today()).edge
+  }
+
+  claim every id, home in start.households {
+    if start.household_at(start.at) != some(id) and is_not_let_down(home, @today()) {
+      identical(@households[id], home)
+    }
+  }
+
   if @is_over() { fail Refusal.year_is_over }
   id = @household_at(@at) else fail Refusal.no_door
   today = @today()
@@ -197,11 +269,22 @@ fn Game.learn_shortcut(edit self, id: HouseholdId) {
   @shortcuts_known.push(shortcut)
 }
 
-pub fn Game.rest_until_morning(edit self) { @pass_hours(calendar.morning_of(@today() + 1) - @now) }
+pub fn Game.rest_until_morning(edit self) {
+  claim leaves_alone(old @households, @households, @today())
+
+  @pass_hours(calendar.morning_of(@today() + 1) - @now)
+}
 
 // The clock stops at the end of the year, even in the middle of a step or a job.
 fn Game.pass_hours(edit self, hours: Size) {
-  for _ in 0..hours {
+  claim leaves_alone(old @households, @households, @today())
+  claim old @now <= @now <= old @now + hours
+
+  for hour in 0..hours {
+    invariant old @now <= @now <= old @now + hour
+    invariant keeps_the_record(old @households, @households)
+    invariant leaves_alone(old @households, @households, @today())
+
     if @is_over() { break }
     @move_rival()
     @now += 1
@@ -225,6 +308,8 @@ pub fn Game.note_at_door(self, id: HouseholdId) -> read Note {
 }
 
 fn Game.move_rival(edit self) {
+  claim leaves_alone(old @households, @households, @today())
+
   id = @rook.act(@now, @land, @households) else return
   today = @today()
   was_his = @households[id].standing(today) is :with_rival

@@ -25,6 +25,10 @@ pub type Household {
   pub readonly promises: Promises,
   pub readonly goodwill: Goodwill = 2,
 }
+  claim every method {
+    promises.keeps_every_promise((old @promises).all, @promises.all)
+      and @blades.work == (old @blades).work
+  }
 
 pub fn Household.new(name: Str, trade: Trade, take blades: Blades) -> Household {
   Household { name, trade, blades, promises: Promises.new() }
@@ -106,6 +110,11 @@ pub fn Household.serve(edit self, job: Job, today: Day, due: Day) -> Pence {
   claim @blades.edge_on(today) == (old self).quote(job, today).edge
   claim @blades.edge_on(today) >= (old @blades).edge_on(today)
   claim @promises.all.last() == some(Promise { made: today, due })
+  claim if (old self).standing(today) is :waiting(_) {
+    every later: Day {
+      @promises.all[@promises.all.size - 2].outcome(later) is :kept
+    }
+  }
 
   quote = @quote(job, today)
   @goodwill = quote.goodwill
