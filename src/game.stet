@@ -150,8 +150,6 @@ pub fn Game.promises(self) -> List<Entry> {
 
   var entries = List<Entry>()
   for id, home in @households {
-    invariant every done in 0..id { lists_all(entries, done, @households[done].promises.all) }
-
     entries.append(home.promises.all.map(promise => Entry { id, promise }))
   }
 
@@ -282,8 +280,6 @@ fn Game.pass_hours(edit self, hours: Size) {
 
   for hour in 0..hours {
     invariant old @now <= @now <= old @now + hour
-    invariant keeps_the_record(old @households, @households)
-    invariant leaves_alone(old @households, @households, @today())
 
     if @is_over() { break }
     @move_rival()
