@@ -12,4 +12,23 @@
 3. My notebook keeps every promise with its exact date. None is changed or dropped.
 4. If I come back and do a job by the promised day, the promise is marked as kept.
 5. My work never leaves blades duller, and I'm paid what I was quoted at the door.
-6. Every household can be reached, and my notebook's arrival dates are true if I follow my round.
+6. Every household can be reached, and following my round never brings me later than my notebook said.
+
+## Other rules
+- The year is 1 March 1830 to 28 February 1831. A day has 10 hours, and a step or a job can run overnight.
+- A step takes 2 hours on a road or a footpath, and 3 on a lane. The wheel can't leave the ways.
+- The seed decides the map, who follows which trade, how heavy each household's hand is, and the rain.
+- Nobody works on Sundays, and reapers, shepherds and woodmen don't work in the rain. The grinder always can.
+- A quick job takes 2 hours and brings an edge up to 60%. A lasting one takes 7, and brings it to 100%.
+- Every job ends in a promise, for a day after the job ends and up to a year ahead. It means "by that day", so any earlier job keeps it, and the new promise takes its place. Knocking without doing a job doesn't.
+- Pay is for the edge that's put back. It's 70% of the trade's price plus 15% for each heart, half as much again in the trade's rush, and a quarter more for being on time.
+- On time means the promised day or the 3 before it. That earns a heart, if the blades are at least a tenth worn and haven't been used blunt.
+- Households start with 2 hearts of 5. Coming late costs 2. A day's work with blunt blades costs 1, or 2 if it fell in the rush.
+- A regular has 3 hearts or more, and a promise that hasn't run out. A household that knows a footpath shows it at 3 hearts.
+- The rival ignores households that have had no promise. He's an hour slower on each step, uses no footpaths, does only quick jobs, and goes back to his customers only when they're blunt.
+- The rival's customer is won back, with 1 heart, by a lasting job once its edge is down to 30%. The broken promise stays in the notebook.
+- The notebook learns only at a household's door, even in passing. Until it has 7 days of a season there, it goes by hearsay, marks the figure with a ?, and assumes the worst.
+- New customers join the end of the round, and serving its next stop moves it on. A call out of turn doesn't change it.
+- For an old customer, the calendar starts on the day after the round would be back. Otherwise it starts 28 days ahead.
+- A key that's pressed during a walk finishes the walk first, except Escape, which stops it.
+- Quitting prints the countryside's number and the year's record so far. Ctrl-C quits without asking.
