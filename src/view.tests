@@ -180,3 +180,24 @@ test "the sidebar marks the households that are in their rush" {
   expect not screen_after("r".repeat(251)).contains("▲")
   expect screen_after("r".repeat(252)).contains("E Ellery ▲ a butcher")
 }
+
+// The round is Ellery (quick), who is promised this day of March, and then Finch (lasting), who is
+// promised the 23rd. These keys end at Finch's door, at 1 pm on the 2nd.
+fn promising_ellery(date: Int) -> Text {
+  "e1\x1b[5~" + "\x1b[C".repeat(date - 2) + "\r" + "f2\x1b[A\x1b[C\r"
+}
+
+// Walks back to Ellery's door, and rests there until this day of March. The glance at the help lets
+// the walk finish, since Escape would stop it.
+fn waiting_until(date: Int) -> Text { "e?\r\x1b" + "r".repeat(date - 2) }
+
+test "the timetable allows for the lasting job that Rook's customer insists on" {
+  keys = promising_ellery(2) + waiting_until(23)
+  expect screen_after(keys + " \r\r ").contains("Wed 24 Mar 1830, 9 am")
+    and screen_after(keys + " \r\r ").contains("Finch the butcher")
+
+  page = screen_after(keys + "\t")
+  expect page.contains("E Ellery  Q  23 Mar  Rook") and page.contains("Once around: 2 days")
+  expect page.contains("F Finch   L  24 Mar    -1")
+  expect screen_after(keys).contains("F Finch    23 Mar  today!")
+}
