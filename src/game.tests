@@ -170,7 +170,7 @@ test "he's never later than his timetable, and is exactly on it until he learns 
       players.go_to(edit game, arrival.stop.id)
       expect game.now <= arrival.hour
       expect game.now == arrival.hour or game.shortcuts_known.size > footpaths
-      players.make_next_stop(edit game, 0)
+      _ = players.make_next_stop(edit game, 0)
     }
   }
 }
@@ -250,4 +250,68 @@ test "blades, promises and pay agree with a plain model" (seed: u8, actions: Act
     check_against_model(game, edit model, today)
     expect game.purse == earned
   }
+}
+
+// Follows the round for this many stops, and reads the notebook again before each. He has to be in
+// time for every hour that its page has given, and every day that the calendar has.
+fn check_following_the_round(edit game: Game, turns: Size, days_to_spare: Int) {
+  var deadlines = List.filled(turns + game.circuit.stops.size, hours_in_year)
+  for turn in 0..turns {
+    for ahead, arrival in game.timetable() {
+      deadlines[turn + ahead] = min(deadlines[turn + ahead], arrival.hour)
+    }
+
+    id = game.circuit.stops[0].id
+    players.go_to(edit game, id)
+    expect game.now <= deadlines[turn]
+
+    back = players.make_next_stop(edit game, days_to_spare) else continue
+    ahead = game.circuit.stops.find_where(stop => stop.id == id) else panic("it's still a stop")
+    edit deadline = deadlines[turn + 1 + ahead]
+    deadline = min(deadline, calendar.morning_of(back + 1) - 1)
+  }
+}
+
+test "a newcomer who does quick jobs and takes the calendar's dates keeps up with his notebook" {
+  set_time_limit(120s)
+  var game = Game.new(u32(each(1..=12)))
+  players.explore(edit game, 28, :quick)
+  check_following_the_round(edit game, 2 * household_count, 1)
+}
+
+// Abbot and Bunce are neighbors, and so are Cobb and Dimmock. With these few, a round often has
+// repeats, and a promise often runs out just as he comes to the door.
+type NearDoor = Int where 0 <= it <= 3
+data PlannedStop { id: NearDoor, job: Job, absence: Days? }
+type Plan = List<PlannedStop> where 2 <= it.size <= 8
+
+// He calls at each stop that has an `absence`, and promises to be back that long after. Then he
+// rests, and makes the plan his round.
+fn game_with(seed: u8, plan: Plan, rest: Days) -> Game {
+  var game = Game.new(seed)
+  for spot in ways.all_spots() { game.map.look_around(spot, game.land.network) }
+  for stop in plan {
+    absence = stop.absence else continue
+    players.go_to(edit game, stop.id)
+    if game.households[stop.id].would_accept(stop.job, game.today()) {
+      game.serve(stop.job, game.first_day_to_promise(stop.job) + absence)
+    }
+  }
+
+  game.rest_until(game.today() + rest)
+  game.circuit = Round.new()
+  for position, stop in plan {
+    game.circuit.insert(position, Stop { id: stop.id, job: stop.job })
+  }
+
+  game
+}
+
+test "following any round never brings him later than his notebook said" (
+  seed: u8,
+  plan: Plan,
+  rest: Days,
+) {
+  var game = game_with(seed, plan, rest)
+  check_following_the_round(edit game, 2 * plan.size, 0)
 }

@@ -1,7 +1,8 @@
 // Simple players, for tests that need a whole year. They use only what's on the grinder's map.
+import ./blades { Job }
 import ./calendar { Day }
 import ./game { Game, HouseholdId }
-import ./round { Round }
+import ./round { Round, Stop }
 import ./ways { Step }
 
 pub fn follow(edit state: Game, steps: [Step]) {
@@ -13,8 +14,8 @@ pub fn go_to(edit state: Game, id: HouseholdId) {
   follow(edit state, copy steps)
 }
 
-// Follows every lane to its end, nearest first, and does a lasting job for each household.
-pub fn explore(edit state: Game, absence: Day) {
+// Follows every lane to its end, nearest first, and does this job for each household.
+pub fn explore(edit state: Game, absence: Day, job: Job = :lasting) {
   loop {
     course = ways.cheapest_course(
       state.at,
@@ -23,7 +24,7 @@ pub fn explore(edit state: Game, absence: Day) {
     ) else return
 
     if course.size == 1 {
-      state.serve(:lasting, state.today() + absence)
+      state.serve(job, state.today() + absence)
     } else {
       steps = state.map.network.route(state.at, course[1]) else panic("it's one step away")
       follow(edit state, copy steps)
@@ -35,25 +36,30 @@ fn is_strangers_door(state: Game, spot: ways.Spot) -> Bool {
   state.household_at(spot) is some(id) and state.households[id].standing(state.today()) is :stranger
 }
 
-// Makes the round's next stop, and promises the day that's this long after the round is back.
-pub fn make_next_stop(edit state: Game, days_to_spare: Int) {
-  stop = copy state.circuit.stops[0]
-  go_to(edit state, stop.id)
-  if state.is_over() { return }
+// Makes the round's next stop, with the planned job or the one that the door insists on, and
+// promises the day that's this long after the round is back. Returns the day that the calendar gave
+// for being back, if it gave one.
+pub fn make_next_stop(edit state: Game, days_to_spare: Int) -> Day? {
+  Stop { id, job: planned } = copy state.circuit.stops[0]
+  go_to(edit state, id)
+  if state.is_over() { return none }
 
-  if state.households[stop.id].would_accept(stop.job, state.today()) {
-    back = state.day_of_return(stop) else panic("the round has other stops")
-    state.serve(stop.job, max(back + days_to_spare, state.first_day_to_promise(stop.job)))
-  } else {
+  job = if state.households[id].would_accept(planned, state.today()) { planned } else { :lasting }
+  if not state.households[id].would_accept(job, state.today()) {
     state.circuit.start_at(1)
+    return none
   }
+
+  back = state.day_of_return(Stop { id, job })
+  state.serve(job, max((back else state.today()) + days_to_spare, state.first_day_to_promise(job)))
+  back
 }
 
 // Explores, and then walks the round in the order that he met it.
 pub fn plod(seed: u32, days_to_spare: Int) -> Game {
   var state = Game.new(seed)
   explore(edit state, 60)
-  while not state.is_over() { make_next_stop(edit state, days_to_spare) }
+  while not state.is_over() { _ = make_next_stop(edit state, days_to_spare) }
   state
 }
 
@@ -72,7 +78,7 @@ pub fn plan(seed: u32) -> Game {
       not (state.note_at_door(id).forecast(6_000, today) is some(found) and found.blunt_on <= back)
     is_rivals = state.households[id].standing(today) is :with_rival
     state.circuit.set_job(0, if will_last and not is_rivals { :quick } else { :lasting })
-    make_next_stop(edit state, 1)
+    _ = make_next_stop(edit state, 1)
   }
 
   state
