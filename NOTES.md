@@ -1,10 +1,7 @@
 # Notes
 
 ## Open questions
-- The spec doesn't mention saving, so the game touches no files and a year is played in one sitting.
-  Should it be possible to put a year aside and come back to it?
-- The spec says that a household turns to the rival "only afterward", but not how soon. Here the
-  rival has to walk to the door, so a grinder who is late can still get there first.
+None.
 
 ## Rules that must always hold
 1. Blades dull by the work that their owners do, and by nothing else, wherever I am.
@@ -12,7 +9,9 @@
 3. My notebook keeps every promise with its exact date. None is changed or dropped.
 4. If I come back and do a job by the promised day, the promise is marked as kept.
 5. My work never leaves blades duller, and I'm paid what I was quoted at the door.
-6. Every household can be reached, and following my round never brings me later than my notebook said.
+6. Every household can be reached.
+7. If I follow my round without resting, doing the planned job or the one that the door insists on, and promising no sooner than the round is back, I never arrive later than my notebook said.
+8. While none of my stops is Rook's or would be reached late, the timetable counts just the walks and the planned jobs.
 
 ## Other rules
 - The year is 1 March 1830 to 28 February 1831. A day has 10 hours, and a step or a job can run overnight.
@@ -25,10 +24,12 @@
 - On time means the promised day or the 3 before it. That earns a heart, if the blades are at least a tenth worn and haven't been used blunt.
 - Households start with 2 hearts of 5. Coming late costs 2. A day's work with blunt blades costs 1, or 2 if it fell in the rush.
 - A regular has 3 hearts or more, and a promise that hasn't run out. A household that knows a footpath shows it at 3 hearts.
+- The rival has to walk to the door, so a grinder who is late can still get there first.
 - The rival ignores households that have had no promise. He's an hour slower on each step, uses no footpaths, does only quick jobs, and goes back to his customers only when they're blunt.
 - The rival's customer is won back, with 1 heart, by a lasting job once its edge is down to 30%. The broken promise stays in the notebook.
 - The notebook learns only at a household's door, even in passing. Until it has 7 days of a season there, it goes by hearsay, marks the figure with a ?, and assumes the worst.
 - New customers join the end of the round, and serving its next stop moves it on. A call out of turn doesn't change it.
+- The page's arrivals and days to spare, the sidebar's "!" and the calendar's dates all come from the same cautious timetable. It doesn't change a stop's planned job, and "Once around" counts only the planned jobs.
 - For an old customer, the calendar starts on the day after the round would be back. Otherwise it starts 28 days ahead.
 - A key that's pressed during a walk finishes the walk first, except Escape, which stops it.
 - Quitting prints the countryside's number and the year's record so far. Ctrl-C quits without asking.

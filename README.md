@@ -19,6 +19,8 @@ It needs a window of at least 80 by 24. A year isn't saved, so play it in one si
 | r | Rest until morning |
 | ?, q | Show the rules. Quit |
 
+The notebook's timetable is cautious, so you may arrive sooner than it says. Rook's customers refuse a quick job, and the notebook can't know when he'll reach a door. So whichever job is planned, it allows a lasting job's 7 hours at a household that's Rook's, or whose promised day will be over when you get there. That goes only for a household's first stop on the round.
+
 ## What's proved
 - Each night takes exactly that day's work off a household's edge, until it's blunt. Nothing that either grinder does changes what work that is.
 - The rival only ever gets a household after its promised day. Until that day is over, or if it has had no promise, no walking, resting or work at another door changes a household at all.
@@ -31,7 +33,8 @@ These are about actions that finish. That none of them panics is only tested, an
 ## What's only tested
 - The keys and the screens, including that the date on the calendar is the one that's promised, and how dates are spelled.
 - The amounts of pay and goodwill, the work of each trade and season, and the notebook's forecasts.
-- That every household can be found, that routes are the quickest, that footpaths save time, and that following your round never brings you later than its timetable.
+- That every household can be found, that routes are the quickest, and that footpaths save time.
+- The timetable, and that following your round never brings you later than it said, so long as you don't rest, do the planned job or the one that the door insists on, and promise no sooner than the round is back.
 - That the rival does come for a household that was let down.
 - That the shop can be won. A simple player wins it in countryside 1, but others may be harder.
 

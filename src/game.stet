@@ -181,8 +181,13 @@ pub fn Game.walk(edit self, direction: Direction) -> Bool {
   true
 }
 
-pub fn Game.timetable(self) -> List<Arrival> {
-  @circuit.timetable(@map.network, @land.doors, @at, @now)
+pub fn Game.timetable(self) -> List<Arrival> { @timetable_for(@circuit, @now) }
+
+// Every date that comes from the round is worked out here, so that they all agree.
+fn Game.timetable_for(self, circuit: Round, start: Hour) -> List<Arrival> {
+  circuit.timetable(@map.network, @land.doors, @at, start, (id, day) => {
+    @households[id].may_insist_on_lasting(day)
+  })
 }
 
 // Returns the day on which the round would bring him back to this door, after this call. It's none
@@ -190,7 +195,7 @@ pub fn Game.timetable(self) -> List<Arrival> {
 pub fn Game.day_of_return(self, call: Stop) -> Day? {
   var after = copy @circuit
   after.record_call(call, @households[call.id].standing(@today()) is :stranger)
-  arrivals = after.timetable(@map.network, @land.doors, @at, @now + call.job.hours)
+  arrivals = @timetable_for(after, @now + call.job.hours)
   position = try arrivals.find_where(arrival => arrival.stop.id == call.id)
   if position == 0 { none } else { calendar.day_at(arrivals[position].hour) }
 }

@@ -69,6 +69,12 @@ pub fn Household.would_accept(self, job: Job, today: Day) -> Bool {
     or (job is :lasting and @blades.edge_on(today) <= neglected_edge)
 }
 
+// Whether it could be the rival's by this day, and so refuse a quick job, if the grinder doesn't
+// call before then.
+pub fn Household.may_insist_on_lasting(self, day: Day) -> Bool {
+  @standing(day) is :disappointed(_) | :with_rival
+}
+
 pub fn Household.quote(self, job: Job, today: Day) -> Quote {
   edge = @blades.edge_after(job, today)
   Quote {

@@ -1,7 +1,7 @@
 // The grinder's round: the stops that he means to make, over and over. A household can be on it
 // more than once.
 import ./blades { Job }
-import ./calendar { Hour }
+import ./calendar { Day, Hour }
 import ./game { HouseholdId }
 import ./ways { Spot, Ways }
 
@@ -40,21 +40,33 @@ pub fn Round.record_call(edit self, call: Stop, is_new_customer: Bool) {
 
 pub data Arrival { stop: Stop, hour: Hour, steps: List<ways.Step> }
 
-// Returns when he'd reach each stop if he set out now, did each planned job and never rested.
-pub fn Round.timetable(self, network: Ways, doors: [Spot], from: Spot, now: Hour) -> List<Arrival> {
-  var at = from, hour = now
+// Returns the latest that he'd reach each stop, if he set out now and never rested. It counts each
+// planned job, except at a household's first stop if it `may_insist` on a lasting one that day. By
+// its next stop, it has a new promise or the lasting job's hours are still in hand.
+pub fn Round.timetable(
+  self,
+  network: Ways,
+  doors: [Spot],
+  from: Spot,
+  now: Hour,
+  may_insist: fn(HouseholdId, Day) -> Bool,
+) -> List<Arrival> {
+  var at = from, hour = now, visited = Set<HouseholdId>()
   @stops.map(stop => {
     steps = network.route(at, doors[stop.id]) else panic("a stop is a door that he can reach")
     arrival = Arrival { stop, hour: hour + ways.hours_for(steps), steps }
+    is_in_doubt = not visited.has(stop.id) and may_insist(stop.id, calendar.day_at(arrival.hour))
+    job = if is_in_doubt { Job.lasting } else { stop.job }
+    visited.add(stop.id)
     at = doors[stop.id]
-    hour = arrival.hour + stop.job.hours
+    hour = arrival.hour + job.hours
     arrival
   })
 }
 
-// The hours that it takes to go once around, with the jobs.
+// The hours that it takes to go once around, with the planned jobs.
 pub fn Round.lap_hours(self, network: Ways, doors: [Spot]) -> Size {
   last = @stops.last() else return 0
-  @timetable(network, doors, doors[last.id], 0)
+  @timetable(network, doors, doors[last.id], 0, (_, _) => false)
     .sum(arrival => { ways.hours_for(arrival.steps) + arrival.stop.job.hours })
 }

@@ -33,7 +33,7 @@ test "a call out of turn changes nothing" {
 test "the timetable counts each walk, and each job before it" {
   var round = round_of([1, 2, 1, 0])
   round.set_job(1, :quick)
-  hours = round.timetable(road(), doors, doors[0], 100).map(arrival => arrival.hour)
-  expect hours == [104, 115, 121, 132]
+  timetable = round.timetable(road(), doors, doors[0], 100, (_, _) => false)
+  expect timetable.map(arrival => arrival.hour) == [104, 115, 121, 132]
   expect round.lap_hours(road(), doors) == 16 + 23 and Round.new().lap_hours(road(), doors) == 0
 }

@@ -201,3 +201,40 @@ test "the timetable allows for the lasting job that Rook's customer insists on" 
   expect page.contains("F Finch   L  24 Mar    -1")
   expect screen_after(keys).contains("F Finch    23 Mar  today!")
 }
+
+test "a day sooner, the lasting job still leaves him on time" {
+  keys = promising_ellery(2) + waiting_until(22)
+  expect screen_after(keys + "\t").contains("F Finch   L  23 Mar     0")
+  expect screen_after(keys).contains("F Finch    23 Mar      1\n")
+}
+
+test "a household that has sent for Rook is allowed a lasting job, and may take a quick one" {
+  keys = promising_ellery(2) + waiting_until(3)
+  expect screen_after(keys + "\t").contains("F Finch   L   4 Mar    19")
+  expect screen_after(keys + " \r\r ").contains("Wed 3 Mar 1830, 2 pm")
+    and screen_after(keys + " \r\r ").contains("Finch the butcher")
+}
+
+test "a stop that's reached on its promised day counts the planned job" {
+  page = screen_after(promising_ellery(23) + waiting_until(23) + "\t")
+  expect page.contains("E Ellery  Q  23 Mar     0") and page.contains("F Finch   L  23 Mar     0")
+}
+
+test "a promise that will run out on the way there is allowed a lasting job" {
+  keys = promising_ellery(2) + "\r1\r"
+  expect screen_after(keys).contains("Tue 2 Mar 1830, 3 pm")
+  page = screen_after(keys + "\t")
+  expect page.contains("E Ellery  Q   3 Mar") and page.contains("F Finch   L   4 Mar")
+}
+
+test "the calendar allows for Rook's customers too" {
+  screen = screen_after(promising_ellery(2) + waiting_until(23) + "f1")
+  expect screen.contains("is back here on 25 Mar") and screen.contains("back by Fri 26 Mar 1830")
+}
+
+test "only a household's first stop is allowed a longer job than was planned" {
+  page = screen_after(promising_ellery(2) + waiting_until(23) + "\t\x1b[Be1f")
+  for row, stop in ["Ellery  Q  23", "Finch   L  24", "Ellery  Q  25", "Finch   L  25"] {
+    expect page.lines()[2 + row].contains("{stop} Mar")
+  }
+}
