@@ -315,3 +315,44 @@ test "following any round never brings him later than his notebook said" (
   var game = game_with(seed, plan, rest)
   check_following_the_round(edit game, 2 * plan.size, 0)
 }
+
+test "the timetable counts each planned job, unless a first stop is Rook's or is reached late" (
+  seed: u8,
+  plan: Plan,
+  rest: Days,
+) {
+  game = game_with(seed, plan, rest)
+  timetable = game.timetable()
+  expect timetable.map(arrival => arrival.stop) == game.circuit.stops
+
+  var hour = game.now
+  for position, stop in plan {
+    hour += ways.hours_for(timetable[position].steps)
+    expect timetable[position].hour == hour
+
+    is_first = plan.find_where(other => other.id == stop.id) == position
+    is_rooks_or_late = game.households[stop.id].promises.all.last() is some(latest)
+      and (latest.lost_to_rival is not none or hour / 10 > latest.due)
+    hour += if stop.job is :lasting or (is_first and is_rooks_or_late) { 7 } else { 2 }
+  }
+}
+
+test "a door that refuses any job at its first stop can insist at its second, and he's still in time" {
+  var game = at_ellerys_door()
+  game.serve(:quick, 1)
+  while game.rooks_purse == 0 { game.rest_until_morning() }
+
+  // He comes on the last day that Rook's edge is too good to touch.
+  while not game.households[ellery].would_accept(:lasting, game.today() + 1) {
+    game.rest_until_morning()
+  }
+
+  finch = Stop { id: 5, job: :lasting }
+  for position, stop in [finch, Stop { id: ellery, job: :quick }, finch] {
+    game.circuit.insert(1 + position, stop)
+  }
+
+  check_following_the_round(edit game, 4, 0)
+  expect game.households[ellery].promises.all.size == 2 and game.circuit.stops[0].job == :quick
+  expect game.circuit.stops[2] == Stop { id: ellery, job: :lasting }
+}
