@@ -34,7 +34,7 @@ These are about actions that finish. That none of them panics is only tested, an
 - The keys and the screens, including that the date on the calendar is the one that's promised, and how dates are spelled.
 - The amounts of pay and goodwill, the work of each trade and season, and the notebook's forecasts.
 - That every household can be found, that routes are the quickest, and that footpaths save time.
-- The timetable, and that following your round never brings you later than it said, so long as you don't rest, do the planned job or the one that the door insists on, and promise no sooner than the round is back.
+- The timetable, and that following your round never brings you later than it said, so long as you do the planned job or the one that the door insists on, promise no sooner than the round is back, and don't rest.
 - That the rival does come for a household that was let down.
 - That the shop can be won. A simple player wins it in countryside 1, but others may be harder.
 
