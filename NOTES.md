@@ -20,13 +20,13 @@ None.
 - Nobody works on Sundays, and reapers, shepherds and woodmen don't work in the rain. The grinder always can.
 - A quick job takes 2 hours and brings an edge up to 60%. A lasting one takes 7, and brings it to 100%.
 - Every job ends in a promise, for a day after the job ends and up to a year ahead. It means "by that day", so any earlier job keeps it, and the new promise takes its place. Knocking without doing a job doesn't.
-- Pay is for the edge that's put back. It's 70% of the trade's price plus 15% for each heart, half as much again in the trade's rush, and a quarter more for being on time.
+- Pay is for the edge that's put back. It's 70% of the trade's price plus 15% for each heart, half as much again in the trade's rush, and a quarter more for being on time. It goes by the hearts before the job, and is rounded down to a penny.
 - On time means the promised day or the 3 before it. That earns a heart, if the blades are at least a tenth worn and haven't been used blunt.
-- Households start with 2 hearts of 5. Coming late costs 2. A day's work with blunt blades costs 1, or 2 if it fell in the rush.
+- Households start with 2 hearts of 5. Coming late costs 2. If a customer has had to work with blunt blades since the last job, that costs 1, or 2 if any such day fell in the rush, however many days it was.
 - A regular has 3 hearts or more, and a promise that hasn't run out. A household that knows a footpath shows it at 3 hearts.
 - The rival has to walk to the door, so a grinder who is late can still get there first.
 - The rival ignores households that have had no promise. He's an hour slower on each step, uses no footpaths, does only quick jobs, and goes back to his customers only when they're blunt.
-- The rival's customer is won back, with 1 heart, by a lasting job once its edge is down to 30%. The broken promise stays in the notebook.
+- The rival's customer has no hearts. It's won back, with 1, by a lasting job once its edge is down to 30%. The broken promise stays in the notebook.
 - The notebook learns only at a household's door, even in passing. Until it has 7 days of a season there, it goes by hearsay, marks the figure with a ?, and assumes the worst.
 - New customers join the end of the round, and serving its next stop moves it on. A call out of turn doesn't change it.
 - The page's arrivals and days to spare, the sidebar's "!" and the calendar's dates all come from the same cautious timetable. It doesn't change a stop's planned job, and "Once around" counts only the planned jobs.

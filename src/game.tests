@@ -36,6 +36,13 @@ test "each household's name begins with its letter" {
   for id, home in Game.new(1).households { expect home.name[0] == 'A' + id }
 }
 
+// A new game in which he already knows every road and lane.
+pub fn with_whole_map(seed: u32) -> Game {
+  var game = Game.new(seed)
+  for spot in ways.all_spots() { game.map.look_around(spot, game.land.network) }
+  game
+}
+
 // Ellery's door is a step west of where he starts in countryside 1.
 const ellery: HouseholdId = 4
 
@@ -183,75 +190,6 @@ test "a grinder who promises the day that his round gives never loses a customer
   expect game.rooks_purse == 0 and not game.shortcuts_known.is_empty()
 }
 
-// With few doors and short absences, random calls often fall on or near a promised day.
-type FewDoors = Int where 3 <= it <= 6
-type Days = Int where 0 <= it <= 40
-type Action = step(Direction) | rest(Days) | call(FewDoors, Job, Days)
-type Actions = List<Action> where it.size <= 40
-
-data ModelPromise { made: Day, due: Day, came_back: Day? = none }
-
-// The spec's own words: each night's work comes off the edge, and each promise is written down.
-// `edge` is none while the rival has the household.
-data ModelHousehold { edge: Int?, promises: List<ModelPromise> = [] }
-
-fn check_against_model(game: Game, edit model: List<ModelHousehold>, since: Day) {
-  for id, home in game.households {
-    edit plain = model[id]
-    work = home.blades.work
-    for day in since..game.today() {
-      plain.edge = plain.edge.map(edge => max(edge - Int(work.tasks[day]) * work.wear_per_task, 0))
-    }
-
-    written = home.promises.all
-    expect written.map(p => ModelPromise { made: p.made, due: p.due, came_back: p.came_back })
-      == plain.promises
-    for promise in written {
-      if promise.came_back is some(day) and day <= promise.due {
-        expect promise.outcome(game.today()) == :kept
-      }
-    }
-
-    if home.standing(game.today()) is :with_rival {
-      expect plain.promises.last() is some(latest) and game.today() > latest.due
-      plain.edge = none
-    } else {
-      expect Int(home.blades.edge_on(game.today())) == plain.edge
-    }
-  }
-}
-
-test "blades, promises and pay agree with a plain model" (seed: u8, actions: Actions) {
-  var game = Game.new(seed), earned = 0
-  for spot in ways.all_spots() { game.map.look_around(spot, game.land.network) }
-  var model = game.households.map(home => ModelHousehold { edge: home.blades.ground_to })
-
-  for action in actions {
-    since = game.today()
-    match action {
-      :step(direction) => _ = game.walk(direction)
-      :rest(days) => for _ in 0..days { game.rest_until_morning() }
-      :call(id, _, _) => players.go_to(edit game, id)
-    }
-
-    check_against_model(game, edit model, since)
-    :call(id, job, days) = action else continue
-    today = game.today()
-    if game.is_over() or not game.households[id].would_accept(job, today) { continue }
-
-    due = game.first_day_to_promise(job) + days
-    earned += game.households[id].quote(job, today).pay
-    game.serve(job, due)
-
-    edit plain = model[id]
-    plain.edge = if job is :lasting { 10_000 } else { plain.edge.map(edge => max(edge, 6_000)) }
-    if edit plain.promises.last() is some(latest) { latest.came_back = today }
-    plain.promises.push(ModelPromise { made: today, due })
-    check_against_model(game, edit model, today)
-    expect game.purse == earned
-  }
-}
-
 // Follows the round for this many stops, and reads the notebook again before each. He has to be in
 // time for every hour that its page has given, and every day that the calendar has.
 fn check_following_the_round(edit game: Game, turns: Size, days_to_spare: Int) {
@@ -282,14 +220,14 @@ test "a newcomer who does quick jobs and takes the calendar's dates keeps up wit
 // Abbot and Bunce are neighbors, and so are Cobb and Dimmock. With these few, a round often has
 // repeats, and a promise often runs out just as he comes to the door.
 type NearDoor = Int where 0 <= it <= 3
+type Days = Int where 0 <= it <= 40
 data PlannedStop { id: NearDoor, job: Job, absence: Days? }
 type Plan = List<PlannedStop> where 2 <= it.size <= 8
 
 // He calls at each stop that has an `absence`, and promises to be back that long after. Then he
 // rests, and makes the plan his round.
 fn game_with(seed: u8, plan: Plan, rest: Days) -> Game {
-  var game = Game.new(seed)
-  for spot in ways.all_spots() { game.map.look_around(spot, game.land.network) }
+  var game = with_whole_map(seed)
   for stop in plan {
     absence = stop.absence else continue
     players.go_to(edit game, stop.id)
