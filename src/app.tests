@@ -6,6 +6,9 @@ fn setting_out() -> App {
   app
 }
 
+// Opens on a game that's already under way.
+pub fn resuming(take state: Game) -> App { App { state, notice: none } }
+
 fn App.finish_walk(edit self) {
   while @walk is not none { @take_step() }
 }

@@ -219,14 +219,14 @@ test "a newcomer who does quick jobs and takes the calendar's dates keeps up wit
 
 // Abbot and Bunce are neighbors, and so are Cobb and Dimmock. With these few, a round often has
 // repeats, and a promise often runs out just as he comes to the door.
-type NearDoor = Int where 0 <= it <= 3
-type Days = Int where 0 <= it <= 40
-data PlannedStop { id: NearDoor, job: Job, absence: Days? }
-type Plan = List<PlannedStop> where 2 <= it.size <= 8
+pub type NearDoor = Int where 0 <= it <= 3
+pub type Days = Int where 0 <= it <= 40
+pub data PlannedStop { id: NearDoor, job: Job, absence: Days? }
+pub type Plan = List<PlannedStop> where 2 <= it.size <= 8
 
 // He calls at each stop that has an `absence`, and promises to be back that long after. Then he
 // rests, and makes the plan his round.
-fn game_with(seed: u8, plan: Plan, rest: Days) -> Game {
+pub fn game_with(seed: u8, plan: Plan, rest: Days) -> Game {
   var game = with_whole_map(seed)
   for stop in plan {
     absence = stop.absence else continue

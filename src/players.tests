@@ -14,9 +14,10 @@ pub fn go_to(edit state: Game, id: HouseholdId) {
   follow(edit state, copy steps)
 }
 
-// Follows every lane to its end, nearest first, and does this job for each household.
-pub fn explore(edit state: Game, absence: Day, job: Job = :lasting) {
-  loop {
+// Follows every lane to its end, nearest first, and does this job for each household. He stops
+// early once he has this many customers.
+pub fn explore(edit state: Game, absence: Day, job: Job = :lasting, customers: Size? = none) {
+  while state.circuit.stops.size != customers {
     course = ways.cheapest_course(
       state.at,
       spot => not state.map.has_seen(spot) or is_strangers_door(state, spot),

@@ -1,4 +1,4 @@
-fn screen_of(edit current: App, edit session: ui.Session) -> Text {
+pub fn screen_of(edit current: App, edit session: ui.Session) -> Text {
   session.render((edit provider) => with ui.View = edit provider { show(edit current) }).text()
 }
 
