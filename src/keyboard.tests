@@ -1,5 +1,6 @@
 // Tests that play as a person does. Once the game is set up, they only type keys and read the
 // screen, so they share no rule, date or sum with the program.
+import random
 import extra/term_ui as ui
 import ./app { App }
 import ./blades { Job }
@@ -11,6 +12,11 @@ import ./view
 const escape = "\x1b"
 const left = "\x1b[D"
 const right = "\x1b[C"
+const up = "\x1b[A"
+const down = "\x1b[B"
+const page_up = "\x1b[5~"
+const page_down = "\x1b[6~"
+const delete = "\x1b[3~"
 
 data Player { current: App, session: ui.Session, screen: Text = "" }
 
@@ -20,13 +26,15 @@ fn Player.new(take state: Game) -> Player {
   player
 }
 
-// Types the keys, waits for any walk to end, and looks at the screen.
-fn Player.type_keys(edit self, keys: Str) {
+// Types the keys, waits for any walk to end, and looks at the screen. If the walk takes more steps
+// than he has `patience` for, he stops it.
+fn Player.type_keys(edit self, keys: Str, patience: Size = 999) {
   @session.send_keys(keys, uses_alt: false)
   @screen = view.screen_of(edit @current, edit @session)
   if @current.walk is none { return }
 
-  while @current.walk is not none { @current.take_step() }
+  for _ in 0..patience { @current.take_step() }
+  if @current.walk is not none { @session.send_keys(escape, uses_alt: false) }
   @screen = view.screen_of(edit @current, edit @session)
 }
 
@@ -184,4 +192,100 @@ test "nor is a newcomer, in a countryside that he has half explored" (
   players.explore(edit state, 2 + absence, job, customers)
   var player = Player.new(state)
   player.check_following_the_round(2, days_to_spare)
+}
+
+// Reads one part of a sum such as "£2 5s 3d". Any other word is worth nothing.
+fn pence_in(word: Str) -> Int {
+  if word.strip_prefix("£") is some(pounds) { return 240 * (pounds.to_int() else 0) }
+  if word.strip_suffix("s") is some(shillings) { return 12 * (shillings.to_int() else 0) }
+  word.strip_suffix("d")?.to_int() else 0
+}
+
+fn Player.purse(self) -> Int {
+  words = @words_after("Purse") else panic("the header is missing")
+  words[..words.size - 2].sum(word => pence_in(word))  // It ends with "of £18".
+}
+
+// The pay that the door shows beside the job that this key would choose.
+fn Player.pay_offered(self, key: Str) -> Int? {
+  line = try match key {
+    "1" => @words_after("1 quick ")
+    "2" => @words_after("2 lasting ")
+    "\r" => @words_after("▶")
+    else => none
+  }
+
+  line.sum(word => pence_in(word))
+}
+
+// The player's own record of a promise, from what he saw on the screen as he made it.
+data Memo { name: Text, made: Int, due: Int, came_back: Int? = none }
+
+// Every promise that's still good is listed with its date, and so isn't Rook's.
+fn Player.check_sidebar(self, memos: [Memo]) {
+  rows = @list_rows()
+  for memo in memos.filter(each => each.came_back is none and @today() <= each.due) {
+    row = rows.first_where(each => each[1] == memo.name) else panic("{memo.name} isn't listed")
+    days_left = row[4].trim_suffix("!")
+    expect day_of_year(row[2], row[3]) == memo.due % 365
+    expect days_left == if memo.due == @today() { "today" } else { "{memo.due - @today()}" }
+  }
+}
+
+// Scrolls through the promises' page, which has to list just these.
+fn Player.check_promises_page(edit self, memos: [Memo]) {
+  var listed = Map<Text, (Text, Int, Int, Bool)>()
+  @type_keys("\t\t\t")
+  for _ in 0..=memos.size / 15 {
+    for line in @screen.lines()[4..21] {
+      words = line.words().list()
+      [number, day, month, name, _, _, _, _, outcome, ..] = words else continue
+      listed[number] = (name, day_of_year(day, month), full_date(words[4..]), outcome == "kept")
+    }
+
+    @type_keys(page_down)
+  }
+
+  expected = memos.map(memo => {
+    (copy memo.name, memo.made, memo.due, memo.came_back is some(day) and day <= memo.due)
+  })
+
+  expect listed.values().sorted() == expected.sorted()
+}
+
+// Types random keys until the year is over. Returns the promises that he made.
+fn Player.type_for_a_year(edit self, seed: u32) -> List<Memo> {
+  // In the notebook, a letter adds a stop and x drops one, so there are about as many of each.
+  letters = "abcdefghijklmnop" + "x".repeat(16) + "\r".repeat(12) + "     \t1122rrs?qé"
+  others = [escape, escape, escape, left, right, up, down, page_up, page_up, page_down, delete]
+  keys = letters.char_list().map(char => "{char}") + others.map(key => "{key}")
+
+  var rng = random.new(seed), memos = List<Memo>(), quoted = 0
+  while @today() < 365 {
+    key = keys[rng.below(keys.size)]
+    quoted = @pay_offered(key) else quoted
+
+    var purse = @purse()
+    if key == "\r" and @screen.contains("I'll be back by") {
+      name = @screen.lines()[2].words().first() else panic("the door has a name")
+      if edit memos.last_where(memo => memo.name == name) is some(met) { met.came_back = @today() }
+      memos.push(Memo { name, made: @today(), due: @chosen_day() })
+      purse += quoted
+    }
+
+    @type_keys(key, patience: rng.below(40))
+    expect @purse() == purse and not @session.has_quit()
+    if @screen.contains("days left") { @check_sidebar(memos) }
+  }
+
+  memos
+}
+
+test "through a whole year of random keys, he's paid what he was quoted and no promise is lost" {
+  set_time_limit(120s)
+  seed = u32(each(1..=4))
+  var player = Player.new(if seed % 2 == 0 { game.with_whole_map(seed) } else { Game.new(seed) })
+  memos = player.type_for_a_year(seed)
+  expect memos.size >= 20
+  player.check_promises_page(memos)
 }
