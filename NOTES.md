@@ -1,7 +1,7 @@
 # Notes
 
 ## Open questions
-None.
+Must the shop be winnable in every countryside? SPEC.md doesn't say, so for now it needn't be, and the lease is the same everywhere. Of the first thousand, no way is known to win 225 or 875.
 
 ## Rules that must always hold
 1. Blades dull by the work that their owners do, and by nothing else, wherever I am.

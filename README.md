@@ -36,6 +36,6 @@ These are about actions that finish. That none of them panics is only tested, an
 - That every household can be found, that routes are the quickest, and that footpaths save time.
 - The timetable, and that following your round never brings you later than it said, so long as you do the planned job or the one that the door insists on, promise no sooner than the round is back, and don't rest.
 - That the rival does come for a household that was let down.
-- That the shop can be won. A simple player wins it in countryside 1, but others may be harder.
+- That the shop can be won. A simple player wins it in each of countrysides 1 to 100. A few others may be too hard (see NOTES.md).
 
 Random play is also compared with a plain model of blades and promises, and test/run.py plays the fullest possible year in the built program.

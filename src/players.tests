@@ -2,7 +2,9 @@
 import ./blades { Job }
 import ./calendar { Day }
 import ./game { Game, HouseholdId }
+import ./household { Pence }
 import ./round { Round, Stop }
+import ./verdict
 import ./ways { Step }
 
 pub fn follow(edit state: Game, steps: [Step]) {
@@ -71,18 +73,70 @@ pub fn plan(seed: u32) -> Game {
   explore(edit state, 70)
   while shorten_round(edit state) {}
 
+  while not state.is_over() { make_thrifty_stop(edit state) }
+  state
+}
+
+fn make_thrifty_stop(edit state: Game) {
+  id = state.circuit.stops[0].id
+  today = state.today()
+  back = today + lap_hours(state, state.circuit) / 10 + 5
+  will_last =
+    not (state.note_at_door(id).forecast(6_000, today) is some(found) and found.blunt_on <= back)
+  is_rivals = state.households[id].standing(today) is :with_rival
+  state.circuit.set_job(0, if will_last and not is_rivals { :quick } else { :lasting })
+  _ = make_next_stop(edit state, 1)
+}
+
+// Plays like `plan`, but keeps only this many customers. Once he has saved `enough`, he spends the
+// rest of the year on making regulars of them.
+pub fn aim_for_the_shop(seed: u32, customers: Size, enough: Pence) -> Game {
+  var state = Game.new(seed)
+  explore(edit state, 70)
+  while shorten_round(edit state) {}
+  while state.circuit.stops.size > customers {
+    drop_furthest_stop(edit state)
+    while shorten_round(edit state) {}
+  }
+
   while not state.is_over() {
-    id = state.circuit.stops[0].id
-    today = state.today()
-    back = today + lap_hours(state, state.circuit) / 10 + 5
-    will_last =
-      not (state.note_at_door(id).forecast(6_000, today) is some(found) and found.blunt_on <= back)
-    is_rivals = state.households[id].standing(today) is :with_rival
-    state.circuit.set_job(0, if will_last and not is_rivals { :quick } else { :lasting })
-    _ = make_next_stop(edit state, 1)
+    if state.purse < enough { make_thrifty_stop(edit state) } else { court_next_stop(edit state) }
   }
 
   state
+}
+
+fn drop_furthest_stop(edit state: Game) {
+  shorter = List.filled_by(state.circuit.stops.size, position => {
+    var trial = copy state.circuit
+    trial.remove(position)
+    trial
+  })
+
+  state.circuit = shorter.min_by(trial => lap_hours(state, trial)) else panic("he has a round")
+}
+
+// Waits at the next door until he's on time. If the job makes them a regular, he promises a day in
+// the next year, and drops them from the round.
+fn court_next_stop(edit state: Game) {
+  id = state.circuit.stops.first()?.id else return state.rest_until_morning()
+  go_to(edit state, id)
+  while not state.is_over() and state.households[id].timing(state.today()) is :early {
+    state.rest_until_morning()
+  }
+
+  if state.is_over() { return }
+  home = state.households[id]
+  if home.quote(:lasting, state.today()).goodwill >= verdict.regulars_goodwill {
+    state.serve(:lasting, state.last_day_to_promise())
+    state.circuit.remove(state.circuit.stops.size - 1)
+  } else if state.circuit.stops.size > 1 {
+    make_thrifty_stop(edit state)
+  } else if home.would_accept(:lasting, state.today()) {
+    state.serve(:lasting, state.today() + 8)
+  } else {
+    state.rest_until_morning()
+  }
 }
 
 fn lap_hours(state: Game, circuit: Round) -> Size {

@@ -14,3 +14,14 @@ test "the shop is won by a tidy round, and not by plodding or by breaking promis
   expect players.plod(1, 1).purse < lease
   expect regulars(players.plod(1, -6)) == 0
 }
+
+// How many customers to keep, and how much to save first. The first way nearly always wins.
+const ways_to_play: [(Size, Pence); 4] = [(11, 3_870), (10, 3_870), (12, 3_870), (10, 3_810)]
+
+test "the shop can be won in each of the first hundred countrysides" {
+  set_time_limit(120s)
+  seed = u32(each(1..=100))
+  expect ways_to_play.any(((customers, enough)) => {
+    of(players.aim_for_the_shop(seed, customers, enough)) is :shop
+  })
+}
