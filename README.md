@@ -22,11 +22,11 @@ It needs a window of at least 80 by 24. A year isn't saved, so play it in one si
 The notebook's timetable is cautious, so you may arrive sooner than it says. Rook's customers refuse a quick job, and the notebook can't know when he'll reach a door. So whichever job is planned, it allows a lasting job's 7 hours at a household that's Rook's, or whose promised day will be over when you get there. That goes only for a household's first stop on the round.
 
 ## What's proved
-- Each night takes exactly that day's work off a household's edge, until it's blunt. Nothing that either grinder does changes what work that is.
+- Each night takes exactly that day's work off a household's edge, until it's blunt. Nothing that either grinder does changes what work that is, or leaves an edge duller on any day.
 - The rival only ever gets a household after its promised day. Until that day is over, or if it has had no promise, no walking, resting or work at another door changes a household at all.
 - A promise is written down with the date that you gave, and it's never dropped or given another date. The notebook's list has every promise.
 - A job that's begun by the promised day marks the promise as kept, for good.
-- Your work never leaves blades duller. A job gives the edge and the pay that were quoted, and one that's refused changes nothing.
+- A job gives the edge and the pay that were quoted, and one that's refused changes nothing. Walking and resting never change your purse.
 
 These are about actions that finish. That none of them panics is only tested, and indexes and ranges are checked as the game runs.
 

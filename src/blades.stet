@@ -37,6 +37,13 @@ pub proof fn work_dulls_the_edge(blades: Blades, day: Day) {
   claim blades.edge_on(day + 1) == max(blades.edge_on(day) - wear, 0)
 }
 
+// The owners do the same work, and from now on the edge is at least what it would have been.
+pub spec fn is_no_duller(before: Blades, after: Blades) -> Bool {
+  after.work == before.work
+    and before.ground_on <= after.ground_on
+    and every day in after.ground_on..=days_in_year { after.edge_on(day) >= before.edge_on(day) }
+}
+
 pub fn Blades.edge_after(self, job: Job, day: Day) -> Edge {
   require @ground_on <= day <= days_in_year
 
@@ -48,7 +55,7 @@ pub fn Blades.grind(edit self, job: Job, day: Day) {
 
   // Grinding never does harm, and gives at least the edge that the job is meant to.
   claim @edge_on(day) == max((old self).edge_on(day), job.edge)
-  claim @work == old @work, @ground_on == day
+  claim is_no_duller(old self, self), @ground_on == day
 
   @ground_to = @edge_after(job, day)
   @ground_on = day

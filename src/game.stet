@@ -67,11 +67,12 @@ pub type Game {
 }
   claim every method { keeps_the_record(old @households, @households) }
 
-// No promise is lost or altered, and nothing changes what work a household does on any day.
+// No promise is lost or altered, nothing changes what work a household does on any day, and nothing
+// but that work dulls its blades.
 spec fn keeps_the_record(before: [Household], after: [Household]) -> Bool {
   before.size == after.size and every id in 0..before.size {
     promises.keeps_every_promise(before[id].promises.all, after[id].promises.all)
-      and after[id].blades.work == before[id].blades.work
+      and blades.is_no_duller(before[id].blades, after[id].blades)
   }
 }
 
@@ -171,7 +172,7 @@ pub fn Game.way_onward(self, last_step: Direction) -> Direction? {
 // Takes one step. Returns false if there's no way that he knows in that direction, or the year is
 // over.
 pub fn Game.walk(edit self, direction: Direction) -> Bool {
-  claim leaves_alone(old @households, @households, @today())
+  claim leaves_alone(old @households, @households, @today()), @purse == old @purse
 
   if @is_over() { return false }
   step = @map.network.step(@at, direction) else return false
@@ -273,7 +274,7 @@ fn Game.learn_shortcut(edit self, id: HouseholdId) {
 }
 
 pub fn Game.rest_until_morning(edit self) {
-  claim leaves_alone(old @households, @households, @today())
+  claim leaves_alone(old @households, @households, @today()), @purse == old @purse
 
   @pass_hours(calendar.morning_of(@today() + 1) - @now)
 }

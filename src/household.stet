@@ -27,7 +27,7 @@ pub type Household {
 }
   claim every method {
     promises.keeps_every_promise((old @promises).all, @promises.all)
-      and @blades.work == (old @blades).work
+      and blades.is_no_duller(old @blades, @blades)
   }
 
 pub fn Household.new(name: Str, trade: Trade, take blades: Blades) -> Household {
@@ -76,6 +76,12 @@ pub fn Household.may_insist_on_lasting(self, day: Day) -> Bool {
 }
 
 pub fn Household.quote(self, job: Job, today: Day) -> Quote {
+  claim result.edge == max(@blades.edge_on(today), if job is :quick { 6_000 } else { 10_000 })
+
+  // Nobody pays for a job that does no good, and he never puts back a tenth of an edge for nothing.
+  claim if result.edge == @blades.edge_on(today) { result.pay == 0 }
+  claim if result.edge >= @blades.edge_on(today) + 1_000 { result.pay > 0 }
+
   edge = @blades.edge_after(job, today)
   Quote {
     edge,
