@@ -2,6 +2,8 @@
 import random { Rng }
 import ./ways { Direction, Spot, Way, Ways }
 
+part proofs/country
+
 // `effort` is how much the people who made the ways disliked crossing it.
 pub table Terrain | effort: u8 {
   meadow          | 4
@@ -30,6 +32,18 @@ pub type Country {
   pub readonly shortcuts: List<Shortcut> = [],
 }
 
+// Every household has a door to itself, which the roads and lanes lead to from every village.
+pub spec fn Country.has_every_door_in_reach(self) -> Bool {
+  @villages.size == 4
+    and @doors.size == village_door_count + farm_count
+    and are_apart(@doors)
+    and every village in @villages, door in @doors { @network.connects(village.green, door) }
+}
+
+pub spec fn are_apart(doors: [Spot]) -> Bool {
+  every i in 0..doors.size, j in 0..i { doors[i] != doors[j] }
+}
+
 pub const village_door_count = 8
 pub const farm_count = 8
 const back_lane_count = 2
@@ -42,16 +56,28 @@ const village_names: [Str; 8] = [
 ]
 
 pub fn Country.new(edit rng: Rng) -> Country {
+  claim result.has_every_door_in_reach()
+
   var land = Country { terrain: draw_terrain(edit rng) }
 
   // Ways bend around the rough ground, which keeps them from being straight.
   effort = land.terrain.map(terrain => u32(terrain.effort + rng.below(7)))
   land.add_villages(effort, edit rng)
-  for _ in 0..farm_count { land.add_farm(effort, edit rng) }
+  for farms in 0..farm_count {
+    invariant land.is_joined_up() and land.doors.size == village_door_count + farms
+
+    land.add_farm(effort, edit rng)
+  }
+
+  proof doors_are_in_reach(land)
 
   for farm in land.doors[village_door_count..].first_items(back_lane_count) {
+    invariant land.has_every_door_in_reach()
+
     if best_link(land.network, land.doors, farm, :lane) is some(course) {
+      spec before = land.network
       land.network.lay(course, :lane)
+      proof ways.connections_are_kept(before, land.network)
     }
   }
 
@@ -89,31 +115,53 @@ fn draw_terrain(edit rng: Rng) -> List<Terrain> {
 }
 
 fn Country.add_villages(edit self, effort: [u32], edit rng: Rng) {
+  proved require @doors.is_empty() and @villages.is_empty()
+  proved require every spot: Spot { not @network.touches(spot) }
+  claim @is_joined_up() and @doors.size == village_door_count
+
   for corner, name in rng.sample(village_names, 4) {
+    invariant @villages.size == corner and @has_streets() and @has_no_stray_way()
+
     x = rng.between(5, 8) + corner % 2 * 13
     y = rng.between(3, 6) + corner / 2 * 9
     street = [Spot { x: x - 1, y }, Spot { x, y }, Spot { x: x + 1, y }]
+    spec before = self
     @network.lay(street, :road)
     @villages.push(Village { name, green: street[1] })
     @doors.extend([street[0], street[2]])
+    proof ways.connections_are_kept(before.network, @network)
   }
 
-  // The road runs clockwise from the northwest. It avoids itself, so that it makes a ring.
-  for (from, to) in [(1, 2), (3, 7), (6, 5), (4, 0)] {
-    course = ways.cheapest_course(
-      @doors[from],
-      spot => spot == @doors[to],
-      (at, direction) => {
-        next = try at.toward(direction)
-        if @has_way(next) { 200 } else { effort[next.index()] }
-      },
-    )
-
-    @network.lay(course else panic("any ground can be crossed"), :road)
-  }
+  // The road runs clockwise from the northwest.
+  @add_road(1, 2, effort)
+  @add_road(3, 7, effort)
+  @add_road(6, 5, effort)
+  @add_road(4, 0, effort)
+  proof ring_joins_the_villages(self)
 }
 
-fn Country.has_way(self, spot: Spot) -> Bool { not @network.exits(spot).is_empty() }
+// Lays a road between two doors. It avoids the others, so that they make a ring.
+fn Country.add_road(edit self, from: Size, to: Size, effort: [u32]) {
+  require from < @doors.size, to < @doors.size
+  proved require @has_streets() and @has_no_stray_way()
+  claim @has_streets() and @has_no_stray_way(), @doors == old @doors, @villages == old @villages
+  claim @network.connects(@doors[from], @doors[to])
+  claim every one: Spot, other: Spot {
+    if (old @network).connects(one, other) { @network.connects(one, other) }
+  }
+
+  course = ways.cheapest_course(
+    @doors[from],
+    spot => spot == @doors[to],
+    (at, direction) => {
+      next = try at.toward(direction)
+      if @network.has_way(next) { 200 } else { effort[next.index()] }
+    },
+  )
+
+  @network.lay(course else panic("any ground can be crossed"), :road)
+  proof ways.connections_are_kept(old @network, @network)
+}
 
 fn Country.distance_to_a_door(self, spot: Spot) -> Size {
   @doors.map(door => door.distance(spot)).min() else panic("the villages are built first")
@@ -121,11 +169,14 @@ fn Country.distance_to_a_door(self, spot: Spot) -> Size {
 
 // Puts a farm somewhere lonely, and runs a lane from it to the nearest way.
 fn Country.add_farm(edit self, effort: [u32], edit rng: Rng) {
+  proved require @is_joined_up()
+  claim @is_joined_up() and @doors.size == old @doors.size + 1
+
   sites = ways.all_spots().filter(spot => {
     0 < spot.x < ways.width - 1
       and 0 < spot.y < ways.height - 1
       and @terrain_at(spot) is not :river
-      and not @has_way(spot)
+      and not @network.has_way(spot)
   })
 
   farm = rng.sample(sites, 12).max_by(site => @distance_to_a_door(site))
@@ -133,11 +184,12 @@ fn Country.add_farm(edit self, effort: [u32], edit rng: Rng) {
 
   course = ways.cheapest_course(
     farm,
-    spot => @has_way(spot),
+    spot => @network.has_way(spot),
     (at, direction) => { effort[(try at.toward(direction)).index()] },
-  )
+  ) else panic("any ground can be crossed")
 
-  @network.lay(course else panic("any ground can be crossed"), :lane)
+  @network.lay(course, :lane)
+  proof lane_joins_up(old @network, @network, @doors[0], course)
   @doors.push(farm)
 }
 

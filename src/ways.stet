@@ -110,8 +110,23 @@ pub fn Ways.exits(self, from: Spot) -> List<Direction> {
   Direction.all.filter(direction => @links.has((from, direction)))
 }
 
+pub fn Ways.has_way(self, spot: Spot) -> Bool {
+  claim result == @touches(spot)
+
+  not @exits(spot).is_empty()
+}
+
+pub spec fn Ways.touches(self, spot: Spot) -> Bool {
+  any direction: Direction { @step(spot, direction) is not none }
+}
+
 // Joins two neighbors, unless there's a way between them already.
 pub fn Ways.join(edit self, from: Spot, to: Spot, way: Way) {
+  claim @can_walk(from, to, 3)
+  claim every spot: Spot {
+    @touches(spot) == ((old self).touches(spot) or spot == from or spot == to)
+  }
+
   direction = direction_between(from, to)
   if @links.has((from, direction)) { return }
   @links[(from, direction)] = way
@@ -119,7 +134,28 @@ pub fn Ways.join(edit self, from: Spot, to: Spot, way: Way) {
 }
 
 pub fn Ways.lay(edit self, course: [Spot], way: Way) {
-  for i in 1..course.size { @join(course[i - 1], course[i], way) }
+  claim every spot in course { @connects(course[0], spot) }
+  claim every spot: Spot {
+    @touches(spot) == ((old self).touches(spot) or (course.size > 1 and course.has(spot)))
+  }
+
+  if course.size > 0 {
+    proof a_walk_connects(self, course[0], course[0], 0)
+  }
+
+  for i in 1..course.size {
+    invariant @includes(old self)
+    invariant every k in 0..min(i, course.size) { @connects(course[0], course[k]) }
+    invariant every spot: Spot {
+      @touches(spot) == ((old self).touches(spot) or (i > 1 and course[..i].has(spot)))
+    }
+
+    spec before = self
+    @join(course[i - 1], course[i], way)
+    proof connections_are_kept(before, self)
+    proof a_walk_connects(self, course[i - 1], course[i], 3)
+    proof connections_chain(self, course[0], course[i - 1], course[i])
+  }
 }
 
 // Returns the steps of a quickest route, or none if the ways don't lead there. The search is a

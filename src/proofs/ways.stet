@@ -60,3 +60,118 @@ proof fn no_walk_in(
     }
   }
 }
+
+// A walk can still be made with more ways, or more time.
+pub proof fn walk_still_fits(
+  fewer: Ways,
+  more: Ways,
+  from: Spot,
+  to: Spot,
+  hours: Int,
+  longer: Int,
+) {
+  require more.includes(fewer), hours <= longer
+  decreases hours
+  claim if fewer.can_walk(from, to, hours) { more.can_walk(from, to, longer) }
+
+  if hours >= 0 {
+    prove every direction: Direction {
+      if fewer.step(from, direction) is some(step)
+          and fewer.can_walk(step.to, to, hours - step.way.hours) {
+        more.can_walk(from, to, longer)
+      }
+    } by {
+      if fewer.step(from, direction) is some(step) and hours >= step.way.hours {
+        walk_still_fits(fewer, more, step.to, to, hours - step.way.hours, longer - step.way.hours)
+      }
+    }
+  }
+}
+
+proof fn walks_chain(network: Ways, from: Spot, via: Spot, to: Spot, first: Int, second: Int) {
+  require network.can_walk(via, to, second)
+  decreases first
+  claim if network.can_walk(from, via, first) { network.can_walk(from, to, first + second) }
+
+  if first >= 0 {
+    walk_still_fits(network, network, via, to, second, first + second)
+    prove every direction: Direction {
+      if network.step(from, direction) is some(step)
+          and network.can_walk(step.to, via, first - step.way.hours) {
+        network.can_walk(from, to, first + second)
+      }
+    } by {
+      if network.step(from, direction) is some(step) and first >= step.way.hours {
+        walks_chain(network, step.to, via, to, first - step.way.hours, second)
+      }
+    }
+  }
+}
+
+proof fn walks_reverse(network: Ways, from: Spot, to: Spot, hours: Int) {
+  decreases hours
+  claim if network.can_walk(from, to, hours) { network.can_walk(to, from, hours) }
+
+  if hours >= 0 {
+    prove every direction: Direction {
+      if network.step(from, direction) is some(step)
+          and network.can_walk(step.to, to, hours - step.way.hours) {
+        network.can_walk(to, from, hours)
+      }
+    } by {
+      if network.step(from, direction) is some(step) and hours >= step.way.hours {
+        walks_reverse(network, step.to, to, hours - step.way.hours)
+        prove network.step(step.to, opposite(direction)) is some(back)
+          and back.to == from
+          and back.way == step.way
+        prove network.can_walk(from, from, 0)
+        walks_chain(network, to, step.to, from, hours - step.way.hours, step.way.hours)
+      }
+    }
+  }
+}
+
+pub proof fn a_walk_connects(network: Ways, from: Spot, to: Spot, hours: Int) {
+  require network.can_walk(from, to, hours)
+  claim network.connects(from, to)
+
+  spec time = Time { hours }
+  prove network.can_walk(from, to, time.hours)
+}
+
+pub proof fn connections_are_kept(before: Ways, after: Ways) {
+  require after.includes(before)
+  claim every from: Spot, to: Spot {
+    if before.connects(from, to) { after.connects(from, to) }
+  }
+
+  prove every from: Spot, to: Spot, time: Time {
+    if before.can_walk(from, to, time.hours) { after.can_walk(from, to, time.hours) }
+  } by {
+    walk_still_fits(before, after, from, to, time.hours, time.hours)
+  }
+}
+
+pub proof fn connections_reverse(network: Ways, from: Spot, to: Spot) {
+  claim network.connects(from, to) == network.connects(to, from)
+
+  prove every time: Time {
+    network.can_walk(from, to, time.hours) == network.can_walk(to, from, time.hours)
+  } by {
+    walks_reverse(network, from, to, time.hours)
+    walks_reverse(network, to, from, time.hours)
+  }
+}
+
+pub proof fn connections_chain(network: Ways, from: Spot, via: Spot, to: Spot) {
+  claim if network.connects(from, via) and network.connects(via, to) { network.connects(from, to) }
+
+  prove every first: Time, second: Time {
+    if network.can_walk(from, via, first.hours) and network.can_walk(via, to, second.hours) {
+      network.connects(from, to)
+    }
+  } by {
+    walks_chain(network, from, via, to, first.hours, second.hours)
+    a_walk_connects(network, from, to, first.hours + second.hours)
+  }
+}
