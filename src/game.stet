@@ -54,7 +54,7 @@ pub type Game {
   pub readonly households: List<Household>,
   pub readonly now: Hour = 0,
   pub readonly at: Spot,
-  pub readonly map: Chart = Chart.new(),
+  pub readonly map: Chart,
   pub readonly shortcuts_known: List<Shortcut> = [],
   // He has a note for each door that he has stood at.
   pub readonly observed: Map<HouseholdId, Note> = Map(),
@@ -66,6 +66,14 @@ pub type Game {
   pub readonly heard: List<News> = [],
 }
   claim every method { keeps_the_record(old @households, @households) }
+  claim every method { identical(@land, old @land) and @map.includes(old @map) }
+  claim @households.size == household_count, @now <= hours_in_year
+
+  // He can always get to every household. His map has a way back to a village, the roads and lanes
+  // lead from there to every door, and as he follows them, the next step is always on his map.
+  claim any village in @land.villages { @map.network.connects(@at, village.green) }
+  claim @land.has_every_door_in_reach()
+  claim @map.has_seen(@at) and @map.misses_no_way(@land.network)
 
 // No promise is lost or altered, nothing changes what work a household does on any day, and nothing
 // but that work dulls its blades.
@@ -103,9 +111,10 @@ pub fn Game.new(seed: u32) -> Game {
   corner = rng.below(4)
   at = land.villages[corner].green
   rook = Rival.new(land.villages[3 - corner].green)
-  var game = Game { seed, land, rain, households, at, rook }
-  game.map.look_around(game.at, game.land.network)
-  game
+  var map = Chart.new()
+  map.look_around(at, land.network)
+  proof ways.a_walk_connects(map.network, at, at, 0)
+  Game { seed, land, rain, households, at, map, rook }
 }
 
 fn draw_households(rain: [Bool], edit rng: Rng) -> List<Household> {
@@ -173,11 +182,18 @@ pub fn Game.way_onward(self, last_step: Direction) -> Direction? {
 // over.
 pub fn Game.walk(edit self, direction: Direction) -> Bool {
   claim leaves_alone(old @households, @households, @today()), @purse == old @purse
+  claim if old @now < hours_in_year and (old @map).network.step(old @at, direction) is some(step) {
+    result and @at == step.to and @now == min(old @now + step.way.hours, hours_in_year)
+  } else {
+    not result and identical(self, old self)
+  }
 
   if @is_over() { return false }
   step = @map.network.step(@at, direction) else return false
   @at = step.to
   @map.look_around(@at, @land.network)
+  proof ways.connections_are_kept((old @map).network, @map.network)
+  proof ways.a_step_can_be_retraced(@map.network, old @at, direction)
   @pass_hours(step.way.hours)
   true
 }
@@ -268,6 +284,7 @@ pub fn Game.secret_of(self, id: HouseholdId) -> read Shortcut? {
 fn Game.learn_shortcut(edit self, id: HouseholdId) {
   shortcut = copy (@secret_of(id) else return)
   @map.add_footpath(shortcut.course, @land.network)
+  proof ways.connections_are_kept((old @map).network, @map.network)
   neighbor = @household_at(shortcut.end()) else panic("a shortcut ends at a door")
   @heard.push(news.of_a_shortcut(@households[id], @households[neighbor], @today()))
   @shortcuts_known.push(shortcut)
@@ -282,10 +299,10 @@ pub fn Game.rest_until_morning(edit self) {
 // The clock stops at the end of the year, even in the middle of a step or a job.
 fn Game.pass_hours(edit self, hours: Size) {
   claim leaves_alone(old @households, @households, @today())
-  claim old @now <= @now <= old @now + hours
+  claim @now == min(old @now + hours, hours_in_year)
 
   for hour in 0..hours {
-    invariant old @now <= @now <= old @now + hour
+    invariant @now == old @now + hour
 
     if @is_over() { break }
     @move_rival()

@@ -175,3 +175,22 @@ pub proof fn connections_chain(network: Ways, from: Spot, via: Spot, to: Spot) {
     a_walk_connects(network, from, to, first.hours + second.hours)
   }
 }
+
+pub proof fn a_step_can_be_retraced(network: Ways, from: Spot, direction: Direction) {
+  claim if network.step(from, direction) is some(step) {
+    every to: Spot {
+      if network.connects(from, to) { network.connects(step.to, to) }
+    }
+  }
+
+  if network.step(from, direction) is some(step) {
+    prove network.can_walk(step.to, step.to, 0)
+    a_walk_connects(network, from, step.to, step.way.hours)
+    connections_reverse(network, from, step.to)
+    prove every to: Spot {
+      if network.connects(from, to) { network.connects(step.to, to) }
+    } by {
+      connections_chain(network, step.to, from, to)
+    }
+  }
+}
