@@ -198,10 +198,40 @@ pub fn Game.walk(edit self, direction: Direction) -> Bool {
   true
 }
 
-pub fn Game.timetable(self) -> List<Arrival> { @timetable_for(@circuit, @now) }
+// The hours that the timetable allows at a stop. They're the planned job's, unless it's the first
+// stop at a household that's Rook's, or whose promised day is over when he gets there.
+spec fn Game.hours_allowed(self, stops: [Stop], position: Int, hour: Int) -> Int {
+  stop = stops.get(position) else return 0
+  is_in_doubt =
+    round.is_first_stop(stops, position) and not is_not_let_down(@households[stop.id], hour / 10)
+  if stop.job is :lasting or is_in_doubt { 7 } else { 2 }
+}
+
+// Whether these arrivals count just the quickest walks on his map, and the hours that are allowed.
+spec fn Game.is_timetable(self, arrivals: [Arrival], stops: [Stop], start: Int) -> Bool {
+  arrivals.size == stops.size and every i, arrival in arrivals {
+    setting_out = if i == 0 {
+      start
+    } else {
+      arrivals[i - 1].hour + @hours_allowed(stops, i - 1, arrivals[i - 1].hour)
+    }
+
+    from = if i == 0 { @at } else { @land.doors[stops[i - 1].id] }
+    arrival.stop == stops[i]
+      and @map.network.takes(from, @land.doors[stops[i].id], arrival.hour - setting_out)
+  }
+}
+
+pub fn Game.timetable(self) -> List<Arrival> {
+  claim @is_timetable(result, @circuit.stops, @now)
+
+  @timetable_for(@circuit, @now)
+}
 
 // Every date that comes from the round is worked out here, so that they all agree.
 fn Game.timetable_for(self, circuit: Round, start: Hour) -> List<Arrival> {
+  claim @is_timetable(result, circuit.stops, start)
+
   circuit.timetable(@map.network, @land.doors, @at, start, (id, day) => {
     @households[id].may_insist_on_lasting(day)
   })

@@ -40,6 +40,11 @@ pub fn Round.record_call(edit self, call: Stop, is_new_customer: Bool) {
 
 pub data Arrival { stop: Stop, hour: Hour, steps: List<ways.Step> }
 
+// Whether the household at this position has no earlier stop.
+pub spec fn is_first_stop(stops: [Stop], position: Int) -> Bool {
+  0 <= position < stops.size and every i in 0..position { stops[i].id != stops[position].id }
+}
+
 // Returns the latest that he'd reach each stop, if he set out now and never rested. It counts each
 // planned job, except at a household's first stop if it `may_insist` on a lasting one that day. By
 // its next stop, it has a new promise or the lasting job's hours are still in hand.
@@ -51,8 +56,20 @@ pub fn Round.timetable(
   now: Hour,
   may_insist: fn(HouseholdId, Day) -> Bool,
 ) -> List<Arrival> {
+  claim result.size == @stops.size
+  claim is_timed(result, @stops, network, doors, from, now, may_insist)
+
+  var arrivals = List<Arrival>()
   var at = from, hour = now, visited = Set<HouseholdId>()
-  @stops.map(stop => {
+  for done, stop in @stops {
+    invariant arrivals.size == done and at == spot_before(@stops, done, doors, from)
+    invariant hour == hour_setting_out(@stops, arrivals, done, now, may_insist)
+    invariant every id: HouseholdId {
+      visited.has(id) == any i in 0..done { @stops[i].id == id }
+    }
+
+    invariant is_timed(arrivals, @stops, network, doors, from, now, may_insist)
+
     steps = network.route(at, doors[stop.id]) else panic("a stop is a door that he can reach")
     arrival = Arrival { stop, hour: hour + ways.hours_for(steps), steps }
     is_in_doubt = not visited.has(stop.id) and may_insist(stop.id, calendar.day_at(arrival.hour))
@@ -60,8 +77,51 @@ pub fn Round.timetable(
     visited.add(stop.id)
     at = doors[stop.id]
     hour = arrival.hour + job.hours
-    arrival
-  })
+    arrivals.push(arrival)
+  }
+
+  arrivals
+}
+
+// Each arrival is the quickest walk after the end of the job before it.
+spec fn is_timed(
+  arrivals: [Arrival],
+  stops: [Stop],
+  network: Ways,
+  doors: [Spot],
+  from: Spot,
+  now: Hour,
+  may_insist: fn(HouseholdId, Day) -> Bool,
+) -> Bool {
+  arrivals.size <= stops.size and every i, arrival in arrivals {
+    arrival.stop == stops[i]
+      and doors.get(arrival.stop.id) is some(door)
+      and network.takes(
+        spot_before(stops, i, doors, from),
+        door,
+        arrival.hour - hour_setting_out(stops, arrivals, i, now, may_insist),
+      )
+  }
+}
+
+pub spec fn spot_before(stops: [Stop], position: Int, doors: [Spot], from: Spot) -> Spot {
+  if stops.get(position - 1) is some(stop) and doors.get(stop.id) is some(door) {
+    door
+  } else {
+    from
+  }
+}
+
+spec fn hour_setting_out(
+  stops: [Stop],
+  arrivals: [Arrival],
+  position: Int,
+  now: Hour,
+  may_insist: fn(HouseholdId, Day) -> Bool,
+) -> Int {
+  last = arrivals.get(position - 1) else return now
+  is_in_doubt = is_first_stop(stops, position - 1) and may_insist(last.stop.id, last.hour / 10)
+  last.hour + if is_in_doubt or last.stop.job is :lasting { 7 } else { 2 }
 }
 
 // The hours that it takes to go once around, with the planned jobs.

@@ -81,6 +81,8 @@ pub spec fn Ways.can_walk(self, from: Spot, to: Spot, hours: Int) -> Bool {
 
 // Whether the quickest walk takes just this many hours.
 pub spec fn Ways.takes(self, from: Spot, to: Spot, hours: Int) -> Bool {
+  opaque
+
   @can_walk(from, to, hours) and not @can_walk(from, to, hours - 1)
 }
 
