@@ -110,9 +110,7 @@ fn App.press_on_road(edit self, key: Key) {
 fn App.knock(edit self) {
   if @state.is_over() { return }
   id = @state.household_at(@state.at) else return
-  planned = @state.circuit.stops.first_where(stop => stop.id == id)?.job else :lasting
-  is_wanted = @state.households[id].would_accept(planned, @state.today())
-  @visit = Visit { id, job: if is_wanted { planned } else { :lasting } }
+  @visit = Visit { id, job: @state.job_to_offer(id) }
 }
 
 fn App.walk_to_next_stop(edit self) {
@@ -201,8 +199,7 @@ pub fn App.take_step(edit self) {
       @walk = @state.way_onward(direction).map(next => Walk.along(next))
     }
     :to(id) => {
-      // He looks at the map afresh at each step, in case he has just seen a better way.
-      if @state.route_to(id) is some([step, ..]) { _ = @state.walk(step.direction) }
+      @state.step_toward(id)
       if @state.at == @state.land.doors[id] { @walk = none }
     }
   }

@@ -198,6 +198,17 @@ pub fn Game.walk(edit self, direction: Direction) -> Bool {
   true
 }
 
+// He looks at the map afresh at each step, in case he has just seen a better way.
+pub fn Game.step_toward(edit self, id: HouseholdId) {
+  if @route_to(id) is some([step, ..]) { _ = @walk(step.direction) }
+}
+
+// The job that's planned for this door, unless it insists on a lasting one.
+pub fn Game.job_to_offer(self, id: HouseholdId) -> Job {
+  planned = @circuit.stops.first_where(stop => stop.id == id)?.job else :lasting
+  if @households[id].would_accept(planned, @today()) { planned } else { :lasting }
+}
+
 // The hours that the timetable allows at a stop. They're the planned job's, unless it's the first
 // stop at a household that's Rook's, or whose promised day is over when he gets there.
 spec fn Game.hours_allowed(self, stops: [Stop], position: Int, hour: Int) -> Int {
@@ -237,12 +248,16 @@ fn Game.timetable_for(self, circuit: Round, start: Hour) -> List<Arrival> {
   })
 }
 
+fn Game.timetable_after(self, call: Stop) -> List<Arrival> {
+  var after = copy @circuit
+  after.record_call(call, @households[call.id].standing(@today()) is :stranger)
+  @timetable_for(after, @now + call.job.hours)
+}
+
 // Returns the day on which the round would bring him back to this door, after this call. It's none
 // if the round doesn't come here, or has no other stop to make first.
 pub fn Game.day_of_return(self, call: Stop) -> Day? {
-  var after = copy @circuit
-  after.record_call(call, @households[call.id].standing(@today()) is :stranger)
-  arrivals = @timetable_for(after, @now + call.job.hours)
+  arrivals = @timetable_after(call)
   position = try arrivals.find_where(arrival => arrival.stop.id == call.id)
   if position == 0 { none } else { calendar.day_at(arrivals[position].hour) }
 }
