@@ -75,3 +75,27 @@ test "a walk that reaches a door as the year ends doesn't knock" {
   app.press(:char('q'))
   expect app.has_quit
 }
+
+// This ties the keys to the proof in on_time.stet.
+test "Space, Enter and s make the same moves as the player who is proved to be on time" (
+  seed: u8,
+  plan: game.Plan,
+  rest: game.Days,
+) {
+  var proved_player = game.game_with(seed, plan, rest)
+  var app = resuming(copy proved_player), wishes = List<Day>()
+  for _ in 1..plan.size {
+    for key in [Key.char(' '), :enter] { app.press(key) }
+    wishes.push(app.visit?.due else 0)
+    if app.hint.is_empty() {
+      app.press(:enter)
+    } else {
+      for key in [Key.escape, :char('s')] { app.press(key) }
+    }
+  }
+
+  app.press(:char(' '))
+  app.finish_walk()
+  game.follow_round(edit proved_player, wishes)
+  expect app.state == proved_player
+}

@@ -13,6 +13,8 @@ import ./round { Arrival, Round, Stop }
 import ./trades { Trade }
 import ./ways { Direction, Spot, Step }
 
+part on_time, proofs/timetable
+
 // A household's place in `households`, in the country's `doors` and in the alphabet.
 pub const household_count = 16
 pub type HouseholdId = Int where 0 <= it < household_count
@@ -200,7 +202,40 @@ pub fn Game.walk(edit self, direction: Direction) -> Bool {
 
 // He looks at the map afresh at each step, in case he has just seen a better way.
 pub fn Game.step_toward(edit self, id: HouseholdId) {
-  if @route_to(id) is some([step, ..]) { _ = @walk(step.direction) }
+  spec start = old self
+  spec door = start.land.doors[id]
+  claim leaves_alone(start.households, @households, @today()), @circuit == start.circuit
+
+  // If he knows a way there, he takes a step, and can still arrive as soon as he could before.
+  claim if start.knows_of(id)
+      and start.map.network.connects(start.at, door)
+      and start.at != door
+      and not start.is_over() {
+    @now > start.now and every hours: Int {
+      if start.map.network.can_walk(start.at, door, hours) {
+        start.map.network.can_walk(@at, door, hours - (@now - start.now))
+      }
+    }
+  }
+
+  steps = @route_to(id) else return
+  step = steps.first() else return
+  proof ways.first_step_is_on_the_way(@map.network, @at, steps, door)
+  _ = @walk(step.direction)
+  prove every hours: Int {
+    if start.map.network.can_walk(start.at, door, hours) {
+      start.map.network.can_walk(@at, door, hours - (@now - start.now))
+    }
+  } by {
+    ways.walk_still_fits(
+      start.map.network,
+      start.map.network,
+      @at,
+      door,
+      hours - step.way.hours,
+      hours - (@now - start.now),
+    )
+  }
 }
 
 // The job that's planned for this door, unless it insists on a lasting one.
@@ -249,6 +284,10 @@ fn Game.timetable_for(self, circuit: Round, start: Hour) -> List<Arrival> {
 }
 
 fn Game.timetable_after(self, call: Stop) -> List<Arrival> {
+  claim if @circuit.stops.first()?.id == call.id {
+    @is_timetable(result, @circuit.stops[1..] + [call], @now + call.job.hours)
+  }
+
   var after = copy @circuit
   after.record_call(call, @households[call.id].standing(@today()) is :stranger)
   @timetable_for(after, @now + call.job.hours)
@@ -297,6 +336,16 @@ pub fn Game.serve(edit self, job: Job, due: Day) {
       and @purse == start.purse + start.households[id].quote(job, start.today()).pay
       and @households[id].blades.edge_on(start.today())
         == start.households[id].quote(job, start.today()).edge
+  }
+
+  claim if succeeds and start.household_at(start.at) is some(id) {
+    @at == start.at
+      and @now == min(start.now + job.hours, hours_in_year)
+      and if start.circuit.stops.first()?.id == id {
+        @circuit.stops == start.circuit.stops[1..] + [Stop { id, job }]
+      } else {
+        true
+      }
   }
 
   claim every id, home in start.households {

@@ -194,3 +194,44 @@ pub proof fn a_step_can_be_retraced(network: Ways, from: Spot, direction: Direct
     }
   }
 }
+
+pub proof fn quickest_is_no_slower(
+  fewer: Ways,
+  more: Ways,
+  from: Spot,
+  to: Spot,
+  hours: Int,
+  least: Int,
+) {
+  require more.includes(fewer), fewer.can_walk(from, to, hours), more.takes(from, to, least)
+  claim least <= hours
+
+  if hours < least { walk_still_fits(fewer, more, from, to, hours, least - 1) }
+}
+
+// After the first step of a quickest route, the rest fits in the time that's left.
+pub proof fn first_step_is_on_the_way(network: Ways, from: Spot, steps: [Step], to: Spot) {
+  require network.leads(from, steps, to), steps.size > 0, network.takes(from, to, hours_for(steps))
+  claim every hours: Int {
+    if network.can_walk(from, to, hours) {
+      network.can_walk(steps[0].to, to, hours - steps[0].way.hours)
+    }
+  }
+
+  steps_are_a_walk(network, steps[0].to, steps[1..], to)
+  prove every hours: Int {
+    if network.can_walk(from, to, hours) {
+      network.can_walk(steps[0].to, to, hours - steps[0].way.hours)
+    }
+  } by {
+    quickest_is_no_slower(network, network, from, to, hours, hours_for(steps))
+    walk_still_fits(
+      network,
+      network,
+      steps[0].to,
+      to,
+      hours_for(steps) - steps[0].way.hours,
+      hours - steps[0].way.hours,
+    )
+  }
+}
