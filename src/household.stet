@@ -65,6 +65,9 @@ pub fn Household.grievance(self, today: Day) -> Grievance {
 pub data Quote { edge: Edge, pay: Pence, goodwill: Goodwill }
 
 pub fn Household.would_accept(self, job: Job, today: Day) -> Bool {
+  // He's never turned away unless the rival has been, so a promise can always be kept.
+  claim result or (@promises.all.last() is some(latest) and latest.lost_to_rival is not none)
+
   @standing(today) is not :with_rival
     or (job is :lasting and @blades.edge_on(today) <= neglected_edge)
 }
