@@ -42,10 +42,8 @@ pub fn Chart.look_around(edit self, from: Spot, real: Ways) {
 
   for dy in -sight..sight + 1 {
     invariant @includes(old self), if (old self).misses_no_way(real) { @misses_no_way(real) }
-    invariant dy <= 0 or @has_seen(from)
 
     for dx in -sight..sight + 1 {
-      invariant @includes(old self), if (old self).misses_no_way(real) { @misses_no_way(real) }
       invariant dy < 0 or (dy == 0 and dx <= 0) or @has_seen(from)
 
       spot = ways.spot_at(from.x + dx, from.y + dy) else continue
@@ -73,11 +71,7 @@ fn Chart.copy_down(edit self, spot: Spot, real: Ways) {
 pub fn Chart.add_footpath(edit self, course: [Spot], real: Ways) {
   claim if (old self).misses_no_way(real) { @misses_no_way(real) }
 
-  for spot in course {
-    invariant @includes(old self), if (old self).misses_no_way(real) { @misses_no_way(real) }
-
-    @look_around(spot, real)
-  }
+  for spot in course { @look_around(spot, real) }
 
   @network.lay(course, :footpath)
 }

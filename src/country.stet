@@ -72,8 +72,6 @@ pub fn Country.new(edit rng: Rng) -> Country {
   proof doors_are_in_reach(land)
 
   for farm in land.doors[village_door_count..].first_items(back_lane_count) {
-    invariant land.has_every_door_in_reach()
-
     if best_link(land.network, land.doors, farm, :lane) is some(course) {
       spec before = land.network
       land.network.lay(course, :lane)

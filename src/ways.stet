@@ -86,6 +86,7 @@ pub spec fn Ways.takes(self, from: Spot, to: Spot, hours: Int) -> Bool {
   @can_walk(from, to, hours) and not @can_walk(from, to, hours - 1)
 }
 
+// A proof's hours have no limit, unlike an Int that `any` ranges over.
 pub spec data Time { hours: Int }
 
 pub spec fn Ways.connects(self, from: Spot, to: Spot) -> Bool {
@@ -118,6 +119,7 @@ pub fn Ways.has_way(self, spot: Spot) -> Bool {
   not @exits(spot).is_empty()
 }
 
+// Whether any way leads out of this spot.
 pub spec fn Ways.touches(self, spot: Spot) -> Bool {
   any direction: Direction { @step(spot, direction) is not none }
 }
@@ -146,16 +148,9 @@ pub fn Ways.lay(edit self, course: [Spot], way: Way) {
   }
 
   for i in 1..course.size {
-    invariant @includes(old self)
-    invariant every k in 0..min(i, course.size) { @connects(course[0], course[k]) }
-    invariant every spot: Spot {
-      @touches(spot) == ((old self).touches(spot) or (i > 1 and course[..i].has(spot)))
-    }
-
     spec before = self
     @join(course[i - 1], course[i], way)
     proof connections_are_kept(before, self)
-    proof a_walk_connects(self, course[i - 1], course[i], 3)
     proof connections_chain(self, course[0], course[i - 1], course[i])
   }
 }

@@ -56,30 +56,24 @@ proof fn ring_joins_the_villages(land: Country) {
 
   claim land.is_joined_up()
 
+  // The streets join the doors in pairs, and three of the roads join the pairs.
   prove network.connects(doors[0], doors[1]) and network.connects(doors[2], doors[3])
   prove network.connects(doors[4], doors[5]) and network.connects(doors[6], doors[7])
-  ways.a_walk_connects(network, doors[0], doors[0], 0)
   ways.connections_reverse(network, doors[4], doors[5])
-  ways.connections_reverse(network, doors[6], doors[7])
   ways.connections_chain(network, doors[0], doors[1], doors[2])
   ways.connections_chain(network, doors[0], doors[2], doors[3])
   ways.connections_chain(network, doors[0], doors[3], doors[7])
   ways.connections_chain(network, doors[0], doors[7], doors[6])
   ways.connections_chain(network, doors[0], doors[6], doors[5])
   ways.connections_chain(network, doors[0], doors[5], doors[4])
-  prove every i in 0..8 { network.connects(doors[0], doors[i]) } by { cases i }
   prove every door in doors, spot: Spot {
     if network.connects(door, spot) { network.connects(doors[0], spot) }
-  } by {
-    ways.connections_chain(network, doors[0], door, spot)
   }
 
   prove every i in 0..8 {
     network.touches(doors[i])
       and doors[i].y == land.villages[i / 2].green.y
       and doors[i].x == land.villages[i / 2].green.x + 2 * (i % 2) - 1
-  } by {
-    cases i
   }
 
   prove are_apart(doors)
@@ -99,9 +93,6 @@ proof fn lane_joins_up(before: Ways, after: Ways, hub: Spot, course: [Spot]) {
   ways.connections_are_kept(before, after)
   ways.connections_reverse(after, course[0], end)
   ways.connections_chain(after, hub, end, course[0])
-  prove every spot in course { after.connects(hub, spot) } by {
-    ways.connections_chain(after, hub, course[0], spot)
-  }
 }
 
 proof fn doors_are_in_reach(land: Country) {

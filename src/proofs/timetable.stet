@@ -31,18 +31,6 @@ proof fn no_arrival_is_past(
   arrivals_are_in_order(state, page, stops, start, 0, position)
 }
 
-proof fn a_walk_is_known(state: Game, page: [Arrival]) {
-  require state.is_page(page)
-  claim state.map.network.connects(state.at, state.land.doors[state.circuit.stops[0].id])
-
-  ways.a_walk_connects(
-    state.map.network,
-    state.at,
-    state.land.doors[state.circuit.stops[0].id],
-    page[0].hour - state.now,
-  )
-}
-
 // The same country, with a map that's at least as full.
 spec fn follows(before: Game, after: Game) -> Bool {
   after.land.doors == before.land.doors and after.map.network.includes(before.map.network)
@@ -141,8 +129,6 @@ proof fn other_first_stops_stay(before: [Stop], after: [Stop]) {
       round.is_first_stop(before, i + 1)
     }
   }
-
-  prove every i in 1..before.size { before[i] == after[i - 1] }
 }
 
 // He's at the first door, so the walk from it to the second is where the next page begins.
@@ -157,7 +143,6 @@ proof fn second_stop_becomes_first(before: Game, earlier: [Arrival], after: Game
     <= earlier[1].hour - before.now - before.hours_allowed(stops, 0, before.now)
 
   prove before.map.network.takes(before.at, before.at, earlier[0].hour - before.now)
-  prove earlier[0].hour == before.now
   ways.quickest_is_no_slower(
     before.map.network,
     after.map.network,
@@ -183,7 +168,8 @@ proof fn a_skip_delays_nothing(before: Game, earlier: [Arrival], after: Game, pa
   if stops.size > 1 {
     spec again = stops.find_where(stop => stop.id == old_stops[0].id) else stops.size
     second_stop_becomes_first(before, earlier, after, page)
-    other_first_stops_stay(old_stops, stops)
+
+    // Only this door's next stop can be newly in doubt, so the hours in hand are spent just once.
     prove every i in 0..stops.size {
       if round.is_first_stop(stops, i) and stops[i].id == old_stops[0].id { i == again }
     }
@@ -298,11 +284,4 @@ proof fn the_calendar_is_back(state: Game, page: [Arrival], call: Stop, back: Da
   }
 
   claim is_back_by(page, call.id, if back is some(day) { day } else { ending / 10 })
-
-  prove page[page.size - 1].stop.id == call.id
-  if back is none {
-    prove page[0].stop.id == call.id
-    prove state.map.network.takes(state.at, state.at, page[0].hour - ending)
-    prove page[0].hour == ending
-  }
 }

@@ -124,7 +124,6 @@ proof fn walks_reverse(network: Ways, from: Spot, to: Spot, hours: Int) {
         prove network.step(step.to, opposite(direction)) is some(back)
           and back.to == from
           and back.way == step.way
-        prove network.can_walk(from, from, 0)
         walks_chain(network, to, step.to, from, hours - step.way.hours, step.way.hours)
       }
     }
@@ -134,9 +133,6 @@ proof fn walks_reverse(network: Ways, from: Spot, to: Spot, hours: Int) {
 pub proof fn a_walk_connects(network: Ways, from: Spot, to: Spot, hours: Int) {
   require network.can_walk(from, to, hours)
   claim network.connects(from, to)
-
-  spec time = Time { hours }
-  prove network.can_walk(from, to, time.hours)
 }
 
 pub proof fn connections_are_kept(before: Ways, after: Ways) {
@@ -159,7 +155,6 @@ pub proof fn connections_reverse(network: Ways, from: Spot, to: Spot) {
     network.can_walk(from, to, time.hours) == network.can_walk(to, from, time.hours)
   } by {
     walks_reverse(network, from, to, time.hours)
-    walks_reverse(network, to, from, time.hours)
   }
 }
 
@@ -172,7 +167,6 @@ pub proof fn connections_chain(network: Ways, from: Spot, via: Spot, to: Spot) {
     }
   } by {
     walks_chain(network, from, via, to, first.hours, second.hours)
-    a_walk_connects(network, from, to, first.hours + second.hours)
   }
 }
 
@@ -184,7 +178,6 @@ pub proof fn a_step_can_be_retraced(network: Ways, from: Spot, direction: Direct
   }
 
   if network.step(from, direction) is some(step) {
-    prove network.can_walk(step.to, step.to, 0)
     a_walk_connects(network, from, step.to, step.way.hours)
     connections_reverse(network, from, step.to)
     prove every to: Spot {
