@@ -22,20 +22,26 @@ It needs a window of at least 80 by 24. A year isn't saved, so play it in one si
 The notebook's timetable is cautious, so you may arrive sooner than it says. Rook's customers refuse a quick job, and the notebook can't know when he'll reach a door. So whichever job is planned, it allows a lasting job's 7 hours at a household that's Rook's, or whose promised day will be over when you get there. That goes only for a household's first stop on the round.
 
 ## What's proved
-- Each night takes exactly that day's work off a household's edge, until it's blunt. Nothing that either grinder does changes what work that is, or leaves an edge duller on any day.
+- Each night takes exactly that day's work off a household's edge, until it's blunt. Nothing that either grinder does changes what work that is, or leaves an edge duller.
 - The rival only ever gets a household after its promised day. Until that day is over, or if it has had no promise, no walking, resting or work at another door changes a household at all.
 - A promise is written down with the date that you gave, and it's never dropped or given another date. The notebook's list has every promise.
-- A job that's begun by the promised day marks the promise as kept, for good.
-- A job gives the edge and the pay that were quoted, and one that's refused changes nothing. Walking and resting never change your purse.
+- Only Rook's customers ever refuse a job. A job that's begun by the promised day marks the promise as kept, for good.
+- A job gives the edge and the pay that were quoted, and one that's refused changes nothing. It pays nothing if it does no good, and something if it puts back a tenth of an edge. Walking and resting never change your purse. The amount of a quote is only tested.
+- In every countryside, each household has a door to itself, and roads and lanes lead to it from every village. Wherever you stand, your map has a way back to a village and every road and lane out of that spot, and you can walk them until the year ends.
+- The timetable counts just the quickest walks on your map and the planned jobs, except for the 7 hours that are described above.
+- If you follow your round, you never arrive later than the timetable or the calendar said, though the year may end first. Following it means that you walk to each stop without resting, do the planned job or the one that the door insists on, skip a door only if it wants no job, and promise no sooner than the round is back.
 
-These are about actions that finish. That none of them panics is only tested, and indexes and ranges are checked as the game runs.
+Where the proofs stop:
+- They're about the game's rules, and not its keys or its screens. The last one is about a player in src/on_time.stet, whose round has only doors that he has seen. That the keys make the same moves as he does, and put no other door on the round, is only tested.
+- They're about actions that finish. That none of them panics is only tested, and indexes and ranges are checked as the game runs.
+- The search for a way comes from a library, and isn't proved. So it's checked on every call that what it finds runs between the right spots, and for a route, that none is quicker or that there really is none. Those checks are proved to be enough. If one failed, the game would panic.
 
 ## What's only tested
-- The keys and the screens, including that the date on the calendar is the one that's promised, and how dates are spelled.
-- The amounts of pay and goodwill, the work of each trade and season, and the notebook's forecasts.
-- That every household can be found, that routes are the quickest, and that footpaths save time.
-- The timetable, and that following your round never brings you later than it said, so long as you do the planned job or the one that the door insists on, promise no sooner than the round is back, and don't rest.
+- The keys and the screens, and how dates are spelled. Tests that only type and read the screen follow random rounds by Space and Enter, and play whole years of random keys. They check each arrival against the dates that were shown, the purse against the pay at the door, and the notebook against the calendar.
+- The amounts of pay and goodwill, and what Rook does to an edge. Random play and whole years are compared with a plain model, which works them out for itself.
+- The work of each trade and season, and the notebook's forecasts.
+- That exploring finds every household within 100 days, that footpaths save time, and the figure for "Once around".
 - That the rival does come for a household that was let down.
 - That the shop can be won. A simple player wins it in each of countrysides 1 to 100. A few others may be too hard (see NOTES.md).
 
-Random play is also compared with a plain model of blades and promises, and test/run.py plays the fullest possible year in the built program.
+test/run.py also plays the fullest possible year in the built program.
