@@ -76,20 +76,21 @@ test "a walk that reaches a door as the year ends doesn't knock" {
   expect app.has_quit
 }
 
-// This ties the keys to the proof in on_time.stet.
-test "Space, Enter and s make the same moves as the player who is proved to be on time" (
-  seed: u8,
-  plan: game.Plan,
-  rest: game.Days,
-) {
+// This ties the keys to the proof in on_time.stet. Returns the days that were promised.
+fn check_against_the_proved_player(seed: u8, plan: game.Plan, rest: game.Days) -> List<Day> {
   var proved_player = game.game_with(seed, plan, rest)
   var app = resuming(copy proved_player), wishes = List<Day>()
   for _ in 1..plan.size {
     for key in [Key.char(' '), :enter] { app.press(key) }
-    wishes.push(app.visit?.due else 0)
-    if app.hint.is_empty() {
+    Visit { id, job, due } = app.visit else panic("he's at a door")
+    if due is some(suggested) {
+      // A new customer's calendar may start before the round is back.
+      back = app.state.day_of_return(Stop { id, job }) else suggested
+      for _ in suggested..back { app.press(:right) }
+      wishes.push(max(suggested, back))
       app.press(:enter)
     } else {
+      wishes.push(0)
       for key in [Key.escape, :char('s')] { app.press(key) }
     }
   }
@@ -98,4 +99,18 @@ test "Space, Enter and s make the same moves as the player who is proved to be o
   app.finish_walk()
   game.follow_round(edit proved_player, wishes)
   expect app.state == proved_player
+  wishes
+}
+
+test "Space, Enter and s make the same moves as the player who is proved to be on time" (
+  seed: u8,
+  plan: game.Plan,
+  rest: game.Days,
+) {
+  _ = check_against_the_proved_player(seed, plan, rest)
+}
+
+test "they do even if the round takes longer than the 28 days that a new customer is offered" {
+  plan = [0, 2, 1, 2, 1, 2, 1, 2].map(id => game.PlannedStop { id, job: :lasting, absence: none })
+  expect check_against_the_proved_player(5, plan, 0)[0] == 35
 }
