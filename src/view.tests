@@ -80,6 +80,13 @@ test "a second call turns hearsay into the household's own pace" {
   expect again.contains(" 30 days") and not again.contains("21-44 days?")
 }
 
+test "knocking again and again in one day doesn't make a regular" {
+  job_and_promise_for_tomorrow = "1\x1b[5~\r"
+  screen = screen_after("e" + (job_and_promise_for_tomorrow + "\r").repeat(3))
+  expect screen.contains("Mon 1 Mar 1830, 4 pm") and screen.contains("Regulars 0 of 10")
+  expect screen.contains("Ellery the butcher") and not screen.contains("♥♥♥♡")
+}
+
 test "Space walks the round, and s skips a stop" {
   two_customers = "e2\rf2\r"
   expect screen_after(" ").contains("Your round is empty")
