@@ -25,9 +25,21 @@ pub type Household {
   pub readonly promises: Promises,
   pub readonly goodwill: Goodwill = 2,
 }
+  // Whichever grinder came last left at least a quick job's edge.
+  claim @promises.all.is_empty() or @blades.ground_to >= 6_000
+
   claim every method {
     promises.keeps_every_promise((old @promises).all, @promises.all)
       and blades.is_no_duller(old @blades, @blades)
+  }
+
+  // Hearts can't be had by calling more often. Each takes a tenth of an edge of the owners' own
+  // work, between one grinding and the next.
+  claim every method {
+    if @goodwill > old @goodwill {
+      @blades.work.wear_between(old @blades.ground_on, @blades.ground_on)
+        >= 1_000 * (@goodwill - old @goodwill)
+    }
   }
 
 pub fn Household.new(name: Str, trade: Trade, take blades: Blades) -> Household {
