@@ -1,7 +1,7 @@
 # Notes
 
 ## Open questions
-Must the shop be winnable in every countryside? SPEC.md doesn't say, so for now it needn't be, and the lease is the same everywhere. Of the first thousand, no way is known to win 225 or 875.
+Must the shop be winnable in every countryside? SPEC.md doesn't say, so for now it needn't be, and the lease is the same everywhere. Of the first thousand, no way is known to win 225 or 331.
 
 ## Rules that must always hold
 1. Blades dull by the work that their owners do, and by nothing else, wherever I am.
@@ -12,6 +12,7 @@ Must the shop be winnable in every countryside? SPEC.md doesn't say, so for now 
 6. Every household can be reached.
 7. If I follow my round without resting, doing the planned job or the one that the door insists on, and promising no sooner than the round is back, I never arrive later than my notebook said.
 8. While none of my stops is Rook's or would be reached late, the timetable counts just the walks and the planned jobs.
+9. Hearts can't be had by calling more often. Each takes a tenth of an edge of the owners' own work.
 
 ## Other rules
 - The year is 1 March 1830 to 28 February 1831. A day has 10 hours, and a step or a job can run overnight.
@@ -21,7 +22,7 @@ Must the shop be winnable in every countryside? SPEC.md doesn't say, so for now 
 - A quick job takes 2 hours and brings an edge up to 60%. A lasting one takes 7, and brings it to 100%.
 - Every job ends in a promise, for a day after the job ends and up to a year ahead. It means "by that day", so any earlier job keeps it, and the new promise takes its place. Knocking without doing a job doesn't.
 - Pay is for the edge that's put back. It's 70% of the trade's price plus 15% for each heart, half as much again in the trade's rush, and a quarter more for being on time. It goes by the hearts before the job, and is rounded down to a penny.
-- On time means the promised day or the 3 before it. That earns a heart, if the blades are at least a tenth worn and haven't been used blunt.
+- On time means the promised day or the 3 before it. That earns a heart, if the blades have lost at least a tenth of an edge since the last job and haven't been used blunt.
 - Households start with 2 hearts of 5. Coming late costs 2. If a customer has had to work with blunt blades since the last job, that costs 1, or 2 if any such day fell in the rush, however many days it was.
 - A regular has 3 hearts or more, and a promise that hasn't run out. A household that knows a footpath shows it at 3 hearts.
 - The rival has to walk to the door, so a grinder who is late can still get there first.

@@ -27,6 +27,7 @@ The notebook's timetable is cautious, so you may arrive sooner than it says. Roo
 - A promise is written down with the date that you gave, and it's never dropped or given another date. The notebook's list has every promise.
 - Only Rook's customers ever refuse a job. A job that's begun by the promised day marks the promise as kept, for good.
 - A job gives the edge and the pay that were quoted, and one that's refused changes nothing. It pays nothing if it does no good, and something if it puts back a tenth of an edge. Walking and resting never change your purse. The amount of a quote is only tested.
+- A household gains a heart only if its own work has taken a tenth off its edge since it was last ground.
 - In every countryside, each household has a door to itself, and roads and lanes lead to it from every village. Wherever you stand, your map has a way back to a village and every road and lane out of that spot, and you can walk them until the year ends.
 - The timetable counts just the quickest walks on your map and the planned jobs, except for the 7 hours that are described above.
 - If you follow your round, you never arrive later than the timetable or the calendar said, though the year may end first. Following it means that you walk to each stop without resting, do the planned job or the one that the door insists on, skip a door only if it wants no job, and promise no sooner than the round is back.

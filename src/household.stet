@@ -12,8 +12,9 @@ pub type Goodwill = Int where 0 <= it <= max_goodwill
 // The grinder is on time on the promised day, and for this many days before it.
 pub const days_of_grace = 3
 
-// A visit earns goodwill only if the blades needed it, or calling every day would pay.
-pub const worn_edge = 9_000
+// A visit earns goodwill only if the blades have lost this much since they were last ground, or
+// calling again and again would pay.
+const wear_for_a_heart = 1_000
 
 // The rival's customers listen to another grinder only once their blades are this dull.
 pub const neglected_edge = 3_000
@@ -73,6 +74,10 @@ pub fn Household.grievance(self, today: Day) -> Grievance {
   if days.any(day => @trade.rush.has(day)) { :blunt_in_rush } else { :blunt }
 }
 
+pub fn Household.has_worn_blades(self, today: Day) -> Bool {
+  @blades.ground_to - @blades.edge_on(today) >= wear_for_a_heart
+}
+
 // What a job would come to today. `edge` and `goodwill` are as they'd be afterward.
 pub data Quote { edge: Edge, pay: Pence, goodwill: Goodwill }
 
@@ -117,11 +122,7 @@ fn Household.goodwill_after_job(self, today: Day) -> Goodwill {
   grievance = @grievance(today)
   change = match @timing(today) {
     :first_visit | :early => 0
-    :on_time => if grievance is :no_grievance and @blades.edge_on(today) <= worn_edge {
-      1
-    } else {
-      0
-    }
+    :on_time => if grievance is :no_grievance and @has_worn_blades(today) { 1 } else { 0 }
     :late => -2
     :after_rival => return 1
   }

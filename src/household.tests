@@ -48,6 +48,14 @@ test "grinding sharp blades again earns neither pay nor goodwill" {
   expect home.quote(:quick, 1) == Quote { edge: 9_600, pay: 0, goodwill: 2 }
 }
 
+test "after either job, the next earns a heart only once a tenth of an edge has worn off" {
+  (first, second) = (each(Job.all), each(Job.all))
+  work = Work { tasks: List.filled(calendar.days_in_year, u8(5)), wear_per_task: 100 }
+  var home = Household.new("Pym", :tailor, Blades.new(work, 0))
+  _ = home.serve(first, 0, 3)
+  expect [0, 1, 2, 3].map(day => home.quote(second, day).goodwill) == [2, 2, 3, 3]
+}
+
 test "the rival is sent away until the promised day is over" {
   var home = tailor_promised(0, 20)
   expect home.receive_rival(20) is none and home.blades.edge_on(20) == 2_000

@@ -16,11 +16,13 @@ table price_of(trade: Trade) -> Int {
   :reaper or :shepherd => 40
 }
 
-// `grudge` is the hearts that working with blunt blades will cost at the next job.
+// `worn` is the wear since the last job, and `grudge` is the hearts that working with blunt blades
+// will cost at the next.
 data PlainHousehold {
   trade: Trade,
   edge: Int,
   ground_on: Int = 0,
+  worn: Int = 0,
   hearts: Int = 2,
   grudge: Int = 0,
   is_rooks: Bool = false,
@@ -37,6 +39,7 @@ fn PlainHousehold.work(edit self, day: Int, wear: Int) {
   }
 
   @edge = max(@edge - wear, 0)
+  @worn += wear
 }
 
 // What a job would come to, or none if they'd refuse it.
@@ -56,7 +59,7 @@ fn PlainHousehold.offer(self, job: Job, today: Int) -> Quote? {
       hearts -= 2
     } else if today >= latest.due - 3 {
       (top, bottom) = (5 * top, 4 * bottom)
-      if @grudge == 0 and @edge <= 9_000 { hearts += 1 }
+      if @grudge == 0 and @worn >= 1_000 { hearts += 1 }
     }
   }
 
@@ -64,7 +67,7 @@ fn PlainHousehold.offer(self, job: Job, today: Int) -> Quote? {
 }
 
 fn PlainHousehold.grind(edit self, edge: Int, today: Int) {
-  (@edge, @ground_on, @grudge) = (edge, today, 0)
+  (@edge, @ground_on, @worn, @grudge) = (edge, today, 0, 0)
 }
 
 // Returns Rook's pay.

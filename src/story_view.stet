@@ -35,7 +35,7 @@ pub fn draw_welcome(edit frame: Frame) {
   paint.paragraph(edit frame, margin, 12, story, paint.plain)
 }
 
-const help: [(Str, Str); 17] = [
+const help: [(Str, Str); 18] = [
   ("Walking", "An arrow follows a way to its next door or fork, and a letter"),
   ("", "walks to that door. Esc stops, and Enter knocks where you stand."),
   ("The map", "@ is you, R is Rook, and ? is a way that you haven't tried. Roads ━"),
@@ -45,7 +45,8 @@ const help: [(Str, Str); 17] = [
   ("Jobs", "A quick job brings an edge to 60%, and a lasting one to 100%."),
   ("", "You're paid for the edge that you put back, and more for each ♥."),
   ("Promises", "Do a job on the promised day, or up to 3 days before, for a tip"),
-  ("", "and a ♥. Sooner keeps your word, but earns neither. Late costs ♥♥."),
+  ("", "and, if they've worn 10% off the edge since your last job, a ♥."),
+  ("", "Sooner keeps your word, but earns neither. Late costs ♥♥."),
   ("", "Leaving them blunt costs ♥, or ♥♥ in their rush."),
   ("Rook", "He's sent for the morning after a promise runs out, but he has to"),
   ("", "walk. When his edge is down to 30%, a lasting job wins them back."),

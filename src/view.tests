@@ -85,6 +85,7 @@ test "knocking again and again in one day doesn't make a regular" {
   screen = screen_after("e" + (job_and_promise_for_tomorrow + "\r").repeat(3))
   expect screen.contains("Mon 1 Mar 1830, 4 pm") and screen.contains("Regulars 0 of 10")
   expect screen.contains("Ellery the butcher") and not screen.contains("♥♥♥♡")
+  expect screen.contains("hardly used the knives") and not screen_after("e").contains("hardly")
 }
 
 test "Space walks the round, and s skips a stop" {

@@ -68,8 +68,8 @@ pub fn greeting(home: Household, today: Day) -> Text {
   complaint: Text = match home.grievance(today) {
     :blunt_in_rush => " Blunt {tools}, and in the thick of the {rush.title}!"
     :blunt => " We've been hacking away with blunt {tools}."
-    :no_grievance if home.blades.edge_on(today) > household.worn_edge =>
-      " The {tools} hardly need it, mind."
+    :no_grievance if home.standing(today) is not :stranger and not home.has_worn_blades(today) =>
+      " We've hardly used the {tools} since your last job."
     :no_grievance if rush.has(today) => " We'll pay well, what with the {rush.title}."
     :no_grievance => ""
   }
