@@ -1,3 +1,5 @@
+import ./players
+
 pub fn screen_of(edit current: App, edit session: ui.Session) -> Text {
   session.render((edit provider) => with ui.View = edit provider { show(edit current) }).text()
 }
@@ -50,6 +52,18 @@ test "nothing is done or promised until the date is confirmed" {
 
 test "the calendar names whoever else is promised that day" {
   expect screen_after("e1\rf1").contains("Also promised that day: Ellery")
+}
+
+test "the calendar doesn't hide a household when many are promised one day" {
+  var state = game.with_whole_map(1)
+  for id in 0..6 {
+    players.go_to(edit state, id)
+    state.serve(:lasting, 70)
+  }
+
+  players.go_to(edit state, 6)
+  screen = door_view.draw(state, app.Visit { id: 6, job: :quick, due: 70 }).text()
+  expect screen.contains("* Also promised that day: Abbot, Bunce and 4 more")
 }
 
 test "the sidebar counts down to each promise, and the news tells of one that's missed" {
