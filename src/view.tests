@@ -54,16 +54,33 @@ test "the calendar names whoever else is promised that day" {
   expect screen_after("e1\rf1").contains("Also promised that day: Ellery")
 }
 
-test "the calendar doesn't hide a household when many are promised one day" {
+// Promises these households one day, and returns the calendar's line about them at Pym's door.
+fn also_promised(ids: [game.HouseholdId]) -> Text {
   var state = game.with_whole_map(1)
-  for id in 0..6 {
+  for id in ids {
     players.go_to(edit state, id)
-    state.serve(:lasting, 70)
+    state.serve(:quick, 300)
   }
 
-  players.go_to(edit state, 6)
-  screen = door_view.draw(state, app.Visit { id: 6, job: :quick, due: 70 }).text()
-  expect screen.contains("* Also promised that day: Abbot, Bunce and 4 more")
+  players.go_to(edit state, 15)
+  screen = door_view.draw(state, app.Visit { id: 15, job: :quick, due: 300 }).text()
+  screen.cut_text("Also promised that day: ").1?.trim() else ""
+}
+
+test "the calendar doesn't hide a household when many are promised one day" {
+  expect also_promised([0, 1, 2, 3, 4, 5]) == "Abbot, Bunce and 4 more"
+
+  // This is as long as the line gets.
+  expect also_promised(List.filled_by(12, i => game.HouseholdId(3 + i)))
+    == "Dimmock, Ellery and 10 more"
+}
+
+test "whoever is promised that day is named in full, or is counted" (is_promised: [Bool; 15]) {
+  ids = List.filled_by(15, id => game.HouseholdId(id)).filter(id => is_promised[id])
+  homes = Game.new(1).households
+  said = also_promised(ids).replace(",", "").words().map(word => "{word}")
+  named = ids.count(id => said.has(homes[id].name))
+  expect named + said.sum(word => word.to_int() else 0) == ids.size
 }
 
 test "the sidebar counts down to each promise, and the news tells of one that's missed" {
