@@ -151,7 +151,7 @@ fn draw_promise(edit frame: Frame, state: Game, visit: Visit, due: Day) {
 
   others = promised_for(state, visit, due)
   if not others.is_empty() {
-    frame.put(1, 18, "* Also promised that day: {others.join(", ")}", paint.plain)
+    frame.put(1, 18, "* Also promised that day: {words.short_list(others)}", paint.plain)
   }
 }
 

@@ -14,6 +14,12 @@ pub fn address(state: Game, id: HouseholdId) -> Text {
   "{if id < country.village_door_count { "at" } else { "near" }} {village.name}"
 }
 
+// As in "Abbot, Bunce and 4 more". The calendar has room for any three names.
+pub fn short_list(names: [Text]) -> Text {
+  if names.size <= 3 { return names.join(", ") }
+  "{names[..2].join(", ")} and {names.size - 2} more"
+}
+
 pub fn hearts(goodwill: Goodwill) -> Text {
   "♥".repeat(goodwill) + "♡".repeat(household.max_goodwill - goodwill)
 }
