@@ -132,6 +132,11 @@ test "for an old customer, the calendar starts the day after the round would be 
   expect screen.contains("is back here on 5 Mar") and screen.contains("back by Sat 6 Mar 1830")
 }
 
+test "the calendar says so if the round's next stop is this door again" {
+  screen = screen_after("e2\rf2\r\te\x1b 2")
+  expect screen.contains("This door is the next stop on your round too.")
+}
+
 test "the sidebar marks a promise that the round would break" {
   expect screen_after("e2\x1b[5~\rf2\r").contains("E Ellery    2 Mar  late!")
   expect screen_after("e1\x1b[5~\rf2\rs").contains("E Ellery    2 Mar  today!")
