@@ -91,6 +91,11 @@ fn Player.chosen_day(self) -> Int {
   full_date(@words_after("I'll be back by") else panic("the calendar isn't open"))
 }
 
+// The household whose door he's at.
+fn Player.host(self) -> Text {
+  @screen.lines()[2].words().first() else panic("the door has a name")
+}
+
 data ListedStop { name: Text, job: Text, day: Int }
 
 fn Player.read_round(edit self) -> List<ListedStop> {
@@ -154,6 +159,11 @@ fn Player.make_call(edit self, planned: Str, days_to_spare: Size?) -> Int? {
     return none
   }
 
+  @promise(days_to_spare)
+}
+
+// Picks a day on the open calendar, and returns the one on which it said the round would be back.
+fn Player.promise(edit self, days_to_spare: Size?) -> Int? {
   back = @words_after("is back here on").map(words => @next_date(words[0], words[1]))
   if back is some(day) {
     wanted = if days_to_spare is some(spare) { day + spare } else { max(day, @chosen_day()) }
@@ -192,6 +202,43 @@ test "nor is a newcomer, in a countryside that he has half explored" (
   players.explore(edit state, 2 + absence, job, customers)
   var player = Player.new(state)
   player.check_following_the_round(2, days_to_spare)
+}
+
+// A plan never has the last of these, so that one is always a new customer.
+type Caller = Int where 0 <= it <= 4
+
+test "what the calendar says of the round comes true, even out of turn or for a new customer" (
+  seed: u8,
+  plan: game.Plan,
+  rest: game.Days,
+  drops_a_stop: Bool,
+  id: Caller,
+  job: Job,
+) {
+  var player = Player.new(game.game_with(seed, plan, rest))
+  if drops_a_stop { player.type_keys("\tx" + escape) }
+  player.type_keys("abcde"[id..id + 1])
+  name = player.host()
+  player.type_keys(if job is :quick { "1" } else { "2" })
+  if player.screen.contains("They don't want that.") { return }
+
+  says_never = player.screen.contains("doesn't bring you back")
+  says_next = player.screen.contains("is the next stop")
+  back = player.promise(0)
+
+  // A single stop isn't a round yet.
+  stops = player.read_round()
+  ahead = if stops.size > 1 { stops.find_where(stop => stop.name == name) } else { none }
+  expect says_never == (ahead is none) and says_next == (ahead == 0)
+
+  count = ahead else return
+  for stop in stops[..count] {
+    player.type_keys(" ")
+    _ = player.make_call(stop.job, 0)
+  }
+
+  player.type_keys(" ")
+  expect player.host() == name and (says_next or (back is some(day) and player.today() <= day))
 }
 
 // Reads one part of a sum such as "£2 5s 3d". Any other word is worth nothing.
@@ -267,7 +314,7 @@ fn Player.type_for_a_year(edit self, seed: u32) -> List<Memo> {
 
     var purse = @purse()
     if key == "\r" and @screen.contains("I'll be back by") {
-      name = @screen.lines()[2].words().first() else panic("the door has a name")
+      name = @host()
       if edit memos.last_where(memo => memo.name == name) is some(met) { met.came_back = @today() }
       memos.push(Memo { name, made: @today(), due: @chosen_day() })
       purse += quoted
