@@ -142,6 +142,8 @@ fn draw_promise(edit frame: Frame, state: Game, visit: Visit, due: Day) {
   }
 
   match state.day_of_return(Stop { id: visit.id, job: visit.job }) {
+    none if state.circuit.begins_twice_with(visit.id) =>
+      frame.put(1, 16, "This door is the next stop on your round too.", paint.plain)
     none => frame.put(1, 16, "Your round doesn't bring you back here yet.", paint.faint)
     some(day) => {
       text = "Your round as it stands is back here on {calendar.short_date(day)}."

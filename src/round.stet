@@ -20,6 +20,10 @@ pub fn Round.swap(edit self, one: Size, other: Size) { @stops.swap(one, other) }
 
 pub fn Round.set_job(edit self, position: Size, job: Job) { @stops[position].job = job }
 
+pub fn Round.begins_twice_with(self, id: HouseholdId) -> Bool {
+  @stops is [first, second, ..] and first.id == id and second.id == id
+}
+
 // Makes this stop the next one, without changing the order of the circuit.
 pub fn Round.start_at(edit self, position: Size) {
   require position <= @stops.size
