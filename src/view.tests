@@ -32,6 +32,10 @@ test "a window that's too small says so" {
   expect screen_of(edit current, edit session).contains("Needs an 80 by 24 window")
 }
 
+test "a village that's hemmed in by roads still has its name on the map" {
+  expect map_view.draw(game.with_whole_map(74)).text().contains("Oxcott")
+}
+
 test "a walk ends at a door, which shows the blades and what each job would pay" {
   screen = screen_after("e")
   expect screen.contains("Ellery the ") and screen.contains("at Wick")
