@@ -43,6 +43,13 @@ pub fn with_whole_map(seed: u32) -> Game {
   game
 }
 
+// The fullest that his map can get.
+pub fn with_every_footpath(seed: u32) -> Game {
+  var game = with_whole_map(seed)
+  for shortcut in game.land.shortcuts { game.map.add_footpath(shortcut.course, game.land.network) }
+  game
+}
+
 // Ellery's door is a step west of where he starts in countryside 1.
 const ellery: HouseholdId = 4
 

@@ -1,4 +1,5 @@
 import ./players
+import ./ways
 
 pub fn screen_of(edit current: App, edit session: ui.Session) -> Text {
   session.render((edit provider) => with ui.View = edit provider { show(edit current) }).text()
@@ -34,6 +35,16 @@ test "a window that's too small says so" {
 
 test "a village that's hemmed in by roads still has its name on the map" {
   expect map_view.draw(game.with_whole_map(74)).text().contains("Oxcott")
+}
+
+test "even the fullest map names each village, nearer to its own green than to another" {
+  state = game.with_every_footpath(u32(each(1..=200)))
+  lines = map_view.draw(state).text().lines().map(line => "{line}")
+  for village in state.land.villages {
+    y = lines.find_where(line => line.contains(village.name)) else panic("no {village.name}")
+    x = lines[y].cut_text(village.name).0.char_count() / 2 + 1
+    expect state.land.village_near(ways.Spot { x, y }) == village
+  }
 }
 
 test "a walk ends at a door, which shows the blades and what each job would pay" {
