@@ -125,23 +125,32 @@ table eastward(way: Way?) -> Char {
   some(:road)     => '━'
 }
 
-// The name goes above or below the green, wherever it hides no way.
+// Where a village's name may begin, counted from its green. The best places come first, which are
+// just above and just below it.
+const name_offsets = ways.all_spots()
+  .map(spot => (spot.x - ways.width / 2, spot.y - ways.height / 2))
+  .filter(((_, dy)) => dy != 0)
+  .sorted_by(((dx, dy)) => (dx + 1).abs() + 3 * dy.abs())
+
+// The name goes in the best place where it hides no way, and can't be taken for another village's.
 fn draw_village(edit frame: Frame, state: Game, village: country.Village) {
-  for dy in [-1, 1, -2, 2] {
-    for dx in [-1, -2, 0, -3, 1] {
-      under = spots_under_name(village, dx, dy)
-      if under.all(spot => state.map.network.exits(spot).is_empty()) {
-        style = Style { ..paint.plain, italic: true }
-        return put_at(edit frame, under[0], village.name, style)
-      }
+  for (dx, dy) in name_offsets {
+    start = ways.spot_at(village.green.x + dx, village.green.y + dy) else continue
+    if suits_name(state, village, start) {
+      return put_at(edit frame, start, village.name, Style { ..paint.plain, italic: true })
     }
   }
+
+  panic("the ways never cover a village's whole quarter")
 }
 
-fn spots_under_name(village: country.Village, dx: Int, dy: Int) -> List<Spot> {
-  List.filled_by(village.name.size.ceil_div(2), i => {
-    Spot { x: village.green.x + dx + i, y: village.green.y + dy }
-  })
+fn suits_name(state: Game, village: country.Village, start: Spot) -> Bool {
+  for i in 0..village.name.size.ceil_div(2) {
+    spot = ways.spot_at(start.x + i, start.y) else return false
+    if state.map.network.has_way(spot) or state.land.village_near(spot) != village { return false }
+  }
+
+  true
 }
 
 pub fn door_style(state: Game, id: HouseholdId) -> Style {

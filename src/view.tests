@@ -38,7 +38,8 @@ test "a village that's hemmed in by roads still has its name on the map" {
 }
 
 test "even the fullest map names each village, nearer to its own green than to another" {
-  state = game.with_every_footpath(u32(each(1..=200)))
+  // In countryside 1617, the first clear ground is nearer to the next village.
+  state = game.with_every_footpath(u32(each(List.filled_by(200, i => i + 1) + [1617])))
   lines = map_view.draw(state).text().lines().map(line => "{line}")
   for village in state.land.villages {
     y = lines.find_where(line => line.contains(village.name)) else panic("no {village.name}")
