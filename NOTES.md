@@ -1,7 +1,12 @@
 # Notes
 
 ## Open questions
-Must the shop be winnable in every countryside? SPEC.md doesn't say, so for now it needn't be, and the lease is the same everywhere. Of the first thousand, no way is known to win 225 or 331.
+SPEC.md doesn't settle these.
+- Must the shop be winnable in every countryside? For now it needn't be, and the lease is the same everywhere. Of the first thousand, no way is known to win 225 or 331.
+- Should a household that's left with blunt blades still be a regular? For now it is, since hearts are lost only at a call. So two calls in March and a promise for next March make a regular for the whole year. Counting those hearts as lost would make the shop harder to win, and the tests' winning player relies on such promises.
+- Should a new customer's calendar start later than 28 days ahead? Exploring the county takes about seven weeks, as the welcome warns, so a player who does that and takes each date as offered breaks all 16 first promises. A later date would leave more blades blunt.
+- Should the tip need some wear, as a heart does? For now it doesn't, so a quick job and a promise for tomorrow earn the tip on a lasting job straight afterward. That's a few pence for two hours.
+- Should keys work while the window is too small to show the game? For now they do, so Enter can make a promise unseen. Ignoring them would leave only Ctrl-C to quit.
 
 ## Rules that must always hold
 1. Blades dull by the work that their owners do, and by nothing else, wherever I am.
@@ -29,8 +34,9 @@ Must the shop be winnable in every countryside? SPEC.md doesn't say, so for now 
 - The rival ignores households that have had no promise. He's an hour slower on each step, uses no footpaths, does only quick jobs, and goes back to his customers only when they're blunt.
 - The rival's customer has no hearts. It's won back, with 1, by a lasting job once its edge is down to 30%. The broken promise stays in the notebook.
 - The notebook learns only at a household's door, even in passing. Until it has 7 days of a season there, it goes by hearsay, marks the figure with a ?, and assumes the worst.
-- New customers join the end of the round, and serving its next stop moves it on. A call out of turn doesn't change it.
+- New customers join the end of the round, and serving its next stop moves it on, and makes that job the stop's planned one. A call out of turn doesn't change it.
 - The page's arrivals and days to spare, the sidebar's "!" and the calendar's dates all come from the same cautious timetable. It doesn't change a stop's planned job, and "Once around" counts only the planned jobs.
 - For an old customer, the calendar starts on the day after the round would be back. Otherwise it starts 28 days ahead.
+- The promises' page numbers one day's promises in the alphabet's order of their households, and not by the hour.
 - A key that's pressed during a walk finishes the walk first, except Escape, which stops it.
-- Quitting prints the countryside's number and the year's record so far. Ctrl-C quits without asking.
+- Once any time has passed, quitting prints the countryside's number and the year's record so far. Ctrl-C quits without asking.

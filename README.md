@@ -34,6 +34,7 @@ The notebook's timetable is cautious, so you may arrive sooner than it says. Roo
 
 Where the proofs stop:
 - They're about the game's rules, and not its keys or its screens. The last one is about a player in src/on_time.stet, whose round has only doors that he has seen. That the keys make the same moves as he does, and put no other door on the round, is only tested.
+- The calendar's date for being back is proved only at your round's next stop. For a new customer or a call out of turn, it's only tested.
 - They're about actions that finish. That none of them panics is only tested, and indexes and ranges are checked as the game runs.
 - The search for a way comes from a library, and isn't proved. So it's checked on every call that what it finds runs between the right spots, and for a route, that none is quicker or that there really is none. Those checks are proved to be enough. If one failed, the game would panic.
 
