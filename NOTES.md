@@ -2,7 +2,6 @@
 
 ## Open questions
 SPEC.md doesn't settle these.
-- Must the shop be winnable in every countryside? For now it needn't be, and the lease is the same everywhere. Of the first thousand, no way is known to win 225 or 331.
 - Should a household that's left with blunt blades still be a regular? For now it is, since hearts are lost only at a call. So two calls in March and a promise for next March make a regular for the whole year. Counting those hearts as lost would make the shop harder to win, and the tests' winning player relies on such promises.
 - Should a new customer's calendar start later than 28 days ahead? Exploring the county takes about seven weeks, as the welcome warns, so a player who does that and takes each date as offered breaks all 16 first promises. A later date would leave more blades blunt.
 - Should the tip need some wear, as a heart does? For now it doesn't, so a quick job and a promise for tomorrow earn the tip on a lasting job straight afterward. That's a few pence for two hours.

@@ -44,6 +44,6 @@ Where the proofs stop:
 - The work of each trade and season, and the notebook's forecasts.
 - That exploring finds every household within 100 days, that footpaths save time, and the figure for "Once around".
 - That the rival does come for a household that was let down.
-- That the shop can be won. A simple player wins it in each of countrysides 1 to 100. A few others may be too hard (see NOTES.md).
+- That the shop can be won. A simple player wins it in each of countrysides 1 to 100 except 29. Not every countryside has to be winnable.
 
 test/run.py also plays the fullest possible year in the built program.

@@ -2,7 +2,6 @@
 import ./blades { Job }
 import ./calendar { Day }
 import ./game { Game, HouseholdId }
-import ./household { Pence }
 import ./round { Round, Stop }
 import ./verdict
 import ./ways { Step }
@@ -88,9 +87,9 @@ fn make_thrifty_stop(edit state: Game) {
   _ = make_next_stop(edit state, 1)
 }
 
-// Plays like `plan`, but keeps only this many customers. Once he has saved `enough`, he spends the
-// rest of the year on making regulars of them.
-pub fn aim_for_the_shop(seed: u32, customers: Size, enough: Pence) -> Game {
+// Plays like `plan`, but keeps only this many customers. He earns until `courting_day`, and spends
+// the rest of the year on making regulars of them.
+pub fn aim_for_the_shop(seed: u32, customers: Size, courting_day: Day) -> Game {
   var state = Game.new(seed)
   explore(edit state, 70)
   while shorten_round(edit state) {}
@@ -99,10 +98,8 @@ pub fn aim_for_the_shop(seed: u32, customers: Size, enough: Pence) -> Game {
     while shorten_round(edit state) {}
   }
 
-  while not state.is_over() {
-    if state.purse < enough { make_thrifty_stop(edit state) } else { court_next_stop(edit state) }
-  }
-
+  while state.today() < courting_day { make_thrifty_stop(edit state) }
+  while not state.is_over() { court_next_stop(edit state) }
   state
 }
 
