@@ -298,3 +298,27 @@ test "only a household's first stop is allowed a longer job than was planned" {
     expect page.lines()[2 + row].contains("{stop} Mar")
   }
 }
+
+// On the calendar, these keys choose the day that's this long after the first that he may promise.
+fn soonest_plus(days: Size) -> Text {
+  "\x1b[5~".repeat(13) + "\x1b[6~".repeat(days / 28) + "\x1b[C".repeat(days % 28)
+}
+
+// Lasting jobs for Ellery on 1 and 8 March, each with a promise for a week later. These keys end on
+// the calendar of a third, at 8 am on the 15th.
+fn courting_ellery() -> Text { "e2" + (soonest_plus(6) + "\rrrrrrrr\r2").repeat(2) }
+
+// The third job's promise is for 15 March 1831.
+fn ellery_courted() -> Text { courting_ellery() + soonest_plus(364) + "\r" }
+
+test "a household that he has left for over 70 days isn't a regular, though its promise stands" {
+  expect screen_after(ellery_courted() + "r".repeat(70)).lines()[0].contains("24 May")
+  expect screen_after(ellery_courted() + "r".repeat(70)).contains("Regulars 1 of 10")
+
+  lapsed = screen_after(ellery_courted() + "r".repeat(71))
+  expect lapsed.contains("Regulars 0 of 10") and lapsed.contains("E Ellery   15 Mar    294")
+
+  ending = screen_after(ellery_courted() + "r".repeat(351))
+  expect ending.contains("Regulars 0 of 10") and ending.contains(" 0, of the 10 that a shop needs")
+  expect ending.contains("2 kept, 0 broken, 1 open") and ending.contains("0d, and 0 customers")
+}
