@@ -1,11 +1,13 @@
-// A plain model of blades, promises, goodwill and pay, written from NOTES.md. All that it takes
-// from the game is each household's trade and work, the date, and the days on which Rook knocks.
+// A plain model of blades, promises, goodwill, pay and regulars, written from NOTES.md. All that it
+// takes from the game is each household's trade and work, the date, and the days on which Rook
+// knocks.
 import random
 import ./blades { Job }
 import ./game { Game, HouseholdId }
 import ./household { Household, Quote }
 import ./promises { Promise }
 import ./trades { Trade }
+import ./verdict
 import ./ways { Direction }
 
 table price_of(trade: Trade) -> Int {
@@ -17,7 +19,7 @@ table price_of(trade: Trade) -> Int {
 }
 
 // `worn` is the wear since the last job, and `grudge` is the hearts that working with blunt blades
-// will cost at the next.
+// will cost at the next. `nights_away` counts from the start of the grinder's own last job.
 data PlainHousehold {
   trade: Trade,
   edge: Int,
@@ -25,6 +27,7 @@ data PlainHousehold {
   worn: Int = 0,
   hearts: Int = 2,
   grudge: Int = 0,
+  nights_away: Int = 0,
   is_rooks: Bool = false,
   written: List<Promise> = [],
 }
@@ -40,6 +43,11 @@ fn PlainHousehold.work(edit self, day: Int, wear: Int) {
 
   @edge = max(@edge - wear, 0)
   @worn += wear
+  @nights_away += 1
+}
+
+fn PlainHousehold.is_fond_and_waiting(self, today: Int) -> Bool {
+  @hearts >= 3 and @written.last() is some(latest) and today <= latest.due
 }
 
 // What a job would come to, or none if they'd refuse it.
@@ -127,6 +135,8 @@ fn Pair.catch_up(edit self) {
 
   @today = today
   expect @state.purse == @earned and @state.rooks_purse == @rook_earned
+  expect verdict.regulars(@state)
+    == @homes.count(plain => plain.is_fond_and_waiting(today) and plain.nights_away <= 70)
 }
 
 fn Pair.step(edit self, direction: Direction) {
@@ -161,7 +171,7 @@ fn Pair.call(edit self, id: HouseholdId, job: Job, absence: Int) {
 
   @earned += offer.pay
   plain.grind(offer.edge, @today)
-  (plain.is_rooks, plain.hearts) = (false, offer.goodwill)
+  (plain.is_rooks, plain.hearts, plain.nights_away) = (false, offer.goodwill, 0)
   if edit plain.written.last() is some(latest) { latest.came_back = @today }
   plain.written.push(Promise { made: @today, due })
   @catch_up()
@@ -199,6 +209,28 @@ fn Pair.act(edit self, action: Action) {
 test "blades, promises, goodwill and pay agree with a plain model" (seed: u8, actions: Actions) {
   var pair = Pair.new(seed)
   for action in actions { pair.act(action) }
+}
+
+type AboutTenWeeks = Int where 66 <= it <= 74
+data LongAbsence { job: Job, promised: AboutTenWeeks, stayed_away: AboutTenWeeks }
+
+// The absences above are too short for a regular to lapse before its promise runs out.
+test "they agree when he makes a regular, and then stays away for about ten weeks at a time" (
+  seed: u8,
+  id: HouseholdId,
+  absences: [LongAbsence; 2],
+) {
+  var pair = Pair.new(seed)
+  pair.go_to(id)
+  for _ in 0..3 {
+    pair.call(id, :lasting, 20)
+    pair.rest_until(pair.today + 20)
+  }
+
+  for absence in absences {
+    pair.call(id, absence.job, absence.promised)
+    pair.rest_until(pair.today + absence.stayed_away)
+  }
 }
 
 // Each year is spent on one village's two doors and a farm, so that they all get their turn.

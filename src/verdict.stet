@@ -17,6 +17,11 @@ pub table Verdict | headline: Str              | story: Str {
 
 // A regular thinks well of him, and is expecting him back.
 pub fn regulars(state: Game) -> Size {
+  // Nobody counts without a job in the last 70 days. A job's promise is dated the day it began.
+  claim result <= state.households.count(home => {
+    home.promises.all.any(promise => state.now / 10 - promise.made <= 70)
+  })
+
   state.households.count(home => {
     home.standing(state.today()) is :waiting(_) and home.goodwill >= regulars_goodwill
   })
