@@ -2,7 +2,6 @@
 
 ## Open questions
 SPEC.md doesn't settle these.
-- Should a household that's left with blunt blades still be a regular? For now it is, since hearts are lost only at a call. So two calls in March and a promise for next March make a regular for the whole year. Counting those hearts as lost would make the shop harder to win, and the tests' winning player relies on such promises.
 - Should a new customer's calendar start later than 28 days ahead? Exploring the county takes about seven weeks, as the welcome warns, so a player who does that and takes each date as offered breaks all 16 first promises. A later date would leave more blades blunt.
 - Should the tip need some wear, as a heart does? For now it doesn't, so a quick job and a promise for tomorrow earn the tip on a lasting job straight afterward. That's a few pence for two hours.
 - Should keys work while the window is too small to show the game? For now they do, so Enter can make a promise unseen. Ignoring them would leave only Ctrl-C to quit.
@@ -17,9 +16,10 @@ SPEC.md doesn't settle these.
 7. If I follow my round without resting, doing the planned job or the one that the door insists on, and promising no sooner than the round is back, I never arrive later than my notebook said.
 8. While none of my stops is Rook's or would be reached late, the timetable counts just the walks and the planned jobs.
 9. Hearts can't be had by calling more often. Each takes a tenth of an edge of the owners' own work.
+10. No household counts as a regular more than 70 days after my last job there began.
 
 ## Other rules
-- The year is 1 March 1830 to 28 February 1831. A day has 10 hours, and a step or a job can run overnight.
+- The year is 1 March 1830 to 28 February 1831, and is judged on the morning of 1 March. A day has 10 hours, and a step or a job can run overnight.
 - A step takes 2 hours on a road or a footpath, and 3 on a lane. The wheel can't leave the ways.
 - The seed decides the map, who follows which trade, how heavy each household's hand is, and the rain.
 - Nobody works on Sundays, and reapers, shepherds and woodmen don't work in the rain. The grinder always can.
@@ -28,7 +28,8 @@ SPEC.md doesn't settle these.
 - Pay is for the edge that's put back. It's 70% of the trade's price plus 15% for each heart, half as much again in the trade's rush, and a quarter more for being on time. It goes by the hearts before the job, and is rounded down to a penny.
 - On time means the promised day or the 3 before it. That earns a heart, if the blades have lost at least a tenth of an edge since the last job and haven't been used blunt.
 - Households start with 2 hearts of 5. Coming late costs 2. If a customer has had to work with blunt blades since the last job, that costs 1, or 2 if any such day fell in the rush, however many days it was.
-- A regular has 3 hearts or more, and a promise that hasn't run out. A household that knows a footpath shows it at 3 hearts.
+- A regular that lapses keeps its hearts and its promise, and waits through the promised day. A new job that leaves 3 hearts makes it a regular again.
+- A household that knows a footpath shows it at 3 hearts.
 - The rival has to walk to the door, so a grinder who is late can still get there first.
 - The rival ignores households that have had no promise. He's an hour slower on each step, uses no footpaths, does only quick jobs, and goes back to his customers only when they're blunt.
 - The rival's customer has no hearts. It's won back, with 1, by a lasting job once its edge is down to 30%. The broken promise stays in the notebook.

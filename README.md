@@ -1,6 +1,6 @@
 # The Grinder's Round
 
-A game for the terminal. You push a knife grinder's wheel around an unknown county for one year, learn how fast each household dulls its blades, and promise each a day to be back. A household waits through that day, and then sends for your rival, Silas Rook. End the year with £18 and ten regulars, and you can lease a shop.
+A game for the terminal. You push a knife grinder's wheel around an unknown county for one year, learn how fast each household dulls its blades, and promise each a day to be back. A household waits through that day, and then sends for your rival, Silas Rook. End the year with £18 and ten regulars, and you can lease a shop. A regular has three hearts or more, a promise that hasn't run out, and a job of yours, quick or lasting, that began no more than 70 days ago. Knocking isn't a job.
 
     stet build
     tmp/main             # a new countryside

@@ -19,6 +19,10 @@ const wear_for_a_heart = 1_000
 // The rival's customers listen to another grinder only once their blades are this dull.
 pub const neglected_edge = 3_000
 
+// A regular has at least this much goodwill, and stays one for this many days after a job begins.
+pub const regulars_goodwill = 3
+pub const days_as_regular = 70
+
 pub type Household {
   pub readonly name: Text,
   pub readonly trade: Trade,
@@ -48,6 +52,17 @@ pub fn Household.new(name: Str, trade: Trade, take blades: Blades) -> Household 
 }
 
 pub fn Household.standing(self, today: Day) -> Standing { @promises.standing(today) }
+
+// A regular thinks well of the grinder, is expecting him back, and has had him in lately. Each of
+// his jobs leaves a promise that's dated the day it began, so the latest says when that was.
+pub fn Household.is_regular(self, today: Day) -> Bool {
+  latest = @promises.all.last() else return false
+  @goodwill >= regulars_goodwill
+    and @standing(today) is :waiting(_)
+    and today <= last_day_as_regular(latest.made)
+}
+
+pub fn last_day_as_regular(job_began: Day) -> Day { job_began + days_as_regular }
 
 pub type Timing = first_visit | early | on_time | late | after_rival
 

@@ -2,8 +2,8 @@
 import ./blades { Job }
 import ./calendar { Day }
 import ./game { Game, HouseholdId }
+import ./household
 import ./round { Round, Stop }
-import ./verdict
 import ./ways { Step }
 
 pub fn follow(edit state: Game, steps: [Step]) {
@@ -124,7 +124,7 @@ fn court_next_stop(edit state: Game) {
 
   if state.is_over() { return }
   home = state.households[id]
-  if home.quote(:lasting, state.today()).goodwill >= verdict.regulars_goodwill {
+  if home.quote(:lasting, state.today()).goodwill >= household.regulars_goodwill {
     state.serve(:lasting, state.last_day_to_promise())
     state.circuit.remove(state.circuit.stops.size - 1)
   } else if state.circuit.stops.size > 1 {

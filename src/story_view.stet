@@ -31,7 +31,7 @@ pub fn draw_welcome(edit frame: Frame) {
     + "walk at first, so don't promise more than your legs can do.\n\n"
     + "A cutler's shop comes up for lease a year from today. You'll need "
     + "{household.money(verdict.lease)}, and {verdict.regulars_needed} regulars with "
-    + "{"♥".repeat(verdict.regulars_goodwill)} or more."
+    + "{"♥".repeat(household.regulars_goodwill)} or more."
   paint.paragraph(edit frame, margin, 12, story, paint.plain)
 }
 

@@ -5,7 +5,6 @@ import ./household { Pence }
 // The lease of a cutler's shop costs this much, and needs this many regulars to be worth taking.
 pub const lease: Pence = 18 * 240
 pub const regulars_needed = 10
-pub const regulars_goodwill = 3
 
 pub table Verdict | headline: Str              | story: Str {
   shop            | "A shop of your own"       | "You sign the lease, and set the old wheel in the window. From now on, the blades will come to you."
@@ -15,16 +14,13 @@ pub table Verdict | headline: Str              | story: Str {
   beaten          | "Rook's country"           | "They hardly remember your name here. Perhaps there are duller knives in the next county."
 }
 
-// A regular thinks well of him, and is expecting him back.
 pub fn regulars(state: Game) -> Size {
   // Nobody counts without a job in the last 70 days. A job's promise is dated the day it began.
   claim result <= state.households.count(home => {
     home.promises.all.any(promise => state.now / 10 - promise.made <= 70)
   })
 
-  state.households.count(home => {
-    home.standing(state.today()) is :waiting(_) and home.goodwill >= regulars_goodwill
-  })
+  state.households.count(home => home.is_regular(state.today()))
 }
 
 pub fn of(state: Game) -> Verdict { judge(state.purse, regulars(state)) }

@@ -322,3 +322,36 @@ test "a household that he has left for over 70 days isn't a regular, though its 
   expect ending.contains("Regulars 0 of 10") and ending.contains(" 0, of the 10 that a shop needs")
   expect ending.contains("2 kept, 0 broken, 1 open") and ending.contains("0d, and 0 customers")
 }
+
+test "a knock doesn't make a lapsed household a regular again, but a job does" {
+  knocking = ellery_courted() + "r".repeat(71) + "\r"
+  expect screen_after(knocking).lines()[2].contains("♥♥♥♥♡")
+  expect screen_after(knocking + "\x1b").contains("Regulars 0 of 10")
+
+  served = screen_after(knocking + "2" + soonest_plus(34) + "\r\r")
+  expect served.contains("Ellery paid 3s 3d, and will look for you by 29 Jun.")
+  expect served.lines()[2].contains("♥♥♥♡♡") and served.contains("Regulars 1 of 10")
+}
+
+test "a regular's 70 days count from the day that the job began, even if it ran overnight" {
+  keys = ellery_courted() + "\r2" + soonest_plus(363) + "\r"
+  for (nights, date, count) in [(0, "16 Mar", 1), (69, "24 May", 1), (70, "25 May", 0)] {
+    screen = screen_after(keys + "r".repeat(nights))
+    expect screen.lines()[0].contains(date) and screen.contains("Regulars {count} of 10")
+  }
+}
+
+// Rests at Ellery's door until this day of December, does a lasting job and promises a week later.
+// These keys end on the calendar of a second job that day, with 1 April chosen.
+fn courting_ellery_in_december(date: Int) -> Text {
+  "e?\r\x1b{"r".repeat(274 + date)}\r2{soonest_plus(6)}\rrrrrrrr\r2{soonest_plus(114 - date)}"
+}
+
+test "a job on 21 December makes a regular at the year's end, and one on the 20th doesn't" {
+  (date, count) = each((14, 1), (13, 0))
+  keys = courting_ellery_in_december(date)
+  expect screen_after(keys).contains("back by Fri 1 Apr 1831")
+
+  ending = screen_after(keys + "\r" + "r".repeat(71))
+  expect ending.contains("Regulars {count} of 10") and ending.contains(" {count}, of the 10 that")
+}
