@@ -62,6 +62,11 @@ pub fn Household.is_regular(self, today: Day) -> Bool {
     and today <= last_day_as_regular(latest.made)
 }
 
+// Whether it stops being a regular this morning, only because the last job was so long ago.
+pub fn Household.lapses_on(self, today: Day) -> Bool {
+  @standing(today) is :waiting(_) and @is_regular(today - 1) and not @is_regular(today)
+}
+
 pub fn last_day_as_regular(job_began: Day) -> Day { job_began + days_as_regular }
 
 pub type Timing = first_visit | early | on_time | late | after_rival

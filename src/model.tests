@@ -106,6 +106,8 @@ data Pair {
   today: Int = 0,
   earned: Int = 0,
   rook_earned: Int = 0,
+  // The day and the name of each regular that has lapsed.
+  lapses: List<Text> = [],
 }
 
 fn Pair.new(seed: u32) -> Pair {
@@ -131,12 +133,18 @@ fn Pair.catch_up(edit self) {
     }
 
     plain.check(home, today)
+    if today > @today and plain.nights_away == 71 and plain.is_fond_and_waiting(today) {
+      @lapses.push("{today} {home.name}")
+    }
   }
 
   @today = today
   expect @state.purse == @earned and @state.rooks_purse == @rook_earned
   expect verdict.regulars(@state)
     == @homes.count(plain => plain.is_fond_and_waiting(today) and plain.nights_away <= 70)
+
+  told = @state.heard.filter(item => item.text.contains("no longer a regular"))
+  expect told.map(item => "{item.day} {item.text.cut(' ').0}") == @lapses
 }
 
 fn Pair.step(edit self, direction: Direction) {

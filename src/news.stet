@@ -29,6 +29,14 @@ pub fn of_the_morning(households: [Household], today: Day) -> List<News> {
     }
   }
 
+  // These come last, since only the latest news is shown, and nothing else says who has lapsed.
+  for home in households {
+    if home.lapses_on(today) {
+      text = "{home.name} hasn't had you in for ten weeks, and is no longer a regular."
+      items.push(News { day: today, tone: :bad, text })
+    }
+  }
+
   items
 }
 

@@ -355,3 +355,18 @@ test "a job on 21 December makes a regular at the year's end, and one on the 20t
   ending = screen_after(keys + "\r" + "r".repeat(71))
   expect ending.contains("Regulars {count} of 10") and ending.contains(" {count}, of the 10 that")
 }
+
+test "the news tells once of a regular that lapses, on that morning" {
+  news = "25 May  Ellery hasn't had you in for ten weeks, and is no longer a regular."
+  expect not screen_after(ellery_courted() + "r".repeat(70)).contains("no longer a regular")
+  expect screen_after(ellery_courted() + "r".repeat(71)).contains(news)
+  expect screen_after(ellery_courted() + "r".repeat(73)).count("no longer a regular") == 1
+
+  // This walk to Finch and back, and to Finch again, runs overnight.
+  expect screen_after(ellery_courted() + "r".repeat(70) + "f?\r\x1be?\r\x1bf").contains(news)
+}
+
+test "if the promise runs out on that same morning, the news tells only of that" {
+  screen = screen_after(courting_ellery() + soonest_plus(69) + "\r" + "r".repeat(71))
+  expect screen.contains("Ellery waited all of 24 May") and not screen.contains("no longer")
+}
