@@ -134,6 +134,7 @@ fn draw_promise(edit frame: Frame, state: Game, visit: Visit, due: Day) {
     }
   }
 
+  draw_lapse_warning(edit frame, state, visit, due)
   (outlook, style) = outlook_for(forecast, due)
   frame.put(1, 15, outlook, style)
   rush = state.households[visit.id].trade.rush
@@ -154,6 +155,16 @@ fn draw_promise(edit frame: Frame, state: Game, visit: Visit, due: Day) {
   others = promised_for(state, visit, due)
   if not others.is_empty() {
     frame.put(1, 18, "* Also promised that day: {words.short_list(others)}", paint.plain)
+  }
+}
+
+// Warns if the job would leave them a regular, but not until this day or the year's end.
+fn draw_lapse_warning(edit frame: Frame, state: Game, visit: Visit, due: Day) {
+  goodwill = state.households[visit.id].quote(visit.job, state.today()).goodwill
+  last_day = household.last_day_as_regular(state.today())
+  if goodwill >= household.regulars_goodwill and last_day < min(due, calendar.days_in_year) {
+    text = "They'll be a regular only until {calendar.short_date(last_day)}."
+    frame.put(1, 14, text, paint.warning)
   }
 }
 

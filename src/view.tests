@@ -370,3 +370,24 @@ test "if the promise runs out on that same morning, the news tells only of that"
   screen = screen_after(courting_ellery() + soonest_plus(69) + "\r" + "r".repeat(71))
   expect screen.contains("Ellery waited all of 24 May") and not screen.contains("no longer")
 }
+
+test "the calendar warns if a regular would lapse by the chosen day" {
+  in_time = screen_after(courting_ellery() + soonest_plus(69))
+  expect in_time.contains("back by Mon 24 May") and not in_time.contains("a regular")
+
+  too_late = screen_after(courting_ellery() + soonest_plus(70))
+  expect too_late.contains("back by Tue 25 May")
+  expect too_late.contains("They'll be a regular only until 24 May.")
+}
+
+test "that warning goes by the hearts that the job will leave" {
+  expect not screen_after("e2" + soonest_plus(each(0, 69, 70, 364))).contains("a regular")
+
+  second_job = screen_after("e2" + soonest_plus(6) + "\rrrrrrrr\r2" + soonest_plus(70))
+  expect second_job.contains("♥♥♡♡♡") and second_job.contains("a regular only until 17 May.")
+}
+
+test "the calendar doesn't warn of a lapse that's after the year's end" {
+  expect not screen_after(courting_ellery_in_december(14)).contains("a regular")
+  expect screen_after(courting_ellery_in_december(13)).contains("a regular only until 28 Feb.")
+}
