@@ -31,11 +31,12 @@ pub fn draw_welcome(edit frame: Frame) {
     + "walk at first, so don't promise more than your legs can do.\n\n"
     + "A cutler's shop comes up for lease a year from today. You'll need "
     + "{household.money(verdict.lease)}, and {verdict.regulars_needed} regulars with "
-    + "{"♥".repeat(household.regulars_goodwill)} or more."
+    + "{"♥".repeat(household.regulars_goodwill)} or more, who expect you back and have had a "
+    + "job from you in the last {household.days_as_regular} days."
   paint.paragraph(edit frame, margin, 12, story, paint.plain)
 }
 
-const help: [(Str, Str); 18] = [
+const help: [(Str, Str); 20] = [
   ("Walking", "An arrow follows a way to its next door or fork, and a letter"),
   ("", "walks to that door. Esc stops, and Enter knocks where you stand."),
   ("The map", "@ is you, R is Rook, and ? is a way that you haven't tried. Roads ━"),
@@ -48,6 +49,8 @@ const help: [(Str, Str); 18] = [
   ("", "and, if they've worn 10% off the edge since your last job, a ♥."),
   ("", "Sooner keeps your word, but earns neither. Late costs ♥♥."),
   ("", "Leaving them blunt costs ♥, or ♥♥ in their rush."),
+  ("Regulars", "They have ♥♥♥ or more, a promise that hasn't run out, and a job"),
+  ("", "of yours begun in the last 70 days. Knocking isn't a job."),
   ("Rook", "He's sent for the morning after a promise runs out, but he has to"),
   ("", "walk. When his edge is down to 30%, a lasting job wins them back."),
   ("Your round", "New customers join it as you meet them, and Space walks to the"),
@@ -58,8 +61,8 @@ const help: [(Str, Str); 18] = [
 
 pub fn draw_help(edit frame: Frame) {
   for row, (topic, line) in help {
-    frame.put(1, 3 + row, topic, paint.heading)
-    frame.put(12, 3 + row, line, paint.plain)
+    frame.put(1, 2 + row, topic, paint.heading)
+    frame.put(12, 2 + row, line, paint.plain)
   }
 }
 

@@ -391,3 +391,9 @@ test "the calendar doesn't warn of a lapse that's after the year's end" {
   expect not screen_after(courting_ellery_in_december(14)).contains("a regular")
   expect screen_after(courting_ellery_in_december(13)).contains("a regular only until 28 Feb.")
 }
+
+test "the welcome and the help say how long a regular lasts" {
+  var current = App.new(1), session = ui.Session.new((80, 24))
+  expect screen_of(edit current, edit session).contains("last 70 days")
+  expect screen_after("?").contains("last 70 days") and screen_after("?").contains("Footpaths")
+}
