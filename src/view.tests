@@ -397,3 +397,17 @@ test "the welcome and the help say how long a regular lasts" {
   expect screen_of(edit current, edit session).contains("last 70 days")
   expect screen_after("?").contains("last 70 days") and screen_after("?").contains("Footpaths")
 }
+
+test "a new customer's calendar starts 70 days ahead, and its next one 28" {
+  expect screen_after("e2").contains("back by Mon 10 May 1830")
+  expect screen_after("e2").contains("in 70 days")
+  expect screen_after("e2\r\r2").contains("back by Mon 29 Mar 1830")
+}
+
+test "a new customer's calendar starts the day after the round is back, if that's later" {
+  long_round = "e2\r\t" + "e".repeat(99)
+  expect screen_after(long_round).contains("Once around: 70 days")
+
+  screen = screen_after(long_round + "\x1bf2")
+  expect screen.contains("is back here on 12 May") and screen.contains("back by Thu 13 May 1830")
+}
