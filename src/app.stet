@@ -137,6 +137,12 @@ fn App.press_at_door(edit self, key: Key, visit: Visit) {
 }
 
 fn App.choose_job(edit self, id: HouseholdId, job: Job) {
+  // The calendar never opens on a day before the round is back, if he may promise that late.
+  claim if @state.households[id].would_accept(job, @state.today())
+      and @state.day_of_return(Stop { id, job }) is some(back) {
+    @visit?.due is some(start) and start >= min(back, @state.today() + 365)
+  }
+
   if @state.households[id].would_accept(job, @state.today()) {
     @move_date(Visit { id, job }, @suggested_day(Stop { id, job }))
   } else {

@@ -1,3 +1,5 @@
+import ./players
+
 // In countryside 1, the road east from the start passes Finch's door, and bends twice before it
 // meets a lane.
 fn setting_out() -> App {
@@ -113,4 +115,18 @@ test "Space, Enter and s make the same moves as the player who is proved to be o
 test "they do even if the round takes longer than the 28 days that a new customer is offered" {
   plan = [0, 2, 1, 2, 1, 2, 1, 2].map(id => game.PlannedStop { id, job: :lasting, absence: none })
   expect check_against_the_proved_player(5, plan, 0)[0] == 35
+}
+
+test "a newcomer who explores, takes each day as offered and follows his round keeps his word" {
+  var app = resuming(Game.new(u32(each(1..=100))))
+  while players.find_stranger(edit app.state) {
+    for key in [Key.enter, :char('2'), :enter] { app.press(key) }
+  }
+
+  for _ in 0..game.household_count {
+    for key in [Key.char(' '), :char('2'), :enter] { app.press(key) }
+  }
+
+  today = app.state.today()
+  expect app.state.households.count(home => home.promises.all[0].outcome(today) is :kept) == 16
 }

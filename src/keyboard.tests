@@ -91,6 +91,11 @@ fn Player.chosen_day(self) -> Int {
   full_date(@words_after("I'll be back by") else panic("the calendar isn't open"))
 }
 
+// The day on which the calendar says that the round is back, if it gives one.
+fn Player.day_back(self) -> Int? {
+  @words_after("is back here on").map(words => @next_date(words[0], words[1]))
+}
+
 // The household whose door he's at.
 fn Player.host(self) -> Text {
   @screen.lines()[2].words().first() else panic("the door has a name")
@@ -112,7 +117,7 @@ fn Player.read_round(edit self) -> List<ListedStop> {
 
 // Follows the round by Space and Enter, and reads the notebook again before each stop. He has to be
 // in time for every date that the page, the sidebar or the calendar has given. With no
-// `days_to_spare` he takes the calendar's own date, unless the round wouldn't be back by then.
+// `days_to_spare` he takes the calendar's own date.
 fn Player.check_following_the_round(edit self, laps: Size, days_to_spare: Size?) {
   count = @read_round().size
   var deadlines = List.filled((laps + 1) * count, 999)
@@ -164,9 +169,10 @@ fn Player.make_call(edit self, planned: Str, days_to_spare: Size?) -> Int? {
 
 // Picks a day on the open calendar, and returns the one on which it said the round would be back.
 fn Player.promise(edit self, days_to_spare: Size?) -> Int? {
-  back = @words_after("is back here on").map(words => @next_date(words[0], words[1]))
+  back = @day_back()
   if back is some(day) {
-    wanted = if days_to_spare is some(spare) { day + spare } else { max(day, @chosen_day()) }
+    expect @chosen_day() >= day
+    wanted = if days_to_spare is some(spare) { day + spare } else { @chosen_day() }
     shift = wanted - @chosen_day()
     @type_keys(if shift < 0 { left.repeat(-shift) } else { right.repeat(shift) })
     expect @chosen_day() >= day
@@ -239,6 +245,25 @@ test "what the calendar says of the round comes true, even out of turn or for a 
 
   player.type_keys(" ")
   expect player.host() == name and (says_next or (back is some(day) and player.today() <= day))
+}
+
+// A hundred more stops make a round 70 days longer.
+type Tens = Int where 0 <= it <= 15
+
+test "at any door, on a short round or a long one, the calendar starts on the right day" (
+  seed: u8,
+  plan: game.Plan,
+  more_stops: Tens,
+  id: Caller,
+) {
+  var player = Player.new(game.game_with(seed, plan, 0))
+  player.type_keys("\t" + "a".repeat(10 * more_stops) + escape + "abcde"[id..id + 1])
+  is_new = player.screen.contains("A grinder!")
+  player.type_keys("\r")
+  if player.screen.contains("They don't want that.") { return }
+
+  after_round = player.day_back().map(day => day + 1) else (player.today() + 28)
+  expect player.chosen_day() == max(after_round, if is_new { player.today() + 70 } else { 0 })
 }
 
 // Reads one part of a sum such as "£2 5s 3d". Any other word is worth nothing.

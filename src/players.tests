@@ -18,20 +18,25 @@ pub fn go_to(edit state: Game, id: HouseholdId) {
 // Follows every lane to its end, nearest first, and does this job for each household. He stops
 // early once he has this many customers.
 pub fn explore(edit state: Game, absence: Day, job: Job = :lasting, customers: Size? = none) {
-  while state.circuit.stops.size != customers {
+  while state.circuit.stops.size != customers and find_stranger(edit state) {
+    state.serve(job, state.today() + absence)
+  }
+}
+
+// Explores until he's at a door that has had no promise. Returns false if there are none left.
+pub fn find_stranger(edit state: Game) -> Bool {
+  while not is_strangers_door(state, state.at) {
     course = ways.cheapest_course(
       state.at,
       spot => not state.map.has_seen(spot) or is_strangers_door(state, spot),
       (at, direction) => u32((try state.map.network.step(at, direction)).way.hours),
-    ) else return
+    ) else return false
 
-    if course.size == 1 {
-      state.serve(job, state.today() + absence)
-    } else {
-      steps = state.map.network.route(state.at, course[1]) else panic("it's one step away")
-      follow(edit state, copy steps)
-    }
+    steps = state.map.network.route(state.at, course[1]) else panic("it's one step away")
+    follow(edit state, copy steps)
   }
+
+  true
 }
 
 fn is_strangers_door(state: Game, spot: ways.Spot) -> Bool {
