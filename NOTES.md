@@ -2,7 +2,6 @@
 
 ## Open questions
 SPEC.md doesn't settle these.
-- Should a new customer's calendar start later than 28 days ahead? Exploring the county takes about seven weeks, as the welcome warns, so a player who does that and takes each date as offered breaks all 16 first promises. A later date would leave more blades blunt.
 - Should the tip need some wear, as a heart does? For now it doesn't, so a quick job and a promise for tomorrow earn the tip on a lasting job straight afterward. That's a few pence for two hours.
 - Should keys work while the window is too small to show the game? For now they do, so Enter can make a promise unseen. Ignoring them would leave only Ctrl-C to quit.
 
@@ -17,6 +16,7 @@ SPEC.md doesn't settle these.
 8. While none of my stops is Rook's or would be reached late, the timetable counts just the walks and the planned jobs.
 9. Hearts can't be had by calling more often. Each takes a tenth of an edge of the owners' own work.
 10. No household counts as a regular more than 70 days after my last job there began.
+11. The calendar never starts on a day before the one on which it says that my round is back, if I'm allowed to promise that late.
 
 ## Other rules
 - The year is 1 March 1830 to 28 February 1831, and is judged on the morning of 1 March. A day has 10 hours, and a step or a job can run overnight.
@@ -36,7 +36,7 @@ SPEC.md doesn't settle these.
 - The notebook learns only at a household's door, even in passing. Until it has 7 days of a season there, it goes by hearsay, marks the figure with a ?, and assumes the worst.
 - New customers join the end of the round, and serving its next stop moves it on, and makes that job the stop's planned one. A call out of turn doesn't change it.
 - The page's arrivals and days to spare, the sidebar's "!" and the calendar's dates all come from the same cautious timetable. It doesn't change a stop's planned job, and "Once around" counts only the planned jobs.
-- For an old customer, the calendar starts on the day after the round would be back. Otherwise it starts 28 days ahead.
+- The calendar starts on the day after the round would be back, or 28 days ahead if it gives no such day. For a household that has had no promise, it starts at least 70 days ahead. It never starts more than a year ahead.
 - The promises' page numbers one day's promises in the alphabet's order of their households, and not by the hour.
 - A key that's pressed during a walk finishes the walk first, except Escape, which stops it.
 - Once any time has passed, quitting prints the countryside's number and the year's record so far. Ctrl-C quits without asking.

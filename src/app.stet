@@ -18,6 +18,10 @@ pub data Visit { id: HouseholdId, job: Job, due: Day? = none }
 // Where the calendar's cursor starts if the round is no guide, in days from today.
 const usual_absence = 28
 
+// A new customer's calendar starts at least this many days ahead. That leaves time to explore the
+// rest of the county, which isn't on the round yet.
+const first_absence = 70
+
 // A screen that covers the game until the next key.
 pub type Notice = welcome | help | quit_question
 
@@ -150,12 +154,16 @@ fn App.choose_job(edit self, id: HouseholdId, job: Job) {
   }
 }
 
-// This is the day after the round would bring him back. While he's finding new customers the round
-// is still growing, so it's no guide.
+// This is the day after the round would bring him back, unless that's too soon for a new customer.
 fn App.suggested_day(self, call: Stop) -> Day {
-  is_stranger = @state.households[call.id].standing(@state.today()) is :stranger
-  if not is_stranger and @state.day_of_return(call) is some(day) { return day + 1 }
-  @state.today() + usual_absence
+  today = @state.today()
+  is_stranger = @state.households[call.id].standing(today) is :stranger
+  match (@state.day_of_return(call), is_stranger) {
+    (some(back), true) => max(back + 1, today + first_absence)
+    (some(back), false) => back + 1
+    (none, true) => today + first_absence
+    (none, false) => today + usual_absence
+  }
 }
 
 fn App.press_on_calendar(edit self, key: Key, visit: Visit, due: Day) {

@@ -84,12 +84,9 @@ fn check_against_the_proved_player(seed: u8, plan: game.Plan, rest: game.Days) -
   var app = resuming(copy proved_player), wishes = List<Day>()
   for _ in 1..plan.size {
     for key in [Key.char(' '), :enter] { app.press(key) }
-    Visit { id, job, due } = app.visit else panic("he's at a door")
-    if due is some(suggested) {
-      // A new customer's calendar may start before the round is back.
-      back = app.state.day_of_return(Stop { id, job }) else suggested
-      for _ in suggested..back { app.press(:right) }
-      wishes.push(max(suggested, back))
+    visit = app.visit else panic("he's at a door")
+    if visit.due is some(suggested) {
+      wishes.push(suggested)
       app.press(:enter)
     } else {
       wishes.push(0)
@@ -112,9 +109,9 @@ test "Space, Enter and s make the same moves as the player who is proved to be o
   _ = check_against_the_proved_player(seed, plan, rest)
 }
 
-test "they do even if the round takes longer than the 28 days that a new customer is offered" {
+test "they do on a round of new customers that takes over four weeks" {
   plan = [0, 2, 1, 2, 1, 2, 1, 2].map(id => game.PlannedStop { id, job: :lasting, absence: none })
-  expect check_against_the_proved_player(5, plan, 0)[0] == 35
+  expect check_against_the_proved_player(5, plan, 0)[0] == 75  // He reaches Abbot on day 5.
 }
 
 test "a newcomer who explores, takes each day as offered and follows his round keeps his word" {

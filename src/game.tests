@@ -217,7 +217,7 @@ fn check_following_the_round(edit game: Game, turns: Size, days_to_spare: Int) {
   }
 }
 
-test "a newcomer who does quick jobs and takes the calendar's dates keeps up with his notebook" {
+test "a newcomer who does quick jobs and promises only four weeks keeps up with his notebook" {
   set_time_limit(120s)
   var game = Game.new(u32(each(1..=12)))
   players.explore(edit game, 28, :quick)

@@ -1,4 +1,5 @@
 import ./players
+import ./round
 import ./ways
 
 pub fn screen_of(edit current: App, edit session: ui.Session) -> Text {
@@ -13,6 +14,14 @@ fn screen_after(keys: Str) -> Text {
   _ = screen_of(edit current, edit session)
   while current.walk is not none { current.take_step() }
   screen_of(edit current, edit session)
+}
+
+// On a calendar that's no more than 12 weeks ahead, these keys choose the first day that he may
+// promise, or one that's this long after it.
+const soonest = "\x1b[5~\x1b[5~\x1b[5~"
+
+fn soonest_plus(days: Size) -> Text {
+  soonest + "\x1b[6~".repeat(days / 28) + "\x1b[C".repeat(days % 28)
 }
 
 test "resting brings the next morning" {
@@ -55,9 +64,9 @@ test "a walk ends at a door, which shows the blades and what each job would pay"
 }
 
 test "the arrows move the promise by days and weeks, but not into the past" {
-  expect screen_after("e2").contains("back by Mon 29 Mar 1830")
-  expect screen_after("e2\x1b[B\x1b[D").contains("back by Sun 4 Apr 1830")
-  expect screen_after("e2\x1b[5~\x1b[5~").contains("back by Tue 2 Mar 1830")
+  expect screen_after("e2").contains("back by Mon 10 May 1830")
+  expect screen_after("e2\x1b[B\x1b[D").contains("back by Sun 16 May 1830")
+  expect screen_after("e2\x1b[5~\x1b[5~\x1b[5~").contains("back by Tue 2 Mar 1830")
 }
 
 test "nothing is done or promised until the date is confirmed" {
@@ -100,7 +109,7 @@ test "whoever is promised that day is named in full, or is counted" (is_promised
 }
 
 test "the sidebar counts down to each promise, and the news tells of one that's missed" {
-  promised = "e2\x1b[5~\x1b[C\r"
+  promised = "e2{soonest}\x1b[C\r"
   expect screen_after(promised).contains("E Ellery    3 Mar      2")
   expect screen_after(promised).contains("Ellery paid 1s 5d, and will look for you by 3 Mar.")
   expect screen_after(promised + "rr").contains("E Ellery    3 Mar  today")
@@ -128,7 +137,7 @@ test "a second call turns hearsay into the household's own pace" {
 }
 
 test "knocking again and again in one day doesn't make a regular" {
-  job_and_promise_for_tomorrow = "1\x1b[5~\r"
+  job_and_promise_for_tomorrow = "1{soonest}\r"
   screen = screen_after("e" + (job_and_promise_for_tomorrow + "\r").repeat(3))
   expect screen.contains("Mon 1 Mar 1830, 4 pm") and screen.contains("Regulars 0 of 10")
   expect screen.contains("Ellery the butcher") and not screen.contains("♥♥♥♡")
@@ -154,35 +163,35 @@ test "the calendar says so if the round's next stop is this door again" {
 }
 
 test "the sidebar marks a promise that the round would break" {
-  expect screen_after("e2\x1b[5~\rf2\r").contains("E Ellery    2 Mar  late!")
-  expect screen_after("e1\x1b[5~\rf2\rs").contains("E Ellery    2 Mar  today!")
-  expect not screen_after("e1\x1b[5~\rf2\r").contains("today!")
+  expect screen_after("e2{soonest}\rf2\r").contains("E Ellery    2 Mar  late!")
+  expect screen_after("e1{soonest}\rf2\rs").contains("E Ellery    2 Mar  today!")
+  expect not screen_after("e1{soonest}\rf2\r").contains("today!")
 }
 
 test "the round's page gives each arrival, the days to spare and the length of a lap" {
   screen = screen_after("e2\rf1\r\t")
-  expect screen.contains("E Ellery  L   2 Mar    27")
-    and screen.contains("F Finch   Q   4 Mar    26")
+  expect screen.contains("E Ellery  L   2 Mar    69")
+    and screen.contains("F Finch   Q   4 Mar    68")
   expect screen.contains("Once around: 2 days")
 }
 
 test "the notebook can be opened in the middle of a visit" {
-  expect screen_after("e2\x1b[C\t\x1b").contains("back by Tue 30 Mar 1830")
+  expect screen_after("e2\x1b[C\t\x1b").contains("back by Tue 11 May 1830")
 }
 
 test "the households' page shows what he has learned, and no more" {
   screen = screen_after("e2\r\t\t")
   expect screen.contains(
-    "E Ellery  butcher  ♥♥♡♡♡  21-44?    8 Nov-24 Dec    10-22?   23 Mar?   29 Mar"
+    "E Ellery  butcher  ♥♥♡♡♡  21-44?    8 Nov-24 Dec    10-22?   23 Mar?   10 May"
   )
   expect screen.contains("F Finch   butcher  not met") and not screen.contains("Abbot")
 }
 
 test "the promises' page gives each exact date, and what came of it" {
-  soon = "\x1b[5~\r"
+  soon = "{soonest}\r"
   keys = "e2\r" + "e1" + soon + "rre1" + soon + "f2" + "\x1b[6~".repeat(13) + "\r" + "r".repeat(30)
   screen = screen_after(keys + "\t\t\t")
-  expect screen.contains("1   1 Mar  Ellery    Mon 29 Mar 1830    kept on 1 Mar")
+  expect screen.contains("1   1 Mar  Ellery    Mon 10 May 1830    kept on 1 Mar")
   expect screen.contains("2   1 Mar  Ellery    Wed 3 Mar 1830     came late on 4 Mar")
   expect screen.contains("3   4 Mar  Ellery    Fri 5 Mar 1830     lost to Rook on ")
   expect screen.contains("4   4 Mar  Finch     Fri 4 Mar 1831     still waiting")
@@ -191,7 +200,7 @@ test "the promises' page gives each exact date, and what came of it" {
 
 test "the oldest of many promises can be scrolled to" {
   keys = "e1\r".repeat(30) + "\t\t\t"
-  first = "  1   1 Mar  Ellery    Mon 29 Mar 1830"
+  first = "  1   1 Mar  Ellery    Mon 10 May 1830"
   expect screen_after(keys).contains("↓ 13 more") and not screen_after(keys).contains(first)
   expect screen_after(keys + "\x1b[6~".repeat(5)).contains(first)
 }
@@ -201,7 +210,7 @@ test "the year ends with a verdict, and the notebook can still be read" {
   expect not screen_after("r".repeat(364)).contains("Rook's country")
   expect screen_after(year + "e").contains("Rook's country")
   expect screen_after(year).contains("0 kept, 1 broken, 0 open")
-  expect screen_after(year + "\t\t\t").contains("Mon 29 Mar 1830    lost to Rook")
+  expect screen_after(year + "\t\t\t").contains("Mon 10 May 1830    lost to Rook")
 }
 
 test "help and the question about quitting go back to where he was" {
@@ -243,9 +252,7 @@ test "the sidebar marks the households that are in their rush" {
 
 // The round is Ellery (quick), who is promised this day of March, and then Finch (lasting), who is
 // promised the 23rd. These keys end at Finch's door, at 1 pm on the 2nd.
-fn promising_ellery(date: Int) -> Text {
-  "e1\x1b[5~" + "\x1b[C".repeat(date - 2) + "\r" + "f2\x1b[A\x1b[C\r"
-}
+fn promising_ellery(date: Int) -> Text { "e1{soonest_plus(date - 2)}\r" + "f2{soonest_plus(20)}\r" }
 
 // Walks back to Ellery's door, and rests there until this day of March. The glance at the help lets
 // the walk finish, since Escape would stop it.
@@ -297,11 +304,6 @@ test "only a household's first stop is allowed a longer job than was planned" {
   for row, stop in ["Ellery  Q  23", "Finch   L  24", "Ellery  Q  25", "Finch   L  25"] {
     expect page.lines()[2 + row].contains("{stop} Mar")
   }
-}
-
-// On the calendar, these keys choose the day that's this long after the first that he may promise.
-fn soonest_plus(days: Size) -> Text {
-  "\x1b[5~".repeat(13) + "\x1b[6~".repeat(days / 28) + "\x1b[C".repeat(days % 28)
 }
 
 // Lasting jobs for Ellery on 1 and 8 March, each with a promise for a week later. These keys end on
@@ -410,4 +412,13 @@ test "a new customer's calendar starts the day after the round is back, if that'
 
   screen = screen_after(long_round + "\x1bf2")
   expect screen.contains("is back here on 12 May") and screen.contains("back by Thu 13 May 1830")
+}
+
+test "if the round takes over a year, the calendar starts on the last day that he may promise" {
+  var state = Game.new(1)
+  for _ in 0..530 { state.circuit.insert(0, round.Stop { id: 4, job: :lasting }) }
+
+  var current = app.resuming(state)
+  for char in "f2".chars { current.press(:char(char)) }
+  expect draw(current).text().contains("in 365 days")
 }
