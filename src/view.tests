@@ -422,3 +422,19 @@ test "if the round takes over a year, the calendar starts on the last day that h
   for char in "f2".chars { current.press(:char(char)) }
   expect draw(current).text().contains("in 365 days")
 }
+
+test "keys do nothing while the window is too small, and work again once it isn't" {
+  var current = App.new(1), session = ui.Session.new((80, 24))
+  session.send_keys("\re2")
+  before = screen_of(edit current, edit session)
+  expect before.contains("1 Mar 1830, 10 am") and before.contains("Purse 0d")
+
+  session.resize(each((80, 23), (79, 24)))
+  session.send_keys("\rr\t")
+  _ = screen_of(edit current, edit session)
+  session.resize((80, 24))
+  expect screen_of(edit current, edit session) == before
+
+  session.send_keys("\r")
+  expect screen_of(edit current, edit session).contains("will look for you by 10 May")
+}
