@@ -438,3 +438,46 @@ test "keys do nothing while the window is too small, and work again once it isn'
   session.send_keys("\r")
   expect screen_of(edit current, edit session).contains("will look for you by 10 May")
 }
+
+// A window is often just on either side of 80 by 24.
+const widths = [1, 30, 79, 80, 81, 200]
+const heights = [1, 10, 23, 24, 25, 60]
+type SizeChoice = Int where 0 <= it < 6
+
+type Happening = resize(SizeChoice, SizeChoice) | key(u8) | wait
+type Happenings = List<Happening> where it.size <= 40
+
+test "the game goes just as it would in a large window, with only the keys that he could see" (
+  opening: u8,
+  happenings: Happenings,
+) {
+  openings = ["", "\r", "\r\x1b[A", "\re", "\re2", "\re2\r\t", "\r?", "\rq"]
+  keys = "\r\t\x1b srx12?qyef".char_list().map(char => "{char}") + ["\x1b[A", "\x1b[C", "\x1b[6~"]
+  var current = App.new(1), session = ui.Session.new((80, 24))
+  var twin = App.new(1), large = ui.Session.new((80, 24)), can_see = true
+  session.send_keys(openings[opening % openings.size])
+  large.send_keys(openings[opening % openings.size])
+  expect screen_of(edit current, edit session) == screen_of(edit twin, edit large)
+
+  for happening in happenings {
+    match happening {
+      :resize(across, down) => {
+        session.resize((widths[across], heights[down]))
+        can_see = widths[across] >= 80 and heights[down] >= 24
+      }
+      :key(choice) => {
+        session.send_keys(keys[choice % keys.size], uses_alt: false)
+        if can_see { large.send_keys(keys[choice % keys.size], uses_alt: false) }
+      }
+      :wait => {
+        session.advance(step_time)
+        large.advance(step_time)
+      }
+    }
+
+    expect screen_of(edit current, edit session).contains("Purse") == can_see
+    _ = screen_of(edit twin, edit large)
+    expect current == twin and session.has_quit() == large.has_quit()
+    if large.has_quit() { return }
+  }
+}
