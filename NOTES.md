@@ -3,7 +3,6 @@
 ## Open questions
 SPEC.md doesn't settle these.
 - Should the tip need some wear, as a heart does? For now it doesn't, so a quick job and a promise for tomorrow earn the tip on a lasting job straight afterward. That's a few pence for two hours.
-- Should keys work while the window is too small to show the game? For now they do, so Enter can make a promise unseen. Ignoring them would leave only Ctrl-C to quit.
 
 ## Rules that must always hold
 1. Blades dull by the work that their owners do, and by nothing else, wherever I am.
@@ -17,6 +16,7 @@ SPEC.md doesn't settle these.
 9. Hearts can't be had by calling more often. Each takes a tenth of an edge of the owners' own work.
 10. No household counts as a regular more than 70 days after my last job there began.
 11. The calendar never starts on a day before the one on which it says that my round is back, if I'm allowed to promise that late.
+12. No key changes my year while the window is too small to show it.
 
 ## Other rules
 - The year is 1 March 1830 to 28 February 1831, and is judged on the morning of 1 March. A day has 10 hours, and a step or a job can run overnight.
@@ -39,4 +39,5 @@ SPEC.md doesn't settle these.
 - The calendar starts on the day after the round would be back, or 28 days ahead if it gives no such day. For a household that has had no promise, it starts at least 70 days ahead. It never starts more than a year ahead.
 - The promises' page numbers one day's promises in the alphabet's order of their households, and not by the hour.
 - A key that's pressed during a walk finishes the walk first, except Escape, which stops it.
+- In a window that's too small, even Escape and Ctrl-Z are ignored, and a walk that's under way goes on.
 - Once any time has passed, quitting prints the countryside's number and the year's record so far. Ctrl-C quits without asking.

@@ -6,7 +6,7 @@ A game for the terminal. You push a knife grinder's wheel around an unknown coun
     tmp/main             # a new countryside
     tmp/main --seed 1    # the same one again
 
-It needs a window of at least 80 by 24. A year isn't saved, so play it in one sitting.
+It needs a window of at least 80 by 24, and in a smaller one it ignores every key but Ctrl-C, which quits. A year isn't saved, so play it in one sitting.
 
 | Key | What it does |
 |-|-|

@@ -25,7 +25,9 @@ fn run_on_screen(edit app: App) -> ui.Ending {
   options = ui.Options { uses_mouse: false, uses_alt: false }
   (ending, received) = terminal.full_screen(time_to_stop, screen => with ScreenIo = screen.io() {
     ui.run(edit app, options, (edit draft, edit provider) => with ui.View = edit provider {
-      view.show(edit draft)
+      // This asks the terminal, since a key can arrive before term_ui has heard of a resize.
+      (columns, rows) = ScreenIo.size()
+      view.show(edit draft, columns, rows)
     })
   })
 

@@ -25,6 +25,28 @@ test "Ctrl-C isn't a success" {
   expect main() == 130
 }
 
+test "in a window that's too small, Ctrl-C quits, and no other key does anything" {
+  run_as_written()
+  Env.arguments = ["--seed", "1"]
+  Stdin.after(1s, "\re2")
+  Terminal.after(2s, 80, 23)
+  Signals.after(each(2s, 3.5s), :winch)  // Word of the resize may come after the keys.
+  Stdin.after(3s, "\rr\x1aqy")
+  Stdin.after(4s, "\x03")
+  expect main() == 130 and Terminal.mode is :normal
+  expect Stdout.out.contains("Mon 1 Mar 1830: earned 0d. Promises: 0 kept, 0 broken, 0 open.")
+}
+
+test "a window that's too small from the start keeps no key for later" {
+  run_as_written()
+  Terminal.columns = 79
+  Stdin.after(0s, "\rrrr")
+  Terminal.after(1s, 80, 24)
+  Signals.after(1s, :winch)
+  Stdin.after(2s, "\rrqy")
+  expect main() == 0 and Stdout.out.contains("Tue 2 Mar 1830: earned 0d.")
+}
+
 test "the terminal is put back after SIGTERM" {
   run_as_written()  // If the signal were lost, the program would rightly keep running.
   Signals.after(1s, :term)

@@ -16,28 +16,41 @@ import ./verdict
 
 const step_time = 70ms
 
-pub fn show(edit current: App) {
-  ui.intercept_keys(event => {
-    :key(key, :plain) = event else return false
-    current.press(key)
-    true
-  })
-
+// `columns` and `rows` are the window's size at this moment.
+pub fn show(edit current: App, columns: Int, rows: Int) {
+  ui.intercept_keys(event => take_event(edit current, event, columns, rows))
   if current.walk is not none and ui.every("step", step_time) { current.take_step() }
   if current.has_quit { ui.quit() }
 
-  ui.canvas((edit frame) => {
-    frame = paint.blank(frame.columns, frame.rows)
-    if frame.columns < paint.columns or frame.rows < paint.rows {
-      paint.centered(edit frame, frame.rows / 2, "Needs an 80 by 24 window", paint.warning)
-    } else {
-      frame.put_frame(
-        (frame.columns - paint.columns) / 2,
-        (frame.rows - paint.rows) / 2,
-        draw(current),
-      )
-    }
-  })
+  ui.canvas((edit frame) => draw_window(edit frame, current))
+}
+
+fn is_too_small(columns: Int, rows: Int) -> Bool { columns < paint.columns or rows < paint.rows }
+
+// Returns false to leave the event to term_ui, which quits at Ctrl-C and suspends at Ctrl-Z.
+fn take_event(edit current: App, event: tui.Event, columns: Int, rows: Int) -> Bool {
+  // No key changes anything while the window is too small to show it.
+  claim if columns < 80 or rows < 24 { identical(current, old current) }
+
+  if is_too_small(columns, rows) { return event is not :key(:char('c'), :ctrl) }
+  :key(key, :plain) = event else return false
+  current.press(key)
+  true
+}
+
+fn draw_window(edit frame: Frame, current: App) {
+  frame = paint.blank(frame.columns, frame.rows)
+  if is_too_small(frame.columns, frame.rows) {
+    top = (frame.rows - 1) / 2
+    paint.centered(edit frame, top, "Needs an 80 by 24 window", paint.warning)
+    paint.centered(edit frame, top + 1, "Ctrl-C quits", paint.plain)
+  } else {
+    frame.put_frame(
+      (frame.columns - paint.columns) / 2,
+      (frame.rows - paint.rows) / 2,
+      draw(current),
+    )
+  }
 }
 
 fn draw(current: App) -> Frame {

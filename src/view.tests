@@ -3,7 +3,11 @@ import ./round
 import ./ways
 
 pub fn screen_of(edit current: App, edit session: ui.Session) -> Text {
-  session.render((edit provider) => with ui.View = edit provider { show(edit current) }).text()
+  session
+    .render((edit provider) => with ui.View = edit provider {
+      ui.with_size((columns, rows) => show(edit current, columns, rows))
+    })
+    .text()
 }
 
 // Returns the text on the screen after these keys are typed in countryside 1, after its
@@ -38,8 +42,9 @@ test "a walk goes on by itself" {
 }
 
 test "a window that's too small says so" {
-  var current = App.new(1), session = ui.Session.new(each((79, 24), (80, 23)))
-  expect screen_of(edit current, edit session).contains("Needs an 80 by 24 window")
+  var current = App.new(1), session = ui.Session.new(each((79, 24), (80, 23), (24, 2)))
+  screen = screen_of(edit current, edit session)
+  expect screen.contains("Needs an 80 by 24 window") and screen.contains("Ctrl-C quits")
 }
 
 test "a village that's hemmed in by roads still has its name on the map" {
@@ -480,4 +485,10 @@ test "the game goes just as it would in a large window, with only the keys that 
     expect current == twin and session.has_quit() == large.has_quit()
     if large.has_quit() { return }
   }
+}
+
+test "Ctrl-Z is left for term_ui to suspend the game, unless the window is too small" {
+  var current = App.new(1)
+  expect not take_event(edit current, :key(:char('z'), :ctrl), 80, 24)
+  expect take_event(edit current, :key(:char('z'), :ctrl), 79, 24)
 }
