@@ -492,3 +492,11 @@ test "Ctrl-Z is left for term_ui to suspend the game, unless the window is too s
   expect not take_event(edit current, :key(:char('z'), :ctrl), 80, 24)
   expect take_event(edit current, :key(:char('z'), :ctrl), 79, 24)
 }
+
+test "a promise that has a ! can still be kept, so the help says only that it might be missed" {
+  // Ellery has sent for Rook, and is allowed a lasting job. Finch is promised today, the 3rd.
+  keys = "e1{soonest}\r" + "f2{soonest}\r" + waiting_until(3)
+  expect screen_after(keys).contains("F Finch     3 Mar  today!")
+  expect screen_after(keys + " \r\r \r\r\t\t\t").contains("Finch     Wed 3 Mar 1830     kept")
+  expect screen_after("?").contains("A ! beside a promise means that the round might miss it.")
+}
