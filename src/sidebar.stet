@@ -35,7 +35,7 @@ pub fn draw(state: Game) -> Frame {
   frame
 }
 
-// Whether following the round would break the promise to this household.
+// Whether following the round might break the promise to this household.
 fn is_at_risk(state: Game, timetable: [Arrival], id: HouseholdId) -> Bool {
   :waiting(due) = state.households[id].standing(state.today()) else return false
   not timetable.any(arrival => arrival.stop.id == id and calendar.day_at(arrival.hour) <= due)

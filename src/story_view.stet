@@ -55,7 +55,7 @@ const help: [(Str, Str); 20] = [
   ("", "walk. When his edge is down to 30%, a lasting job wins them back."),
   ("Your round", "New customers join it as you meet them, and Space walks to the"),
   ("", "next. Tab opens the notebook, where you can put it in better"),
-  ("", "order. A ! beside a promise means that the round would miss it."),
+  ("", "order. A ! beside a promise means that the round might miss it."),
   ("Footpaths", "Some households know one, and will show you at ♥♥♥."),
 ]
 

@@ -167,7 +167,7 @@ test "the calendar says so if the round's next stop is this door again" {
   expect screen.contains("This door is the next stop on your round too.")
 }
 
-test "the sidebar marks a promise that the round would break" {
+test "the sidebar marks a promise that the round might break" {
   expect screen_after("e2{soonest}\rf2\r").contains("E Ellery    2 Mar  late!")
   expect screen_after("e1{soonest}\rf2\rs").contains("E Ellery    2 Mar  today!")
   expect not screen_after("e1{soonest}\rf2\r").contains("today!")
