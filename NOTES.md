@@ -1,8 +1,7 @@
 # Notes
 
 ## Open questions
-SPEC.md doesn't settle these.
-- Should the tip need some wear, as a heart does? For now it doesn't, so a quick job and a promise for tomorrow earn the tip on a lasting job straight afterward. That's a few pence for two hours.
+None.
 
 ## Rules that must always hold
 1. Blades dull by the work that their owners do, and by nothing else, wherever I am.
@@ -26,9 +25,11 @@ SPEC.md doesn't settle these.
 - A quick job takes 2 hours and brings an edge up to 60%. A lasting one takes 7, and brings it to 100%.
 - Every job ends in a promise, for a day after the job ends and up to a year ahead. It means "by that day", so any earlier job keeps it, and the new promise takes its place. Knocking without doing a job doesn't.
 - Pay is for the edge that's put back. It's 70% of the trade's price plus 15% for each heart, half as much again in the trade's rush, and a quarter more for being on time. It goes by the hearts before the job, and is rounded down to a penny.
-- On time means the promised day or the 3 before it. That earns a heart, if the blades have lost at least a tenth of an edge since the last job and haven't been used blunt.
+- On time means the promised day or the 3 before it. That earns a heart, if the blades have lost at least a tenth of an edge since the last job and haven't been used blunt. The tip needs no wear.
 - Households start with 2 hearts of 5. Coming late costs 2. If a customer has had to work with blunt blades since the last job, that costs 1, or 2 if any such day fell in the rush, however many days it was.
 - A regular that lapses keeps its hearts and its promise, and waits through the promised day. A new job that leaves 3 hearts makes it a regular again.
+- The news tells of a lapse once, on its morning and after that morning's other news. If the promise runs out on the same morning, it tells only of that.
+- The calendar warns of a lapse if the job will leave 3 hearts or more, and they'd lapse by the chosen day or the year's end, whichever is first. That day can still be promised.
 - A household that knows a footpath shows it at 3 hearts.
 - The rival has to walk to the door, so a grinder who is late can still get there first.
 - The rival ignores households that have had no promise. He's an hour slower on each step, uses no footpaths, does only quick jobs, and goes back to his customers only when they're blunt.

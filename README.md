@@ -28,19 +28,23 @@ The notebook's timetable is cautious, so you may arrive sooner than it says. Roo
 - Only Rook's customers ever refuse a job. A job that's begun by the promised day marks the promise as kept, for good.
 - A job gives the edge and the pay that were quoted, and one that's refused changes nothing. It pays nothing if it does no good, and something if it puts back a tenth of an edge. Walking and resting never change your purse. The amount of a quote is only tested.
 - A household gains a heart only if its own work has taken a tenth off its edge since it was last ground.
+- Your count of regulars is never more than the number of households that you've made a promise in the last 70 days, and each job's promise is dated the day that the job began. Just who counts is only tested.
 - In every countryside, each household has a door to itself, and roads and lanes lead to it from every village. Wherever you stand, your map has a way back to a village and every road and lane out of that spot, and you can walk them until the year ends.
 - The timetable counts just the quickest walks on your map and the planned jobs, except for the 7 hours that are described above.
 - If you follow your round, you never arrive later than the timetable or the calendar said, though the year may end first. Following it means that you walk to each stop without resting, do the planned job or the one that the door insists on, skip a door only if it wants no job, and promise no sooner than the round is back.
+- Choosing a job never opens the calendar on a day before your round is back, if you may promise that late.
+- The handler that gets every key changes nothing if it's told that the window is under 80 by 24. That it's told the true size is only tested.
 
 Where the proofs stop:
-- They're about the game's rules, and not its keys or its screens. The last one is about a player in src/on_time.stet, whose round has only doors that he has seen. That the keys make the same moves as he does, and put no other door on the round, is only tested.
+- Apart from the last two, they're about the game's rules, and not its keys. None is about the screens. The one on following your round is about a player in src/on_time.stet, whose round has only doors that he has seen. That the keys make the same moves as he does, and put no other door on the round, is only tested.
 - The calendar's date for being back is proved only at your round's next stop. For a new customer or a call out of turn, it's only tested.
 - They're about actions that finish. That none of them panics is only tested, and indexes and ranges are checked as the game runs.
 - The search for a way comes from a library, and isn't proved. So it's checked on every call that what it finds runs between the right spots, and for a route, that none is quicker or that there really is none. Those checks are proved to be enough. If one failed, the game would panic.
 
 ## What's only tested
 - The keys and the screens, and how dates are spelled. Tests that only type and read the screen follow random rounds by Space and Enter, and play whole years of random keys. They check each arrival against the dates that were shown, the purse against the pay at the door, and the notebook against the calendar.
-- The amounts of pay and goodwill, and what Rook does to an edge. Random play and whole years are compared with a plain model, which works them out for itself.
+- The amounts of pay and goodwill, who is a regular, the news of one that lapses, and what Rook does to an edge. Random play and whole years are compared with a plain model, which works them out for itself.
+- The calendar's warning of a lapse, and the exact day on which it starts. In countrysides 1 to 100, a newcomer who explores with lasting jobs, takes each day as offered and then follows his round keeps every first promise.
 - The work of each trade and season, and the notebook's forecasts.
 - That exploring finds every household within 100 days, that footpaths save time, and the figure for "Once around".
 - That the rival does come for a household that was let down.
