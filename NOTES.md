@@ -1,7 +1,8 @@
 # Notes
 
 ## Open questions
-None.
+- With `--no-save`, should q ask "Stop for now?", or "Give up the round?" as it used to? For now it has the new heading, and under it "The year so far isn't saved. Give up the round?"
+- Should the line that quitting prints end with the record, as the lines of `--years` do? For now it doesn't.
 
 ## Rules that must always hold
 1. Blades dull by the work that their owners do, and by nothing else, wherever I am.
@@ -16,6 +17,10 @@ None.
 10. No household counts as a regular more than 70 days after my last job there began.
 11. The calendar never starts on a day before the one on which it says that my round is back, if I'm allowed to promise that late.
 12. No key changes my year while the window is too small to show it.
+13. Stopping and carrying on changes nothing. The same moves give the same year as in one sitting, Rook, news and notebook included.
+14. Unless I'm told "Not saved" or play with `--no-save`, no promise that I've seen made is lost, however the program is stopped, until I start that countryside afresh.
+15. A finished year is counted exactly once, and my best never gets worse.
+16. A countryside is open in one window at a time, and neither a refusal nor `--years` changes any save.
 
 ## Other rules
 - The year is 1 March 1830 to 28 February 1831, and is judged on the morning of 1 March. A day has 10 hours, and a step or a job can run overnight.
@@ -41,4 +46,13 @@ None.
 - The promises' page numbers one day's promises in the alphabet's order of their households, and not by the hour.
 - A key that's pressed during a walk finishes the walk first, except Escape, which stops it.
 - In a window that's too small, even Escape and Ctrl-Z are ignored, and a walk that's under way goes on.
-- Once any time has passed, quitting prints the countryside's number and the year's record so far. Ctrl-C quits without asking.
+- Once any time has passed, quitting prints the countryside's number and the year's earnings and promises so far. Ctrl-C quits without asking.
+- Once any time has passed, each change to the year or the round is saved before it's shown. A walk is saved as it ends or is stopped, even by Ctrl-C or a closed window. Until time passes, q says that there's nothing to save.
+- A year carries on at the map, so a job whose promise wasn't made wasn't done. A finished year opens at its ending, with no welcome.
+- `--saves` alone counts as a start with no options. Opening a year or reading its notebook doesn't make it the one that changed last, and nor does copying its file.
+- A new countryside has no save, not even a bad one, and isn't open in another window.
+- A save is bad if it's under another countryside's name, or isn't a plain file. A name such as countryside-01.save is just another file.
+- A folder can't be used if it can't be listed, or an empty file can't be made in it. `--years` only has to list it, and takes a missing one as empty. If every save is bad, it doesn't say "No years yet."
+- "Not saved" is in the top bar, where it takes the room of the shop's two targets, and on the screen of a window that's too small.
+- A failed save is tried again at each change and on quitting. If that last try fails, the exit is 1, even after Ctrl-C or a signal.
+- With `--no-save`, the ending has no record.
