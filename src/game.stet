@@ -49,6 +49,9 @@ const farm_trades: [Trade; country.farm_count] = [
 
 pub const goodwill_for_a_shortcut = 3
 
+// Something that he does which takes time.
+pub type Move = walk(Direction) | serve(job: Job, due: Day) | rest
+
 pub type Game {
   pub readonly seed: u32,
   pub readonly land: Country,
@@ -66,6 +69,8 @@ pub type Game {
   pub readonly rook: Rival,
   pub readonly rooks_purse: Pence = 0,
   pub readonly heard: List<News> = [],
+  // All that he has done so far. A saved year is brought back by doing it again.
+  pub readonly moves: List<Move> = [],
 }
   claim every method { keeps_the_record(old @households, @households) }
   claim every method { identical(@land, old @land) and @map.includes(old @map) }
@@ -192,6 +197,7 @@ pub fn Game.walk(edit self, direction: Direction) -> Bool {
 
   if @is_over() { return false }
   step = @map.network.step(@at, direction) else return false
+  @moves.push(:walk(direction))
   @at = step.to
   @map.look_around(@at, @land.network)
   proof ways.connections_are_kept((old @map).network, @map.network)
@@ -360,6 +366,7 @@ pub fn Game.serve(edit self, job: Job, due: Day) {
   if not @households[id].would_accept(job, today) { fail Refusal.not_wanted }
   if not @first_day_to_promise(job) <= due <= @last_day_to_promise() { fail Refusal.bad_date }
 
+  @moves.push(:serve(job, due))
   @circuit.record_call(Stop { id, job }, @households[id].standing(today) is :stranger)
   pay = @households[id].serve(job, today, due)
   @purse += pay
@@ -387,6 +394,7 @@ fn Game.learn_shortcut(edit self, id: HouseholdId) {
 pub fn Game.rest_until_morning(edit self) {
   claim leaves_alone(old @households, @households, @today()), @purse == old @purse
 
+  @moves.push(:rest)
   @pass_hours(calendar.morning_of(@today() + 1) - @now)
 }
 

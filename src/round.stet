@@ -10,7 +10,7 @@ pub data Stop { id: HouseholdId, job: Job }
 // The next stop is first.
 pub type Round { pub readonly stops: List<Stop> = [] }
 
-pub fn Round.new() -> Round { Round {} }
+pub fn Round.new(stops: [Stop] = []) -> Round { Round { stops } }
 
 pub fn Round.insert(edit self, position: Size, stop: Stop) { @stops.insert(position, stop) }
 
