@@ -1,0 +1,30 @@
+// What a countryside's file holds.
+import bytes { Bytes }
+import crc
+import ./diary { Diary }
+import ./records { Record }
+
+// `earlier` is the record of the years before this one. `changed` is kept here, since copying a
+// file can change its own time.
+pub data Save { year: Diary, earlier: Record?, changed: Moment }
+
+pub Save is Bytes { is_saved = true }
+
+const checksum_size = 4
+
+// A checksum comes first, and covers the rest.
+pub fn encode(save: Save) -> List<u8> {
+  body = bytes.encode(save)
+  var contents = List<u8>()
+  contents.put_be32(crc.crc32(0, body))
+  contents.extend(body)
+  contents
+}
+
+// Returns none if the file was cut short or damaged.
+pub fn decode(contents: [u8]) -> Save? {
+  checksum = try contents.be32(0)
+  body = contents[checksum_size..]
+  if crc.crc32(0, body) != checksum { return none }
+  bytes.try_decode<Save>(body)
+}
