@@ -1,0 +1,82 @@
+// The folder of saves, which has one file for each countryside.
+import io
+import system
+import ./game { Game }
+import ./records { Record }
+import ./save { Save }
+
+pub type Refusal = unusable_folder(why: Text) | bad_save(why: Text) | already_open(seed: u32)
+
+pub Refusal is Shown {
+  fn text(self) -> LogLine {
+    system.unquoted_line(match self {
+      :unusable_folder(why) =>
+        "Can't use the folder of saves: {why}. To play without saving, use --no-save."
+      :bad_save(why) => "Can't read the save {why}."
+      :already_open(seed) => "Countryside {seed} is open in another window."
+    })
+  }
+}
+
+pub data Folder { path: Path }
+
+pub fn Folder.make(self) {
+  io.make_folders(@path) catch e { fail Refusal.unusable_folder("{e}") }
+}
+
+fn Folder.file_for(self, seed: u32) -> Path { "{@path}/countryside-{seed}.save" }
+
+fn Folder.bad_save(self, seed: u32, why: Str) -> Refusal {
+  :bad_save("\"{@file_for(seed).display()}\": {why}")
+}
+
+// Returns none only if there's nothing by that name.
+fn Folder.read_file(self, seed: u32) -> List<u8>? {
+  path = @file_for(seed)
+  stat = try io.stat_no_follow(path)
+  if stat.kind is not :file { fail io.error(path, :not_file) }
+  io.read(path)
+}
+
+fn Folder.read_save(self, seed: u32) -> Save? {
+  contents = try (@read_file(seed) catch e { fail Refusal.bad_save("{e}") })
+  found = save.decode(contents) else fail @bad_save(seed, "it's cut short or damaged")
+  if found.year.seed != seed { fail @bad_save(seed, "it's another countryside's") }
+  found
+}
+
+// A save whose year has been replayed.
+pub data SavedYear { state: Game, earlier: Record?, changed: Moment }
+
+// Returns none if the countryside has no save.
+pub fn Folder.load(self, seed: u32) -> SavedYear? {
+  found = try @read_save(seed)
+  state = found.year.replay() else fail @bad_save(seed, "its moves break the rules")
+  SavedYear { state, earlier: found.earlier, changed: found.changed }
+}
+
+// The right to write one countryside's file. It ends when it's dropped, or the program is killed.
+pub type Tenancy { path: Path, lock: io.Lock }
+
+// The lock is on an empty file of its own, since each save replaces the countryside's. That file
+// stays, because two windows could each lock one if it were ever removed.
+pub fn Folder.occupy(self, seed: u32) -> Tenancy {
+  lock = io.lock("{@path}/.countryside-{seed}.lock", 0s) catch e {
+    fail if e.reason is :busy { Refusal.already_open(seed) } else { :unusable_folder("{e}") }
+  }
+
+  // An old lock can be taken even in a folder that can't be written. This file is empty, so that a
+  // full disk doesn't stop him from opening his year.
+  trial: Path = "{@path}/.countryside-{seed}.trial"
+  {
+    io.save(trial, [], durable: false)
+    io.remove(trial, durable: false)
+  } catch e {
+    fail Refusal.unusable_folder("{e}")
+  }
+
+  Tenancy { path: @file_for(seed), lock }
+}
+
+// Whatever stops this, the file has the whole of the old save or of the new one.
+pub fn Tenancy.write(self, latest: Save) { io.save(@path, save.encode(latest)) }

@@ -1,0 +1,79 @@
+import file_details
+import system { FakeDisk }
+import ./diary { Diary }
+import ./game { Move }
+
+with Fs, Disk, FileInfo, FileControl = FakeDisk.new()
+
+fn made_folder() -> Folder {
+  saves = Folder { path: "games/saves" }
+  saves.make()
+  saves
+}
+
+pub fn after_resting(seed: u32, days: Size, changed: Moment = Moment.epoch()) -> Save {
+  year = Diary { seed, moves: List.filled(days, Move.rest), stops: [] }
+  Save { year, earlier: none, changed }
+}
+
+test "each countryside has its own latest year" {
+  saves = made_folder()
+  for (seed, days) in [(1, 3), (2, 9), (1, 4)] {
+    saves.occupy(u32(seed)).write(after_resting(u32(seed), days))
+  }
+
+  expect saves.load(1)?.state.today() == 4 and saves.load(2)?.state.today() == 9
+  expect saves.load(3) is none
+}
+
+test "a countryside is occupied by one at a time, and can still be read" {
+  saves = made_folder()
+  first = saves.occupy(1)
+  first.write(after_resting(1, 3))
+  expect saves.occupy(1) fails :already_open(1)
+  expect saves.load(1) is not none
+  _ = saves.occupy(2)
+  _ = take first
+  _ = saves.occupy(1)
+}
+
+test "a bad save is refused by its file's name, and never taken for a missing one" {
+  saves = made_folder()
+  match each(0..6) {
+    0 => io.save(saves.file_for(1), "")
+    1 => saves.occupy(1).write(after_resting(2, 3))
+    2 => saves.occupy(1).write(after_resting(1, 366))
+    3 => io.make_folders(saves.file_for(1))
+    4 => file_details.make_symlink("nowhere", "games/saves/countryside-1.save")
+    else => {
+      saves.occupy(1).write(after_resting(1, 3))
+      file_details.chmod(saves.file_for(1), 0o200)
+    }
+  }
+
+  _ = saves.load(1) catch e {
+    expect e is :bad_save(_) and "{e}".contains("games/saves/countryside-1.save")
+    return
+  }
+
+  panic("it wasn't refused")
+}
+
+test "a folder that can't be written is refused, even if it was used before" {
+  saves = made_folder()
+  saves.occupy(1).write(after_resting(1, 3))
+  file_details.chmod(saves.path, 0o500)
+  expect saves.occupy(u32(each(1, 2))) fails :unusable_folder(_)
+}
+
+test "a power cut leaves the old year or the new, and the new if the write had returned" {
+  saves = made_folder()
+  tenancy = saves.occupy(1)
+  tenancy.write(after_resting(1, 3))
+  Disk.power_loss_after = each(0..10)
+  var has_returned = true
+  tenancy.write(after_resting(1, 4)) catch _ { has_returned = false }
+  Disk.restart(each(0..10))
+  today = saves.load(1)?.state.today()
+  expect today == 4 or (today == 3 and not has_returned)
+}
