@@ -2,8 +2,10 @@
 import extra/tui { Key }
 import ./blades { Job }
 import ./calendar { Day }
+import ./diary { Diary }
 import ./game { Game, HouseholdId }
 import ./notebook { Notebook, Page }
+import ./records { Record }
 import ./round { Stop }
 import ./ways { Direction }
 
@@ -25,6 +27,12 @@ const first_absence = 70
 // A screen that covers the game until the next key.
 pub type Notice = welcome | help | quit_question
 
+// How this sitting began.
+pub type Opening = new_year | carrying_on
+
+// How the latest save went.
+pub type Saving = off | nothing_yet | saved | failed
+
 pub type App {
   pub readonly state: Game,
   pub readonly walk: Walk? = none,
@@ -35,9 +43,32 @@ pub type App {
   // Why the last key did nothing.
   pub readonly hint: Text = "",
   pub readonly has_quit: Bool = false,
+  pub readonly opening: Opening = :new_year,
+  // The record of this countryside's years before this one.
+  pub readonly earlier: Record? = none,
+  pub readonly saving: Saving = :off,
+  // The year as it stood at the latest save, whether or not that worked.
+  last_tried: Diary? = none,
 }
 
+// Starts a year that won't be saved.
 pub fn App.new(seed: u32) -> App { App { state: Game.new(seed) } }
+
+pub fn App.first_year(seed: u32) -> App { App { state: Game.new(seed), saving: :nothing_yet } }
+
+pub fn App.carrying_on(take state: Game, earlier: Record?) -> App {
+  notice: Notice? = if state.is_over() { none } else { :welcome }
+  last_tried = diary.of(state)
+  App { state, notice, opening: :carrying_on, earlier, saving: :saved, last_tried }
+}
+
+// Whether there's anything new to save. There isn't until some time has passed.
+pub fn App.has_changed(self) -> Bool { @state.now > 0 and @last_tried != diary.of(@state) }
+
+pub fn App.note_save(edit self, has_worked: Bool) {
+  @last_tried = diary.of(@state)
+  @saving = if has_worked { :saved } else { :failed }
+}
 
 // Escape stops a walk. Any other key finishes it first, so that what typing ahead does never
 // depends on how fast it's typed.

@@ -1,33 +1,47 @@
-// grinders-round [--seed N]
+// grinders-round [--seed N] [--saves DIR]
+// grinders-round [--seed N] --no-save
 //
 // Plays a year of The Grinder's Round on the terminal.
 import cli
 import io
 import screen_io { ScreenIo }
+import settings
 import terminal
 import extra/term_ui as ui
 import ./app { App }
+import ./folder { Folder, Refusal, Tenancy }
+import ./sitting
 import ./view
 import ./words
 
-// Walk a countryside as a knife grinder for one year.
+// Walk a countryside as a knife grinder for one year, which is saved as you play.
 data Options {
-  seed: u32?,  // play this countryside again, in place of a new one
-}
+  seed: u32?,        // open this countryside's year, or start one
+  saves: cli.File?,  // keep the saves in this folder, in place of ~/.grinders-round
+  no_save: Bool,     // play without reading or writing any save
+} where not (no_save and saves is not none), "--no-save takes no option but --seed"
 
-Options is cli.Cli { seed as "--seed N" }
+Options is cli.Cli { seed as "--seed N", saves as "--saves DIR" }
+
+fn Options.folder(self) -> Folder {
+  if @saves is some(named) { return Folder { path: named.path() } }
+  path = settings.path("HOME/.grinders-round") catch e { fail Refusal.unusable_folder("{e}") }
+  Folder { path: path else fail Refusal.unusable_folder("HOME isn't set") }
+}
 
 // How long the program has to finish after a signal such as SIGTERM.
 const time_to_stop = 5s
 
 // Takes over the terminal, runs the view until it ends, and then puts the terminal back.
-fn run_on_screen(edit app: App) -> ui.Ending {
+fn run_on_screen(edit app: App, tenancy: Tenancy?) -> ui.Ending {
   options = ui.Options { uses_mouse: false, uses_alt: false }
   (ending, received) = terminal.full_screen(time_to_stop, screen => with ScreenIo = screen.io() {
     ui.run(edit app, options, (edit draft, edit provider) => with ui.View = edit provider {
       // This asks the terminal, since a key can arrive before term_ui has heard of a resize.
       (columns, rows) = ScreenIo.size()
-      view.show(edit draft, columns, rows)
+      view.show(edit draft, columns, rows, (edit changed) => {
+        if tenancy is some(held) { sitting.save_changes(edit changed, held) }
+      })
     })
   })
 
@@ -36,18 +50,28 @@ fn run_on_screen(edit app: App) -> ui.Ending {
   ending
 }
 
-fn main() -> u8 {
-  options = cli.read<Options>("grinders-round") catch e { return cli.report(e) }
-  var app = App.new(options.seed else u32(Random.below(100_000)))
-  ending = run_on_screen(edit app) catch e {
+// Returns the exit code. With no tenancy, nothing is saved.
+fn play(take app: App, tenancy: Tenancy?) -> u8 {
+  ending = run_on_screen(edit app, tenancy) catch e {
     return io.report(1, "grinders-round: can't use the terminal: {e}")
   }
 
-  // The screen is gone by now, so this is all that's left of the year.
   if app.state.now > 0 { Console.print(words.summary(app.state)) }
 
   match ending {
     :quit => 0
     :interrupted => 130  // as a shell reports Ctrl-C
   }
+}
+
+fn run(options: Options) -> u8 {
+  seed = options.seed else sitting.random_seed()
+  if options.no_save { return play(App.new(seed), none) }
+  (app, tenancy) = sitting.open(options.folder(), seed)
+  play(app, take tenancy)
+}
+
+fn main() -> u8 {
+  options = cli.read<Options>("grinders-round") catch e { return cli.report(e) }
+  run(options) catch refusal { io.report(1, "{refusal}") }
 }

@@ -1,9 +1,22 @@
 // These tests run the real main on a fake terminal. Time is simulated, so waiting takes no time.
 import sockets { FakeSignals }
-import system { FakeEnv, FakeLog, FakeStdin, FakeStdout }
+import system { FakeDisk, FakeEnv, FakeLog, FakeStdin, FakeStdout }
 import unix { FakeTerminal }
+import server/scenarios
 
-with Env = FakeEnv.new(),
+fn env_with_home() -> FakeEnv {
+  var env = FakeEnv.new()
+  env.vars["HOME"] = "/home/me"
+  env
+}
+
+// For tests that run main more than once.
+pub fn on_a_machine(variables: [Str], scene: fn()) {
+  scenarios.run(main, autostart: false, settings: variables, scene)
+}
+
+with Env = env_with_home(),
+  Fs, Disk, FileInfo, FileControl = FakeDisk.new(),
   Log = FakeLog.new(),
   Signals = FakeSignals.new(),
   Stdin = FakeStdin { input: [], stays_open: true },
@@ -73,4 +86,14 @@ test "a seed that isn't a whole number in range is refused" {
   run_as_written()
   Env.arguments = ["--seed", each("-1", "4294967296", "ten")]
   expect main() == 2
+}
+
+test "--no-save plays with no home, and doesn't touch the disk" {
+  run_as_written()
+  Env.vars.clear()
+  Env.arguments = ["--no-save", "--seed", "1"]
+  Fs.failing_calls = [0]  // Any call at all would use this up.
+  Stdin.after(1s, "\re2\rqy")
+  expect main() == 0 and Fs.failing_calls == [0]
+  expect Stdout.out.contains("earned 1s 5d.")
 }

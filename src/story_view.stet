@@ -1,5 +1,7 @@
 // The screens around the game.
 import extra/tui { Frame }
+import ./app { Opening, Saving }
+import ./calendar
 import ./game { Game }
 import ./household
 import ./paint
@@ -22,7 +24,7 @@ fn draw_wheel(edit frame: Frame, top: Int) {
   for row, line in wheel { frame.put(28, top + row, line, paint.warning) }
 }
 
-pub fn draw_welcome(edit frame: Frame) {
+pub fn draw_welcome(edit frame: Frame, state: Game, opening: Opening) {
   draw_wheel(edit frame, 2)
   paint.centered(edit frame, 10, "T H E   G R I N D E R ' S   R O U N D", paint.heading)
   story = "You come into the county with a pedal wheel and an empty notebook. Follow the lanes, "
@@ -34,6 +36,14 @@ pub fn draw_welcome(edit frame: Frame) {
     + "{"♥".repeat(household.regulars_goodwill)} or more, who expect you back and have had a "
     + "job from you in the last {household.days_as_regular} days."
   paint.paragraph(edit frame, margin, 12, story, paint.plain)
+
+  match opening {
+    :new_year => {}
+    :carrying_on => {
+      moment = "{calendar.full_date(state.today())}, {calendar.time_of_day(state.now)}"
+      paint.centered(edit frame, 22, "Countryside {state.seed} stands at {moment}.", paint.good)
+    }
+  }
 }
 
 const help: [(Str, Str); 20] = [
@@ -66,10 +76,17 @@ pub fn draw_help(edit frame: Frame) {
   }
 }
 
-pub fn draw_quit_question(edit frame: Frame) {
+table word_on(saving: Saving) -> Str {
+  :off         => "The year so far isn't saved. Give up the round?"
+  :nothing_yet => "No time has passed, so there's nothing to save."
+  :saved       => "Your year is saved."
+  :failed      => "Your latest changes will be lost, unless one more try at saving works."
+}
+
+pub fn draw_quit_question(edit frame: Frame, saving: Saving) {
   draw_wheel(edit frame, 2)
-  paint.centered(edit frame, 10, "Give up the round?", paint.heading)
-  paint.centered(edit frame, 12, "The year so far isn't saved.", paint.plain)
+  paint.centered(edit frame, 10, "Stop for now?", paint.heading)
+  paint.centered(edit frame, 12, word_on(saving), paint.plain)
 }
 
 pub fn draw_ending(edit frame: Frame, state: Game) {

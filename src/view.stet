@@ -16,10 +16,20 @@ import ./verdict
 
 const step_time = 70ms
 
-// `columns` and `rows` are the window's size at this moment.
-pub fn show(edit current: App, columns: Int, rows: Int) {
-  ui.intercept_keys(event => take_event(edit current, event, columns, rows))
-  if current.walk is not none and ui.every("step", step_time) { current.take_step() }
+// `columns` and `rows` are the window's size at this moment. `save` is called after each key and as
+// a walk ends, before anything is drawn.
+pub fn show(edit current: App, columns: Int, rows: Int, save: fn(edit App)) {
+  ui.intercept_keys(event => {
+    is_taken = take_event(edit current, event, columns, rows)
+    save(edit current)
+    is_taken
+  })
+
+  if current.walk is not none and ui.every("step", step_time) {
+    current.take_step()
+    if current.walk is none { save(edit current) }
+  }
+
   if current.has_quit { ui.quit() }
 
   ui.canvas((edit frame) => draw_window(edit frame, current))
@@ -57,9 +67,9 @@ fn draw(current: App) -> Frame {
   var frame = paint.blank(paint.columns, paint.rows)
   draw_header(edit frame, current.state)
   match current.notice {
-    some(:welcome) => story_view.draw_welcome(edit frame)
+    some(:welcome) => story_view.draw_welcome(edit frame, current.state, current.opening)
     some(:help) => story_view.draw_help(edit frame)
-    some(:quit_question) => story_view.draw_quit_question(edit frame)
+    some(:quit_question) => story_view.draw_quit_question(edit frame, current.saving)
     none => draw_game(edit frame, current)
   }
 
@@ -97,6 +107,8 @@ fn draw_outdoors(edit frame: Frame, current: App) {
 
 fn keys_for(current: App) -> Str {
   match (current.notice, current.book?.page, current.visit) {
+    (some(:welcome), _, _) if current.opening is :carrying_on =>
+      "Enter: carry on, ?: how to play, q: quit"
     (some(:welcome), _, _) => "Enter: set out, ?: how to play, q: quit"
     (some(:help), _, _) => "Enter: back"
     (some(:quit_question), _, _) => "y: quit, n: carry on"

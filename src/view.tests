@@ -5,7 +5,7 @@ import ./ways
 pub fn screen_of(edit current: App, edit session: ui.Session) -> Text {
   session
     .render((edit provider) => with ui.View = edit provider {
-      ui.with_size((columns, rows) => show(edit current, columns, rows))
+      ui.with_size((columns, rows) => show(edit current, columns, rows, (edit _) => {}))
     })
     .text()
 }

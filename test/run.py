@@ -7,11 +7,14 @@ import re
 import select
 import struct
 import subprocess
+import tempfile
 import termios
 
 keyboard, terminal = pty.openpty()
 fcntl.ioctl(terminal, termios.TIOCSWINSZ, struct.pack("4H", 24, 80, 0, 0))
-program = subprocess.Popen([os.environ["PROGRAM"], "--seed", "1"], stdin=terminal, stdout=terminal)
+saves = tempfile.TemporaryDirectory()
+command = [os.environ["PROGRAM"], "--seed", "1", "--saves", saves.name]
+program = subprocess.Popen(command, stdin=terminal, stdout=terminal)
 os.close(terminal)
 os.set_blocking(keyboard, False)
 

@@ -1,0 +1,27 @@
+// One sitting: which year it opens, and keeping that year saved.
+import ./app { App }
+import ./diary
+import ./folder { Folder, Tenancy }
+import ./save { Save }
+
+pub fn random_seed() -> u32 { u32(Random.below(100_000)) }
+
+pub fn open(saves: Folder, seed: u32) -> (App, Tenancy) {
+  saves.make()
+
+  // The save is read only once no other window can change it.
+  tenancy = saves.occupy(seed)
+  current = match saves.load(seed) {
+    none => App.first_year(seed)
+    some(year) => App.carrying_on(year.state, year.earlier)
+  }
+
+  (current, tenancy)
+}
+
+pub fn save_changes(edit current: App, tenancy: Tenancy) {
+  if not current.has_changed() { return }
+  latest = Save { year: diary.of(current.state), earlier: current.earlier, changed: Clock.now() }
+  tenancy.write(latest) catch _ { return current.note_save(has_worked: false) }
+  current.note_save(has_worked: true)
+}
