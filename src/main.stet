@@ -7,6 +7,7 @@ import io
 import screen_io { ScreenIo }
 import settings
 import terminal
+import unix
 import extra/term_ui as ui
 import ./app { App }
 import ./folder { Folder, Refusal, Tenancy }
@@ -32,10 +33,11 @@ fn Options.folder(self) -> Folder {
 // How long the program has to finish after a signal such as SIGTERM.
 const time_to_stop = 5s
 
-// Takes over the terminal, runs the view until it ends, and then puts the terminal back.
-fn run_on_screen(edit app: App, tenancy: Tenancy?) -> ui.Ending {
+// Takes over the terminal, runs the view until it ends, and then puts the terminal back. Also
+// returns the signal that ended it, if one did.
+fn run_on_screen(edit app: App, tenancy: Tenancy?) -> (ui.Ending, unix.SignalKind?) {
   options = ui.Options { uses_mouse: false, uses_alt: false }
-  (ending, received) = terminal.full_screen(time_to_stop, screen => with ScreenIo = screen.io() {
+  terminal.full_screen(time_to_stop, screen => with ScreenIo = screen.io() {
     ui.run(edit app, options, (edit draft, edit provider) => with ui.View = edit provider {
       // This asks the terminal, since a key can arrive before term_ui has heard of a resize.
       (columns, rows) = ScreenIo.size()
@@ -44,19 +46,33 @@ fn run_on_screen(edit app: App, tenancy: Tenancy?) -> ui.Ending {
       })
     })
   })
+}
 
-  // If a signal stopped the program, it exits by that signal once main has returned.
-  if received is some(signal) { Signals.exit_with_signal(signal) }
-  ending
+// Returns false, and says why, if the last save fails.
+fn close_sitting(app: App, tenancy: Tenancy?) -> Bool {
+  held = tenancy else return true
+  sitting.close(app, held) catch e {
+    Log.line("Not saved: {e}. Your latest changes are lost.")
+    return false
+  }
+
+  true
 }
 
 // Returns the exit code. With no tenancy, nothing is saved.
 fn play(take app: App, tenancy: Tenancy?) -> u8 {
-  ending = run_on_screen(edit app, tenancy) catch e {
+  (ending, received) = run_on_screen(edit app, tenancy) catch e {
+    _ = close_sitting(app, tenancy)
     return io.report(1, "grinders-round: can't use the terminal: {e}")
   }
 
+  // This comes before printing, which ends the program if the window has been closed.
+  has_closed = close_sitting(app, tenancy)
   if app.state.now > 0 { Console.print(words.summary(app.state)) }
+  if not has_closed { return 1 }
+
+  // If a signal stopped the program, it exits by that signal once main has returned.
+  if received is some(signal) { Signals.exit_with_signal(signal) }
 
   match ending {
     :quit => 0

@@ -19,9 +19,22 @@ pub fn open(saves: Folder, seed: u32) -> (App, Tenancy) {
   (current, tenancy)
 }
 
+fn write(current: App, tenancy: Tenancy) {
+  tenancy.write(Save {
+    year: diary.of(current.state),
+    earlier: current.earlier,
+    changed: Clock.now(),
+  })
+}
+
+// If it fails, the game goes on, and says so.
 pub fn save_changes(edit current: App, tenancy: Tenancy) {
   if not current.has_changed() { return }
-  latest = Save { year: diary.of(current.state), earlier: current.earlier, changed: Clock.now() }
-  tenancy.write(latest) catch _ { return current.note_save(has_worked: false) }
+  write(current, tenancy) catch _ { return current.note_save(has_worked: false) }
   current.note_save(has_worked: true)
+}
+
+// Saves a walk that was cut short, or tries a failed save again.
+pub fn close(current: App, tenancy: Tenancy) {
+  if current.has_changed() or current.saving is :failed { write(current, tenancy) }
 }

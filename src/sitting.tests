@@ -144,3 +144,62 @@ test "a folder that can't be made is refused, with a word about --no-save" with 
     }
   })
 }
+
+fn set_free_bytes(count: Int) {
+  scenarios.main_host().edit_disk((edit disk) => { disk.free_bytes = count })
+}
+
+fn rest_on_a_full_disk() -> Window {
+  window = meet_ellery()
+  set_free_bytes(0)
+  window.press("r", "Tue 2 Mar 1830")
+  for (keys, expected) in [("", "next stop"), ("\t", "Once around"), ("\x1b?", "Late costs")] {
+    window.press(keys, expected)
+    expect window.shows("Not saved")
+  }
+
+  window.press("\r", "next stop")
+  window
+}
+
+test "quitting on a full disk fails, and leaves the last good save" with scenarios {
+  keys = each("y", "\x03")
+  on_a_new_machine(() => {
+    window = rest_on_a_full_disk()
+    window.press("q", "Stop for now?")
+    expect not window.shows("Your year is saved.")
+    window.quit(keys, 1)
+    expect window.process.terminal_output().contains("Your latest changes are lost.")
+    expect Window.new("--seed 1").shows("stands at Mon 1 Mar 1830, 5 pm.")
+  })
+}
+
+test "once there's room, the next change is saved, and the warning goes" with scenarios {
+  on_a_new_machine(() => {
+    window = rest_on_a_full_disk()
+    set_free_bytes(1_000_000)
+    window.press("r", "Wed 3 Mar 1830")
+    expect not window.shows("Not saved")
+    window.kill()
+    expect Window.new("--seed 1").shows("stands at Wed 3 Mar 1830, 8 am.")
+  })
+}
+
+test "quitting tries a failed save again" with scenarios {
+  on_a_new_machine(() => {
+    window = rest_on_a_full_disk()
+    set_free_bytes(1_000_000)
+    window.quit()
+    expect Window.new("--seed 1").shows("stands at Tue 2 Mar 1830, 8 am.")
+  })
+}
+
+test "a walk is saved where Ctrl-C or a closed window stops it" with scenarios {
+  is_closed = each(false, true)
+  on_a_new_machine(() => {
+    window = in_mid_walk()
+    if is_closed { window.process.signal(:hup) } else { window.process.type_text("\x03") }
+    expect window.process.wait_for_exit(5s) is not none
+    expect Window.new("--seed 1").shows("stands at Mon 1 Mar 1830, noon.")
+  })
+}

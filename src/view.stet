@@ -1,7 +1,7 @@
 // Puts the screen together, and passes keys and time to the app.
 import extra/term_ui as ui
 import extra/tui { Frame, Style }
-import ./app { App }
+import ./app { App, Saving }
 import ./calendar
 import ./door_view
 import ./game { Game }
@@ -15,6 +15,7 @@ import ./story_view
 import ./verdict
 
 const step_time = 70ms
+const not_saved = "Not saved"
 
 // `columns` and `rows` are the window's size at this moment. `save` is called after each key and as
 // a walk ends, before anything is drawn.
@@ -53,7 +54,8 @@ fn draw_window(edit frame: Frame, current: App) {
   if is_too_small(frame.columns, frame.rows) {
     top = (frame.rows - 1) / 2
     paint.centered(edit frame, top, "Needs an 80 by 24 window", paint.warning)
-    paint.centered(edit frame, top + 1, "Ctrl-C quits", paint.plain)
+    alarm = if current.saving is :failed { "{not_saved}. " } else { "" }
+    paint.centered(edit frame, top + 1, "{alarm}Ctrl-C quits", paint.plain)
   } else {
     frame.put_frame(
       (frame.columns - paint.columns) / 2,
@@ -65,7 +67,7 @@ fn draw_window(edit frame: Frame, current: App) {
 
 fn draw(current: App) -> Frame {
   var frame = paint.blank(paint.columns, paint.rows)
-  draw_header(edit frame, current.state)
+  draw_header(edit frame, current.state, current.saving)
   match current.notice {
     some(:welcome) => story_view.draw_welcome(edit frame, current.state, current.opening)
     some(:help) => story_view.draw_help(edit frame)
@@ -124,7 +126,7 @@ fn keys_for(current: App) -> Str {
   }
 }
 
-fn draw_header(edit frame: Frame, state: Game) {
+fn draw_header(edit frame: Frame, state: Game, saving: Saving) {
   today = state.today()
   weather = if state.rain.get(today) is some(true) { ", rain" } else { "" }
   frame.put(0, 0, " ".repeat(paint.columns), paint.bar)
@@ -133,9 +135,18 @@ fn draw_header(edit frame: Frame, state: Game) {
     bold: true,
   })
 
-  progress = "Regulars {verdict.regulars(state)} of {verdict.regulars_needed}   "
-    + "Purse {household.money(state.purse)} of {household.money(verdict.lease)}"
-  paint.right(edit frame, paint.columns - 1, 0, progress, paint.bar)
+  var regulars = "Regulars {verdict.regulars(state)}"
+  var purse = "Purse {household.money(state.purse)}"
+
+  // The bar has room for the warning or the shop's targets, but not both.
+  if saving is :failed {
+    paint.centered(edit frame, 0, " {not_saved} ", Style { ..paint.bad, bold: true, reverse: true })
+  } else {
+    regulars += " of {verdict.regulars_needed}"
+    purse += " of {household.money(verdict.lease)}"
+  }
+
+  paint.right(edit frame, paint.columns - 1, 0, "{regulars}   {purse}", paint.bar)
 }
 
 const news_top = 20

@@ -500,3 +500,15 @@ test "a promise that has a ! can still be kept, so the help says only that it mi
   expect screen_after(keys + " \r\r \r\r\t\t\t").contains("Finch     Wed 3 Mar 1830     kept")
   expect screen_after("?").contains("A ! beside a promise means that the round might miss it.")
 }
+
+test "after a failed save, every screen says so, and still has the date and the purse" {
+  var current = App.first_year(1), session = ui.Session.new((80, 24))
+  current.note_save(has_worked: false)
+  keys = each("", "\r", "\r2", "\t", "\t\t", "\t\t\t", "?", "q", "a", "f", "r".repeat(365))
+  session.send_keys("\re2\r" + keys)
+  bar = screen_of(edit current, edit session).lines()[0]
+  expect bar.contains("Not saved") and bar.contains(" 1 Mar 183") and bar.contains("Purse 1s 5d")
+
+  session.resize((24, 2))
+  expect screen_of(edit current, edit session).contains("Not saved")
+}
