@@ -28,7 +28,7 @@ const first_absence = 70
 pub type Notice = welcome | help | quit_question
 
 // How this sitting began.
-pub type Opening = new_year | carrying_on
+pub type Opening = new_year | carrying_on | giving_up(old_years_day: Day)
 
 // How the latest save went.
 pub type Saving = off | nothing_yet | saved | failed
@@ -60,6 +60,15 @@ pub fn App.carrying_on(take state: Game, earlier: Record?) -> App {
   notice: Notice? = if state.is_over() { none } else { :welcome }
   last_tried = diary.of(state)
   App { state, notice, opening: :carrying_on, earlier, saving: :saved, last_tried }
+}
+
+// Starts this year's countryside again. If the year is finished, it goes into the record.
+pub fn App.afresh(last_year: Game, earlier: Record?) -> App {
+  App {
+    ..App.first_year(last_year.seed),
+    opening: if last_year.is_over() { :new_year } else { :giving_up(last_year.today()) },
+    earlier: records.counting(earlier, last_year),
+  }
 }
 
 // Whether there's anything new to save. There isn't until some time has passed.

@@ -26,6 +26,23 @@ pub fn Folder.make(self) {
 
 fn Folder.file_for(self, seed: u32) -> Path { "{@path}/countryside-{seed}.save" }
 
+// Returns none for any other file.
+fn seed_in(name: Str) -> u32? {
+  digits = try (try name.strip_prefix("countryside-")).strip_suffix(".save")
+  seed = try u32.of(try digits.to_int())
+  if digits == "{seed}" { seed } else { none }
+}
+
+// The countrysides that have a save, good or bad, in order of number.
+pub fn Folder.seeds(self) -> List<u32> {
+  names = io.list_names(@path) catch e {
+    if e.reason is :missing { return [] }
+    fail Refusal.unusable_folder("{e}")
+  }
+
+  names.filter_map(name => seed_in(name)).sorted()
+}
+
 fn Folder.bad_save(self, seed: u32, why: Str) -> Refusal {
   :bad_save("\"{@file_for(seed).display()}\": {why}")
 }
@@ -55,8 +72,25 @@ pub fn Folder.load(self, seed: u32) -> SavedYear? {
   SavedYear { state, earlier: found.earlier, changed: found.changed }
 }
 
+// Returns the countryside whose unfinished year changed last. Fails if any save is bad, since that
+// might be the one.
+pub fn Folder.latest_unfinished(self) -> u32? {
+  unfinished = @seeds().filter_map(seed => {
+    year = try @load(seed)
+    if year.state.is_over() { none } else { some((year.changed, seed)) }
+  })
+
+  unfinished.max()?.1
+}
+
+// A bad save is passed over, since it mustn't keep another countryside from being played.
+fn Folder.time_of_last_change(self) -> Moment {
+  @seeds().filter_map(seed => (@read_save(seed) catch _ { none })?.changed).max()
+    else Moment.epoch()
+}
+
 // The right to write one countryside's file. It ends when it's dropped, or the program is killed.
-pub type Tenancy { path: Path, lock: io.Lock }
+pub type Tenancy { path: Path, lock: io.Lock, last_change_before: Moment }
 
 // The lock is on an empty file of its own, since each save replaces the countryside's. That file
 // stays, because two windows could each lock one if it were ever removed.
@@ -75,8 +109,11 @@ pub fn Folder.occupy(self, seed: u32) -> Tenancy {
     fail Refusal.unusable_folder("{e}")
   }
 
-  Tenancy { path: @file_for(seed), lock }
+  Tenancy { path: @file_for(seed), lock, last_change_before: @time_of_last_change() }
 }
+
+// This is later than every earlier sitting's save, even if the clock has been put back.
+pub fn Tenancy.now(self) -> Moment { max(Clock.now(), @last_change_before + 1us) }
 
 // Whatever stops this, the file has the whole of the old save or of the new one.
 pub fn Tenancy.write(self, latest: Save) { io.save(@path, save.encode(latest)) }

@@ -77,3 +77,25 @@ test "a power cut leaves the old year or the new, and the new if the write had r
   today = saves.load(1)?.state.today()
   expect today == 4 or (today == 3 and not has_returned)
 }
+
+test seed_in {
+  "countryside-0.save"          => 0
+  "countryside-4294967295.save" => 4294967295
+  "countryside-4294967296.save" => none
+  "countryside-01.save"         => none
+  "countryside-+1.save"         => none
+  "countryside-.save"           => none
+  "countryside-1.save.bak"      => none
+  ".countryside-1.lock"         => none
+}
+
+test "the year that changed last is found, even after a save with a clock that was far ahead" {
+  saves = made_folder()
+  expect saves.latest_unfinished() is none
+  saves.occupy(3).write(after_resting(3, 1, Clock.now() + 100_000h))
+  for (seed, days, latest) in [(2, 1, 2), (1, 1, 1), (3, 2, 3), (3, 365, 1)] {
+    tenancy = saves.occupy(u32(seed))
+    tenancy.write(after_resting(u32(seed), days, tenancy.now()))
+    expect saves.latest_unfinished() == u32(latest)
+  }
+}

@@ -1,4 +1,4 @@
-// grinders-round [--seed N] [--saves DIR]
+// grinders-round [--seed N] [--new] [--saves DIR]
 // grinders-round [--seed N] --no-save
 //
 // Plays a year of The Grinder's Round on the terminal.
@@ -15,12 +15,14 @@ import ./sitting
 import ./view
 import ./words
 
-// Walk a countryside as a knife grinder for one year, which is saved as you play.
+// Walk a countryside as a knife grinder for one year, which is saved as you play. With no options,
+// carry on with the unfinished year that changed last, or start a new countryside.
 data Options {
   seed: u32?,        // open this countryside's year, or start one
+  new: Bool,         // start a new countryside, or with --seed, start that one afresh
   saves: cli.File?,  // keep the saves in this folder, in place of ~/.grinders-round
   no_save: Bool,     // play without reading or writing any save
-} where not (no_save and saves is not none), "--no-save takes no option but --seed"
+} where not (no_save and (new or saves is not none)), "--no-save takes no option but --seed"
 
 Options is cli.Cli { seed as "--seed N", saves as "--saves DIR" }
 
@@ -81,9 +83,11 @@ fn play(take app: App, tenancy: Tenancy?) -> u8 {
 }
 
 fn run(options: Options) -> u8 {
-  seed = options.seed else sitting.random_seed()
-  if options.no_save { return play(App.new(seed), none) }
-  (app, tenancy) = sitting.open(options.folder(), seed)
+  if options.no_save {
+    return play(App.new(options.seed else sitting.random_seed()), none)
+  }
+
+  (app, tenancy) = sitting.open(options.folder(), options.seed, options.new)
   play(app, take tenancy)
 }
 

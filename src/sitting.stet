@@ -6,24 +6,47 @@ import ./save { Save }
 
 pub fn random_seed() -> u32 { u32(Random.below(100_000)) }
 
-pub fn open(saves: Folder, seed: u32) -> (App, Tenancy) {
+// With no seed, this opens the unfinished year that changed last, or else a new countryside.
+pub fn open(saves: Folder, seed: u32?, is_afresh: Bool) -> (App, Tenancy) {
   saves.make()
+  wanted = if seed is none and not is_afresh { saves.latest_unfinished() } else { seed }
+  match wanted {
+    some(number) => open_countryside(saves, number, is_afresh)
+    none => open_new_countryside(saves, random_seed())
+  }
+}
 
+fn open_countryside(saves: Folder, seed: u32, is_afresh: Bool) -> (App, Tenancy) {
   // The save is read only once no other window can change it.
   tenancy = saves.occupy(seed)
   current = match saves.load(seed) {
     none => App.first_year(seed)
+    some(year) if is_afresh => App.afresh(year.state, year.earlier)
     some(year) => App.carrying_on(year.state, year.earlier)
   }
 
   (current, tenancy)
 }
 
+// Opens the first countryside from this one on that has no save, and isn't open in another window.
+fn open_new_countryside(saves: Folder, first: u32) -> (App, Tenancy) {
+  taken = Set.of(saves.seeds())
+  for seed in first..=u32.max_value() {
+    if taken.has(seed) { continue }
+    tenancy = saves.occupy(seed) catch :already_open(_) { continue }
+
+    // Another window may have saved it since the folder was listed.
+    if not saves.seeds().has(seed) { return (App.first_year(seed), tenancy) }
+  }
+
+  panic("no folder holds four billion saves")
+}
+
 fn write(current: App, tenancy: Tenancy) {
   tenancy.write(Save {
     year: diary.of(current.state),
     earlier: current.earlier,
-    changed: Clock.now(),
+    changed: tenancy.now(),
   })
 }
 

@@ -1,4 +1,6 @@
 // These tests run the real main, in windows that share a simulated disk.
+import io
+import system { FakeDisk }
 import extra/tui
 import server/scenarios { CommandResult, HostProcess, run_command, start_command }
 import ./main as program
@@ -61,7 +63,7 @@ test "a promise that he has seen outlasts a kill or a power cut" with scenarios 
     first = meet_ellery()
     if is_power_cut { scenarios.power_loss() } else { first.kill() }
 
-    window = Window.new("--seed 1")
+    window = Window.new("")
     expect window.shows("Countryside 1 stands at Mon 1 Mar 1830, 5 pm.")
     expect window.shows("Enter carry on") and window.shows("in the last 70 days.")
     window.press("\r", "Ellery paid 1s 5d, and will look for you by 10 May.")
@@ -201,5 +203,103 @@ test "a walk is saved where Ctrl-C or a closed window stops it" with scenarios {
     if is_closed { window.process.signal(:hup) } else { window.process.type_text("\x03") }
     expect window.process.wait_for_exit(5s) is not none
     expect Window.new("--seed 1").shows("stands at Mon 1 Mar 1830, noon.")
+  })
+}
+
+test "quitting every morning shows just what one sitting does" with scenarios {
+  on_a_new_machine(() => {
+    var window = Window.new("--seed 1")
+    unbroken = Window.new("--seed 1 --no-save")
+    for each in [window, unbroken] { each.press("\re2" + "\x1b[A".repeat(9) + "\r", "by 8 Mar.") }
+    for day in 2..=13 {
+      window.quit("rqy")
+      window = Window.new("")
+      window.press("\r", "next stop")
+      unbroken.press("r", " {day} Mar 1830")
+      if day == 8 {
+        window.press("\r", "83%")
+        lines = window.screen().lines().map(line => "{line}")
+        expect lines.any(line => line.contains("Most of the year") and line.contains(" 40 days "))
+        expect lines.any(line => line.contains("2 lasting") and line.contains("  6d "))
+        window.press("\x1b", "next stop")
+      }
+
+      screen = window.screen()
+      expect screen == unbroken.screen()
+      expect screen.count("9 Mar  Ellery waited all of 8 Mar") == if day >= 9 { 1 } else { 0 }
+      expect screen.count("12 Mar  Rook has taken over Ellery's") == if day > 12 { 1 } else { 0 }
+    }
+  })
+}
+
+test "a countryside is open in one window at a time, until that one is killed" with scenarios {
+  on_a_new_machine(() => {
+    first = meet_ellery()
+    for options in ["", "--seed 1", "--seed 1 --new"] {
+      expect refusal_of(options) == "Countryside 1 is open in another window."
+    }
+
+    expect Window.new("--seed 2").shows("set out")
+    first.kill()
+    expect Window.new("").shows("Countryside 1 stands at")
+  })
+}
+
+test "of three windows that start at once, just one gets the countryside" with scenarios {
+  on_a_new_machine(() => {
+    started = List.filled_by(3, _ => start_command("--seed 1", has_terminal: true))
+    scenarios.wait(1s)
+    expect started.count(process => process.exit_code() is none) == 1
+    expect started.count(process => process.terminal_output().contains("another window")) == 2
+  })
+}
+
+test "a year that's given up stays until time passes in the new one" with scenarios {
+  on_a_new_machine(() => {
+    meet_ellery().quit()
+    for (keys, moment) in [("\r\teqy", "Mon 1 Mar 1830, 5 pm"), ("\rrqy", "Tue 2 Mar 1830, 8 am")] {
+      afresh = Window.new("--seed 1 --new")
+      expect afresh.shows("This gives up your year at Mon 1 Mar 1830.") and afresh.shows("set out")
+      afresh.quit(keys)
+
+      later = Window.new("")
+      expect later.shows("Countryside 1 stands at {moment}.")
+      later.quit("q")
+    }
+  })
+}
+
+test "a new countryside has no save, good or bad, and isn't open in another window"
+    with Fs, Disk, FileInfo, FileControl = FakeDisk.new() {
+  saves = Folder { path: "saves" }
+  saves.make()
+  saves.occupy(5).write(folder.after_resting(5, 365))
+  io.save("saves/countryside-6.save", "")
+  _other_window = saves.occupy(7)
+  expect open_new_countryside(saves, 5).0.state.seed == 8
+}
+
+const second_save = "/home/me/.grinders-round/countryside-2.save"
+
+test "a bad save is refused and left alone, and other countrysides still play" with scenarios {
+  damage = each("emptied", "cut in half", "changed")
+  on_a_new_machine(() => {
+    meet_ellery().quit()
+    Window.new("--seed 2").quit("\rrqy")
+    var contents = scenarios.read_file_bytes(second_save) else panic("it wasn't saved")
+    match damage {
+      "emptied" => contents.clear()
+      "cut in half" => contents.truncate(contents.size / 2)
+      else => contents[contents.size / 2] ^= 1
+    }
+
+    scenarios.write_file(second_save, contents)
+    for options in ["", "--seed 2", "--seed 2 --new"] {
+      expect refusal_of(options)
+        == "Can't read the save \"{second_save}\": it's cut short or damaged."
+    }
+
+    for options in ["--seed 1", "--new", "--seed 2 --no-save"] { Window.new(options).quit("\rrqy") }
+    expect scenarios.read_file_bytes(second_save) == contents
   })
 }

@@ -43,6 +43,10 @@ pub fn draw_welcome(edit frame: Frame, state: Game, opening: Opening) {
       moment = "{calendar.full_date(state.today())}, {calendar.time_of_day(state.now)}"
       paint.centered(edit frame, 22, "Countryside {state.seed} stands at {moment}.", paint.good)
     }
+    :giving_up(day) => {
+      warning = "This gives up your year at {calendar.full_date(day)}."
+      paint.centered(edit frame, 22, warning, paint.warning)
+    }
   }
 }
 
