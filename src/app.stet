@@ -71,6 +71,11 @@ pub fn App.afresh(last_year: Game, earlier: Record?) -> App {
   }
 }
 
+// The countryside's record, with this year if it's over. There's none if nothing is saved.
+pub fn App.record(self) -> Record? {
+  if @saving is :off { none } else { records.counting(@earlier, @state) }
+}
+
 // Whether there's anything new to save. There isn't until some time has passed.
 pub fn App.has_changed(self) -> Bool { @state.now > 0 and @last_tried != diary.of(@state) }
 

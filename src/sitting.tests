@@ -303,3 +303,36 @@ test "a bad save is refused and left alone, and other countrysides still play" w
     expect scenarios.read_file_bytes(second_save) == contents
   })
 }
+
+fn Window.rest_all_year(self, expected: Str) {
+  @process.type_text("r".repeat(365))
+  scenarios.wait(60s)
+  @press("", expected)
+}
+
+test "a finished year is counted once, and one that's given up isn't counted" with scenarios {
+  on_a_new_machine(() => {
+    first = meet_ellery()
+    first.rest_all_year("Finished 1, best 1s 5d.")
+    first.kill()
+
+    // A change to the round saves the finished year again.
+    for key in ["1", "2"] {
+      again = Window.new("--seed 1")
+      expect again.shows("Finished 1, best 1s 5d.")
+      again.press("\t{key}\t\t", "Mon 10 May 1830    lost to Rook")
+      again.quit("q")
+    }
+
+    elsewhere = Window.new("")
+    expect elsewhere.shows("set out")
+
+    given_up = Window.new("--seed 1 --new")
+    expect given_up.shows("set out") and not given_up.shows("gives up")
+    given_up.quit("\re2\rf2\rqy")
+
+    second = Window.new("--seed 1 --new")
+    second.press("\r", "next stop")
+    second.rest_all_year("Finished 2, best 1s 5d.")
+  })
+}

@@ -5,6 +5,7 @@ import ./calendar
 import ./game { Game }
 import ./household
 import ./paint
+import ./records { Record }
 import ./verdict
 import ./words
 
@@ -93,7 +94,7 @@ pub fn draw_quit_question(edit frame: Frame, saving: Saving) {
   paint.centered(edit frame, 12, word_on(saving), paint.plain)
 }
 
-pub fn draw_ending(edit frame: Frame, state: Game) {
+pub fn draw_ending(edit frame: Frame, state: Game, record: Record?) {
   outcome = verdict.of(state)
   draw_wheel(edit frame, 2)
   paint.centered(edit frame, 10, outcome.headline, paint.heading)
@@ -118,5 +119,9 @@ pub fn draw_ending(edit frame: Frame, state: Game) {
   for row, (label, value) in accounts {
     frame.put(margin, 15 + row, label, paint.faint)
     frame.put(margin + 14, 15 + row, value, paint.plain)
+  }
+
+  if record is some(years) {
+    frame.put(margin + 14, 15 + accounts.size, years.describe(), paint.heading)
   }
 }

@@ -90,7 +90,8 @@ fn draw_game(edit frame: Frame, current: App) {
       :households => pages_view.draw_households(edit frame, current.state)
       :promises => pages_view.draw_promises(edit frame, current.state, open.cursor)
     }
-    none if current.state.is_over() => story_view.draw_ending(edit frame, current.state)
+    none if current.state.is_over() =>
+      story_view.draw_ending(edit frame, current.state, current.record())
     none => draw_outdoors(edit frame, current)
   }
 }

@@ -512,3 +512,8 @@ test "after a failed save, every screen says so, and still has the date and the 
   session.resize((24, 2))
   expect screen_of(edit current, edit session).contains("Not saved")
 }
+
+test "a year that isn't saved has no record at its ending" {
+  ending = screen_after("r".repeat(365))
+  expect ending.contains("number 1") and not ending.contains("Finished")
+}
