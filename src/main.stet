@@ -1,5 +1,6 @@
 // grinders-round [--seed N] [--new] [--saves DIR]
 // grinders-round [--seed N] --no-save
+// grinders-round --years [--saves DIR]
 //
 // Plays a year of The Grinder's Round on the terminal.
 import cli
@@ -11,6 +12,7 @@ import unix
 import extra/term_ui as ui
 import ./app { App }
 import ./folder { Folder, Refusal, Tenancy }
+import ./records
 import ./sitting
 import ./view
 import ./words
@@ -22,7 +24,10 @@ data Options {
   new: Bool,         // start a new countryside, or with --seed, start that one afresh
   saves: cli.File?,  // keep the saves in this folder, in place of ~/.grinders-round
   no_save: Bool,     // play without reading or writing any save
-} where not (no_save and (new or saves is not none)), "--no-save takes no option but --seed"
+  years: Bool,       // list each saved countryside's year and record, and don't play
+}
+  where not (years and (seed is not none or new or no_save)), "--years takes no option but --saves",
+    not (no_save and (new or saves is not none)), "--no-save takes no option but --seed"
 
 Options is cli.Cli { seed as "--seed N", saves as "--saves DIR" }
 
@@ -82,7 +87,29 @@ fn play(take app: App, tenancy: Tenancy?) -> u8 {
   }
 }
 
+// Returns the exit code.
+fn list_years(saves: Folder) -> u8 {
+  seeds = saves.seeds()
+  if seeds.is_empty() { Console.print("No years yet.") }
+
+  var exit_code: u8 = 0
+  for seed in seeds {
+    found = saves.load(seed) catch refusal {
+      exit_code = io.report(1, "{refusal}")
+      continue
+    }
+
+    year = found else continue  // It was removed just now.
+    var line = words.summary(year.state)
+    if records.counting(year.earlier, year.state) is some(record) { line += " {record.describe()}" }
+    Console.print(line)
+  }
+
+  exit_code
+}
+
 fn run(options: Options) -> u8 {
+  if options.years { return list_years(options.folder()) }
   if options.no_save {
     return play(App.new(options.seed else sitting.random_seed()), none)
   }

@@ -97,3 +97,17 @@ test "--no-save plays with no home, and doesn't touch the disk" {
   expect main() == 0 and Fs.failing_calls == [0]
   expect Stdout.out.contains("earned 1s 5d.")
 }
+
+test "--years and --no-save refuse the options that they don't take" {
+  run_as_written()
+  mistake = each(
+    "--years --seed 1",
+    "--years --new",
+    "--years --no-save",
+    "--no-save --new",
+    "--no-save --saves here",
+  )
+
+  Env.arguments = mistake.words().map(word => "{word}")
+  expect main() == 2 and Fs.changes_tried == 0
+}

@@ -50,6 +50,17 @@ fn meet_ellery() -> Window {
   window
 }
 
+const ellerys_line =
+  "Countryside 1, Mon 1 Mar 1830: earned 1s 5d. Promises: 0 kept, 0 broken, 1 open.\n"
+
+const nothing_done = "earned 0d. Promises: 0 kept, 0 broken, 0 open."
+
+fn listed_years() -> Text {
+  ended = run_command("--years")
+  expect ended.exit_code == 0 and ended.stderr == ""
+  ended.stdout
+}
+
 // Returns the one line that says why.
 fn refusal_of(options: Str) -> Text {
   ended = run_command(options)
@@ -239,6 +250,7 @@ test "a countryside is open in one window at a time, until that one is killed" w
       expect refusal_of(options) == "Countryside 1 is open in another window."
     }
 
+    expect listed_years() == ellerys_line
     expect Window.new("--seed 2").shows("set out")
     first.kill()
     expect Window.new("").shows("Countryside 1 stands at")
@@ -257,7 +269,12 @@ test "of three windows that start at once, just one gets the countryside" with s
 test "a year that's given up stays until time passes in the new one" with scenarios {
   on_a_new_machine(() => {
     meet_ellery().quit()
-    for (keys, moment) in [("\r\teqy", "Mon 1 Mar 1830, 5 pm"), ("\rrqy", "Tue 2 Mar 1830, 8 am")] {
+    sittings: List<(Str, Str, Text)> = [
+      ("\r\teqy", "Mon 1 Mar 1830, 5 pm", ellerys_line),
+      ("\rrqy", "Tue 2 Mar 1830, 8 am", "Countryside 1, Tue 2 Mar 1830: {nothing_done}\n"),
+    ]
+
+    for (keys, moment, line) in sittings {
       afresh = Window.new("--seed 1 --new")
       expect afresh.shows("This gives up your year at Mon 1 Mar 1830.") and afresh.shows("set out")
       afresh.quit(keys)
@@ -265,6 +282,7 @@ test "a year that's given up stays until time passes in the new one" with scenar
       later = Window.new("")
       expect later.shows("Countryside 1 stands at {moment}.")
       later.quit("q")
+      expect listed_years() == line
     }
   })
 }
@@ -299,6 +317,8 @@ test "a bad save is refused and left alone, and other countrysides still play" w
         == "Can't read the save \"{second_save}\": it's cut short or damaged."
     }
 
+    expect run_command("--years")
+      == CommandResult { exit_code: 1, stdout: ellerys_line, stderr: "{refusal_of("")}\n" }
     for options in ["--seed 1", "--new", "--seed 2 --no-save"] { Window.new(options).quit("\rrqy") }
     expect scenarios.read_file_bytes(second_save) == contents
   })
@@ -334,5 +354,25 @@ test "a finished year is counted once, and one that's given up isn't counted" wi
     second = Window.new("--seed 1 --new")
     second.press("\r", "next stop")
     second.rest_all_year("Finished 2, best 1s 5d.")
+    expect listed_years()
+      == "Countryside 1, Tue 1 Mar 1831: {nothing_done} Finished 2, best 1s 5d.\n"
+  })
+}
+
+test "--years lists by number, and just looking at a year doesn't change it" with scenarios {
+  on_a_new_machine(() => {
+    expect listed_years() == "No years yet.\n"
+    Window.new("--seed 10").quit("\rrrqy")
+    meet_ellery().quit()
+    Window.new("--seed 2").quit("\rrqy")
+    Window.new("--seed 10").quit("\r\t\t\tqy")
+    Window.new("--seed 7").quit("q")
+    scenarios.write_file("/home/me/.grinders-round/notes.txt", "Ellery pays well")
+
+    expect Window.new("").shows("Countryside 2 stands at Tue 2 Mar 1830, 8 am.")
+    expect listed_years()
+      == ellerys_line
+        + "Countryside 2, Tue 2 Mar 1830: {nothing_done}\n"
+        + "Countryside 10, Wed 3 Mar 1830: {nothing_done}\n"
   })
 }
