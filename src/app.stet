@@ -64,6 +64,9 @@ pub fn App.carrying_on(take state: Game, earlier: Record?) -> App {
 
 // Starts this year's countryside again. If the year is finished, it goes into the record.
 pub fn App.afresh(last_year: Game, earlier: Record?) -> App {
+  // Starting afresh neither adds to the record nor takes from it.
+  claim result.record() == records.counting(earlier, last_year)
+
   App {
     ..App.first_year(last_year.seed),
     opening: if last_year.is_over() { :new_year } else { :giving_up(last_year.today()) },

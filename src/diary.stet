@@ -12,8 +12,12 @@ pub fn of(state: Game) -> Diary {
 
 // Returns none if no year could have gone like this.
 pub fn Diary.replay(self) -> Game? {
+  claim if result is some(replayed) { of(replayed) == self }
+
   var state = Game.new(@seed)
-  for move in @moves {
+  for done, move in @moves {
+    invariant state.seed == @seed and state.moves == @moves[..done]
+
     if state.is_over() { return none }
     match move {
       :walk(direction) => if not state.walk(direction) { return none }

@@ -116,4 +116,12 @@ pub fn Folder.occupy(self, seed: u32) -> Tenancy {
 pub fn Tenancy.now(self) -> Moment { max(Clock.now(), @last_change_before + 1us) }
 
 // Whatever stops this, the file has the whole of the old save or of the new one.
-pub fn Tenancy.write(self, latest: Save) { io.save(@path, save.encode(latest)) }
+pub fn Tenancy.write(self, latest: Save) {
+  claim if succeeds {
+    any io.save(_, contents, is_durable) returned _ {
+      is_durable and contents == save.encode(latest)
+    }
+  }
+
+  io.save(@path, save.encode(latest))
+}

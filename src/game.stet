@@ -195,6 +195,8 @@ pub fn Game.walk(edit self, direction: Direction) -> Bool {
     not result and identical(self, old self)
   }
 
+  claim if result { @moves == old @moves + [Move.walk(direction)] }
+
   if @is_over() { return false }
   step = @map.network.step(@at, direction) else return false
   @moves.push(:walk(direction))
@@ -331,6 +333,7 @@ spec fn was_served(before: Household, after: Household, today: Day, due: Day) ->
 pub fn Game.serve(edit self, job: Job, due: Day) {
   spec start = old self
   claim if fails { identical(self, start) }
+  claim if succeeds { @moves == start.moves + [Move.serve(job, due)] }
   claim succeeds
     == (not start.is_over()
       and start.household_at(start.at) is some(id)
@@ -393,6 +396,7 @@ fn Game.learn_shortcut(edit self, id: HouseholdId) {
 
 pub fn Game.rest_until_morning(edit self) {
   claim leaves_alone(old @households, @households, @today()), @purse == old @purse
+  claim @moves == old @moves + [Move.rest]
 
   @moves.push(:rest)
   @pass_hours(calendar.morning_of(@today() + 1) - @now)

@@ -89,6 +89,8 @@ fn play(take app: App, tenancy: Tenancy?) -> u8 {
 
 // Returns the exit code.
 fn list_years(saves: Folder) -> u8 {
+  claim never uses files except [files.read]
+
   seeds = saves.seeds()
   if seeds.is_empty() { Console.print("No years yet.") }
 

@@ -14,9 +14,30 @@ fn with_one_more(earlier: Record?, score: Score) -> Record {
   Record { finished: finished + 1, best: if score.beats(best) { score } else { best } }
 }
 
+// The shop isn't lost, and the purse is smaller only if the shop is gained.
+spec fn is_no_worse(before: Score, after: Score) -> Bool {
+  if before.has_shop == after.has_shop { after.purse >= before.purse } else { after.has_shop }
+}
+
 // Returns the record of the earlier years and this one, or none if no year is finished. A save has
 // only the record of the years before its own, so opening it again can't count a year twice.
 pub fn counting(earlier: Record?, state: Game) -> Record? {
+  spec has_shop = state.purse >= 18 * 240 and verdict.regulars(state) >= 10
+  spec score = Score { has_shop, purse: state.purse }
+  claim if state.now < 3_650 {
+    result == earlier
+  } else {
+    result is some(after)
+      and after.finished == (earlier?.finished else 0) + 1
+      and (after.best == score or after.best == earlier?.best)
+      and is_no_worse(score, after.best)
+  }
+
+  // His best never gets worse.
+  claim if earlier is some(before) {
+    result is some(after) and is_no_worse(before.best, after.best)
+  }
+
   if not state.is_over() { return earlier }
   with_one_more(earlier, Score { has_shop: verdict.of(state) is :shop, purse: state.purse })
 }

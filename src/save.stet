@@ -28,3 +28,17 @@ pub fn decode(contents: [u8]) -> Save? {
   if crc.crc32(0, body) != checksum { return none }
   bytes.try_decode<Save>(body)
 }
+
+pub proof fn a_save_reads_back(save: Save) { claim decode(encode(save)) == save }
+
+pub proof fn a_changed_byte_is_noticed(good: [u8], damaged: [u8], at: Size, byte: u8) {
+  require decode(good) is not none
+  require at < good.size, byte != good[at], damaged == good.with_item_at(at, byte)
+
+  claim decode(damaged) is none
+
+  if at >= checksum_size {
+    crc.crc32_shows_change(0, good[checksum_size..], at - checksum_size, byte)
+    prove damaged[checksum_size..] == good[checksum_size..].with_item_at(at - checksum_size, byte)
+  }
+}

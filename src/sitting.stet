@@ -52,6 +52,15 @@ fn write(current: App, tenancy: Tenancy) {
 
 // If it fails, the game goes on, and says so.
 pub fn save_changes(edit current: App, tenancy: Tenancy) {
+  // Either the year has been written just as it stands, or it's marked as not saved.
+  claim if (old current).has_changed() and current.saving is not :failed {
+    any Tenancy.write(_, written) returned _ {
+      written.year == diary.of(current.state) and written.earlier == current.earlier
+    }
+  }
+
+  claim identical(current.state, (old current).state)
+
   if not current.has_changed() { return }
   write(current, tenancy) catch _ { return current.note_save(has_worked: false) }
   current.note_save(has_worked: true)
