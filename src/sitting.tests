@@ -3,6 +3,7 @@ import io
 import system { FakeDisk }
 import extra/tui
 import server/scenarios { CommandResult, HostProcess, run_command, start_command }
+import ./game { Game }
 import ./main as program
 
 fn on_a_new_machine(scene: fn()) { program.on_a_machine(["HOME=/home/me"], scene) }
@@ -375,4 +376,40 @@ test "--years lists by number, and just looking at a year doesn't change it" wit
         + "Countryside 2, Tue 2 Mar 1830: {nothing_done}\n"
         + "Countryside 10, Wed 3 Mar 1830: {nothing_done}\n"
   })
+}
+
+// The disk may fail at one of the changes that saving this key's move makes.
+type Change = Int where 0 <= it <= 7
+data Press { choice: u8, failing_change: Change? }
+type Presses = List<Press> where it.size <= 15
+
+// A sitting ends in a kill, or in one of the ways for the power to fail.
+data Sitting { presses: Presses, power_cut: u8? }
+type Sittings = List<Sitting> where it.size <= 4
+
+test "whatever fails, he's left with the last year that was shown as saved, or a later one" (
+  sittings: Sittings,
+) with Fs, Disk, FileInfo, FileControl = FakeDisk.new() {
+  run_as_written()  // The test chooses its own faults.
+  special: List<tui.Key> = [:enter, :enter, :enter, :enter, :escape, :tab]
+  keys = special + "efrs1".char_list().map(char => tui.Key.char(char))
+  saves = Folder { path: "saves" }
+  var acceptable: List<Game> = [Game.new(1)]
+  for sitting in sittings {
+    (opened, tenancy) = open(saves, 1, false)
+    var current = opened
+    for press in sitting.presses {
+      Fs.failing_changes = if press.failing_change is some(change) { [change] } else { [] }
+      current.press(keys[press.choice % keys.size])
+      save_changes(edit current, tenancy)
+      if current.state.now == 0 { continue }
+      if current.saving is not :failed { acceptable.clear() }
+      acceptable.push(current.state)
+    }
+
+    Fs.failing_changes = []
+    _ = take tenancy
+    if sitting.power_cut is some(way) { Disk.restart(way) }
+    expect acceptable.has(saves.load(1)?.state else Game.new(1))
+  }
 }
