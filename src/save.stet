@@ -39,6 +39,5 @@ pub proof fn a_changed_byte_is_noticed(good: [u8], damaged: [u8], at: Size, byte
 
   if at >= checksum_size {
     crc.crc32_shows_change(0, good[checksum_size..], at - checksum_size, byte)
-    prove damaged[checksum_size..] == good[checksum_size..].with_item_at(at - checksum_size, byte)
   }
 }
