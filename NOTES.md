@@ -49,7 +49,7 @@
 - Once any time has passed, quitting prints the countryside's number and the year's earnings and promises so far. Ctrl-C quits without asking.
 - Once any time has passed, each change to the year or the round is saved before it's shown. A walk is saved as it ends or is stopped, even by Ctrl-C or a closed window. Until time passes, q says that there's nothing to save.
 - A year carries on at the map, so a job whose promise wasn't made wasn't done. A finished year opens at its ending, with no welcome.
-- `--saves` alone counts as a start with no options. Opening a year or reading its notebook doesn't make it the one that changed last, and nor does copying its file.
+- `--saves` alone counts as a start with no options. Opening a year or reading its notebook doesn't make it the one that changed last, and nor does copying its file. A change counts as later than all that was saved before its sitting began, even if the clock has been put back.
 - A new countryside has no save, not even a bad one, and isn't open in another window.
 - A save is bad if it's under another countryside's name, or isn't a plain file. A name such as countryside-01.save is just another file.
 - A folder can't be used if it can't be listed, or an empty file can't be made in it. `--years` only has to list it, and takes a missing one as empty. If every save is bad, it doesn't say "No years yet."

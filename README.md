@@ -3,10 +3,19 @@
 A game for the terminal. You push a knife grinder's wheel around an unknown county for one year, learn how fast each household dulls its blades, and promise each a day to be back. A household waits through that day, and then sends for your rival, Silas Rook. End the year with £18 and ten regulars, and you can lease a shop. A regular has three hearts or more, a promise that hasn't run out, and a job of yours, quick or lasting, that began no more than 70 days ago. Knocking isn't a job.
 
     stet build
-    tmp/main             # a new countryside
-    tmp/main --seed 1    # the same one again
+    tmp/main
 
-It needs a window of at least 80 by 24, and in a smaller one it ignores every key but Ctrl-C, which quits. A year isn't saved, so play it in one sitting.
+| Options | What they do |
+|-|-|
+| None | Carry on with the unfinished year that changed last, or start a new countryside if there's none |
+| `--seed N` | Open that countryside's year, or start one. A finished year opens at its ending |
+| `--new` | Start a new countryside |
+| `--seed N --new` | Start that countryside afresh. The old year stays until time passes in the new one, and the record always stays |
+| `--saves DIR` | Keep the saves in this folder, in place of `~/.grinders-round`. It's made if it's missing |
+| `--no-save` | Play without reading or writing any save. It takes no option but `--seed` |
+| `--years` | List each saved countryside's year and record. It needs no terminal, and takes no option but `--saves` |
+
+It needs a window of at least 80 by 24, and in a smaller one it ignores every key but Ctrl-C, which quits.
 
 | Key | What it does |
 |-|-|
@@ -21,6 +30,15 @@ It needs a window of at least 80 by 24, and in a smaller one it ignores every ke
 
 The notebook's timetable is cautious, so you may arrive sooner than it says. Rook's customers refuse a quick job, and the notebook can't know when he'll reach a door. So whichever job is planned, it allows a lasting job's 7 hours at a household that's Rook's, or whose promised day will be over when you get there. That goes only for a household's first stop on the round.
 
+## Saves
+Once any time has passed, your year is saved at each change, and a walk as it ends or is stopped. Each countryside has one file, such as countryside-1.save, with its latest year and its record. The record counts the years that you've finished there, and keeps the best: one that won the shop beats one that didn't, and then the larger purse wins.
+
+- A countryside is open in one window at a time. An empty, hidden .lock file stays in the folder for that, and blocks nothing once the game has ended or been killed.
+- A save that's unreadable, cut short or damaged is refused, even by `--seed N --new`, and so is a start with no options. Move the file that's named out of the folder, or put back a good copy.
+- If a save fails, you can play on, and every screen says "Not saved" until one works. The last good save stays.
+
+The exit code is 1 after a refusal, if `--years` finds a bad save, or if the year can't be saved on quitting. It's 2 for a wrong option.
+
 ## What's proved
 - Each night takes exactly that day's work off a household's edge, until it's blunt. Nothing that either grinder does changes what work that is, or leaves an edge duller.
 - The rival only ever gets a household after its promised day. Until that day is over, or if it has had no promise, no walking, resting or work at another door changes a household at all.
@@ -32,11 +50,15 @@ The notebook's timetable is cautious, so you may arrive sooner than it says. Roo
 - In every countryside, each household has a door to itself, and roads and lanes lead to it from every village. Wherever you stand, your map has a way back to a village and every road and lane out of that spot, and you can walk them until the year ends.
 - The timetable counts just the quickest walks on your map and the planned jobs, except for the 7 hours that are described above.
 - If you follow your round, you never arrive later than the timetable or the calendar said, though the year may end first. Following it means that you walk to each stop without resting, do the planned job or the one that the door insists on, skip a door only if it wants no job, and promise no sooner than the round is back.
+- A finished year adds just one to the record of the years before it, and an unfinished one adds nothing. The best is the better of that year and the old best, so it never gets worse. Starting afresh carries the record over as it stands. That the ending and `--years` show it, and that reopening a year doesn't count it again, are only tested.
+- Each step, job and rest is written down, and a save's bytes read back as the same moves, round and record. A good save with any one byte changed doesn't read at all. A year that's replayed has just the saved moves and round. That all the rest of it comes out the same is only tested.
+- When the game is asked to save a year whose moves or round have changed, either the file has been written and synced, or the year is marked as not saved. That it's asked before each change is shown, and that the screens show the mark, are only tested.
+- The listing for `--years` only reads files.
 - Choosing a job never opens the calendar on a day before your round is back, if you may promise that late.
 - The handler that gets every key changes nothing if it's told that the window is under 80 by 24. That it's told the true size is only tested.
 
 Where the proofs stop:
-- Apart from the last two, they're about the game's rules, and not its keys. None is about the screens. The one on following your round is about a player in src/on_time.stet, whose round has only doors that he has seen. That the keys make the same moves as he does, and put no other door on the round, is only tested.
+- Apart from the last two, they're about the game's rules and its saves, and not its keys. None is about the screens. The one on following your round is about a player in src/on_time.stet, whose round has only doors that he has seen. That the keys make the same moves as he does, and put no other door on the round, is only tested.
 - The calendar's date for being back is proved only at your round's next stop. For a new customer or a call out of turn, it's only tested.
 - They're about actions that finish. That none of them panics is only tested, and indexes and ranges are checked as the game runs.
 - The search for a way comes from a library, and isn't proved. So it's checked on every call that what it finds runs between the right spots, and for a route, that none is quicker or that there really is none. Those checks are proved to be enough. If one failed, the game would panic.
@@ -45,9 +67,12 @@ Where the proofs stop:
 - The keys and the screens, and how dates are spelled. Tests that only type and read the screen follow random rounds by Space and Enter, and play whole years of random keys. They check each arrival against the dates that were shown, the purse against the pay at the door, and the notebook against the calendar.
 - The amounts of pay and goodwill, who is a regular, the news of one that lapses, and what Rook does to an edge. Random play and whole years are compared with a plain model, which works them out for itself.
 - The calendar's warning of a lapse, and the exact day on which it starts. In countrysides 1 to 100, a newcomer who explores with lasting jobs, takes each day as offered and then follows his round keeps every first promise.
+- That stopping and carrying on changes nothing. Random play and whole years are replayed and compared with the original, and a year that's quit every morning is compared with one sitting.
+- That no promise is lost, through kills, power cuts and a full or failing disk, all simulated.
+- Which year a start opens, one window at a time, the refusals, and that a save that's cut short is noticed.
 - The work of each trade and season, and the notebook's forecasts.
 - That exploring finds every household within 100 days, that footpaths save time, and the figure for "Once around".
 - That the rival does come for a household that was let down.
 - That the shop can be won. A simple player wins it in each of countrysides 1 to 100 except 29. Not every countryside has to be winnable.
 
-test/run.py also plays the fullest possible year in the built program.
+test/run.py also plays the fullest possible year in the built program, and checks what's saved after a real kill and a closed window.
