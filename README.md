@@ -52,7 +52,7 @@ The exit code is 1 after a refusal, if `--years` finds a bad save, or if the yea
 - If you follow your round, you never arrive later than the timetable or the calendar said, though the year may end first. Following it means that you walk to each stop without resting, do the planned job or the one that the door insists on, skip a door only if it wants no job, and promise no sooner than the round is back.
 - A finished year adds just one to the record of the years before it, and an unfinished one adds nothing. The best is the better of that year and the old best, so it never gets worse. Starting afresh carries the record over as it stands. That the ending and `--years` show it, and that reopening a year doesn't count it again, are only tested.
 - Each step, job and rest is written down, and a save's bytes read back as the same moves, round and record. A good save with any one byte changed doesn't read at all. A year that's replayed has just the saved moves and round. That all the rest of it comes out the same is only tested.
-- When the game is asked to save a year whose moves or round have changed, either the file has been written and synced, or the year is marked as not saved. That it's asked before each change is shown, and that the screens show the mark, are only tested.
+- When the game is asked to save a year in which time has passed, and its moves or round have changed since the last try, either the file has been written and synced, or the year is marked as not saved. That it's asked before each change is shown, and that the screens show the mark, are only tested.
 - The listing for `--years` only reads files.
 - Choosing a job never opens the calendar on a day before your round is back, if you may promise that late.
 - The handler that gets every key changes nothing if it's told that the window is under 80 by 24. That it's told the true size is only tested.

@@ -80,7 +80,16 @@ pub fn App.record(self) -> Record? {
 }
 
 // Whether there's anything new to save. There isn't until some time has passed.
-pub fn App.has_changed(self) -> Bool { @state.now > 0 and @last_tried != diary.of(@state) }
+pub fn App.has_changed(self) -> Bool {
+  // Once time has passed, no new move or change to the round is overlooked.
+  claim if @state.now > 0 and not result {
+    @last_tried is some(tried)
+      and tried.moves == @state.moves
+      and tried.stops == @state.circuit.stops
+  }
+
+  @state.now > 0 and @last_tried != diary.of(@state)
+}
 
 pub fn App.note_save(edit self, has_worked: Bool) {
   @last_tried = diary.of(@state)

@@ -118,8 +118,8 @@ pub fn Tenancy.now(self) -> Moment { max(Clock.now(), @last_change_before + 1us)
 // Whatever stops this, the file has the whole of the old save or of the new one.
 pub fn Tenancy.write(self, latest: Save) {
   claim if succeeds {
-    any io.save(_, contents, is_durable) returned _ {
-      is_durable and contents == save.encode(latest)
+    any io.save(path, contents, is_durable) returned _ {
+      identical(path, @path) and is_durable and contents == save.encode(latest)
     }
   }
 
