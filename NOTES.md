@@ -1,8 +1,8 @@
 # Notes
 
 ## Open questions
-- With `--no-save`, should q ask "Stop for now?", or "Give up the round?" as it used to? For now it has the new heading, and under it "The year so far isn't saved. Give up the round?"
-- Should the line that quitting prints end with the record, as the lines of `--years` do? For now it doesn't.
+- Should u take back a walk or rest after I've done a job? That would drop the job's promise, against rules 3 and 14. For now it says "There's nothing to take back."
+- Should u take back the walk or rest that ended the year? That would take a finished year out of the record, against rule 15. For now it says "There's nothing to take back." at the ending, except with `--no-save`, which has no record.
 
 ## Rules that must always hold
 1. Blades dull by the work that their owners do, and by nothing else, wherever I am.
@@ -21,6 +21,7 @@
 14. Unless I'm told "Not saved" or play with `--no-save`, no promise that I've seen made is lost, however the program is stopped, until I start that countryside afresh.
 15. A finished year is counted exactly once, and my best never gets worse.
 16. A countryside is open in one window at a time, and neither a refusal nor `--years` changes any save.
+17. Once I've taken a walk or a rest back, the same moves give the same year as if I'd never made it.
 
 ## Other rules
 - The year is 1 March 1830 to 28 February 1831, and is judged on the morning of 1 March. A day has 10 hours, and a step or a job can run overnight.
@@ -44,7 +45,10 @@
 - The page's arrivals and days to spare, the sidebar's "!" and the calendar's dates all come from the same cautious timetable. It doesn't change a stop's planned job, and "Once around" counts only the planned jobs.
 - The calendar starts on the day after the round would be back, or 28 days ahead if it gives no such day. For a household that has had no promise, it starts at least 70 days ahead. It never starts more than a year ahead.
 - The promises' page numbers one day's promises in the alphabet's order of their households, and not by the hour.
-- A key that's pressed during a walk finishes the walk first, except Escape, which stops it.
+- A key that's pressed during a walk finishes the walk first, except Escape, which stops it. u takes back a walk that's under way, even before its first step, or if it would have ended the year.
+- A walk that Escape stops before its first step took no time, so u reaches the walk or rest before it.
+- My one step back is saved with the year, so u does the same after carrying on. A save from before there was a u has nothing to take back.
+- Time that's taken back still counts as having passed. So a year that's back at its first hour is saved and listed, and one that I gave up for it stays given up.
 - In a window that's too small, even Escape and Ctrl-Z are ignored, and a walk that's under way goes on.
 - Once any time has passed, quitting prints the countryside's number and the year's earnings and promises so far. Ctrl-C quits without asking.
 - Once any time has passed, each change to the year or the round is saved before it's shown. A walk is saved as it ends or is stopped, even by Ctrl-C or a closed window. Until time passes, q says that there's nothing to save.
