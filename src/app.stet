@@ -35,12 +35,16 @@ pub type Saving = off | nothing_yet | saved | failed
 
 pub type App {
   pub readonly state: Game,
+  // The year as it was before his last walk or rest, until he takes that back or does a job.
+  pub readonly before: Game? = none,
   pub readonly walk: Walk? = none,
+  // Whether the walk has yet to take its first step.
+  is_setting_out: Bool = false,
   pub readonly visit: Visit? = none,
   // He can open it on the road, or in the middle of a visit.
   pub readonly book: Notebook? = none,
   pub readonly notice: Notice? = :welcome,
-  // Why the last key did nothing.
+  // Why the last key did nothing, or when it took him back to.
   pub readonly hint: Text = "",
   pub readonly has_quit: Bool = false,
   pub readonly opening: Opening = :new_year,
@@ -105,7 +109,8 @@ pub fn App.press(edit self, key: Key) {
     return
   }
 
-  while @walk is not none { @take_step() }
+  if key is :char('u') and @notice is none and @book is none { return @take_back() }
+  @finish_walk()
 
   if @notice is some(shown) { return @dismiss(shown, key) }
   match key {
@@ -113,6 +118,19 @@ pub fn App.press(edit self, key: Key) {
     :char('?') => @notice = :help
     :char('q') => if @state.is_over() { @has_quit = true } else { @notice = :quit_question }
     else => @press_in_game(key)
+  }
+}
+
+fn App.take_back(edit self) {
+  // A year that's in the record stays finished. A walk that's still under way hasn't put it there.
+  is_in_record = @state.is_over() and @saving is not :off
+  @finish_walk()
+  if not is_in_record and @before.take() is some(before) {
+    @state = before
+    @visit = none
+    @hint = "Back to {calendar.date_and_time(@state.now)}."
+  } else {
+    @hint = "There's nothing to take back."
   }
 }
 
@@ -162,10 +180,15 @@ fn App.press_on_road(edit self, key: Key) {
     :enter => @knock()
     :char(' ') => @walk_to_next_stop()
     :char('s') => @skip_stop()
-    :char('r') => @state.rest_until_morning()
+    :char('r') => @rest()
     :char(letter) => if game.household_with(letter) is some(id) { @walk_to(id) }
     else => {}
   }
+}
+
+fn App.rest(edit self) {
+  @before = @state
+  @state.rest_until_morning()
 }
 
 fn App.knock(edit self) {
@@ -234,6 +257,7 @@ fn App.press_on_calendar(edit self, key: Key, visit: Visit, due: Day) {
     :escape => @visit = Visit { ..visit, due: none }
     :enter => {
       @state.serve(visit.job, due) catch e { panic("the door offered a job that's refused: {e}") }
+      @before = none  // Going back now would drop the promise.
       @visit = none
     }
     else => {}
@@ -250,7 +274,7 @@ fn App.walk_along(edit self, direction: Direction) {
   if @state.map.network.step(@state.at, direction) is none {
     @hint = "There's no way {direction.name} from here."
   } else {
-    @walk = :along(direction)
+    @set_out(:along(direction))
   }
 }
 
@@ -258,12 +282,25 @@ fn App.walk_to(edit self, id: HouseholdId) {
   if @state.route_to(id) is none {
     @hint = "You don't know the way there yet."
   } else {
-    @walk = :to(id)
+    @set_out(:to(id))
   }
+}
+
+fn App.set_out(edit self, walk: Walk) {
+  @walk = walk
+  @is_setting_out = true
+}
+
+fn App.finish_walk(edit self) {
+  while @walk is not none { @take_step() }
 }
 
 pub fn App.take_step(edit self) {
   walk = @walk else return
+  is_only_a_knock = walk is :to(id) and @state.at == @state.land.doors[id]
+  if @is_setting_out and not is_only_a_knock { @before = @state }
+  @is_setting_out = false
+
   match walk {
     :along(direction) => {
       _ = @state.walk(direction)

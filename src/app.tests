@@ -11,10 +11,6 @@ fn setting_out() -> App {
 // Opens on a game that's already under way.
 pub fn resuming(take state: Game) -> App { App { state, notice: none } }
 
-fn App.finish_walk(edit self) {
-  while @walk is not none { @take_step() }
-}
-
 test "an arrow follows the road to the next door, or around its bends to the next fork" {
   var app = setting_out()
   app.press(:right)
@@ -126,4 +122,36 @@ test "a newcomer who explores, takes each day as offered and follows his round k
 
   today = app.state.today()
   expect app.state.households.count(home => home.promises.all[0].outcome(today) is :kept) == 16
+}
+
+fn on_the_last_day(take app: App) -> App {
+  app.press(:enter)
+  for _ in 0..364 { app.press(:char('r')) }
+  app
+}
+
+test "the rest that ended the year is taken back only if no record is kept" {
+  var counted = on_the_last_day(App.first_year(1)), unsaved = on_the_last_day(App.new(1))
+  for char in "ru".chars {
+    counted.press(:char(char))
+    unsaved.press(:char(char))
+  }
+
+  expect counted.hint == "There's nothing to take back." and counted.record()?.finished == 1
+  expect unsaved.hint == "Back to Mon 28 Feb 1831, 8 am."
+}
+
+test "a walk that would end the year is taken back while it's under way" {
+  var app = on_the_last_day(App.first_year(1))
+  app.press(:char('f'))
+  app.finish_walk()
+  for key in [Key.escape, :right] { app.press(key) }
+  for _ in 0..each(0..4) { app.take_step() }
+
+  var patient = copy app
+  patient.finish_walk()
+  expect patient.state.is_over()
+
+  app.press(:char('u'))
+  expect app.hint == "Back to Mon 28 Feb 1831, 10 am." and app.record() is none
 }

@@ -44,3 +44,6 @@ pub fn time_of_day(hour: Hour) -> Text {
   clock = first_hour + hour % hours_in_day
   if clock < 12 { "{clock} am" } else if clock == 12 { "noon" } else { "{clock - 12} pm" }
 }
+
+// As in "Mon 3 May 1830, 8 am".
+pub fn date_and_time(hour: Hour) -> Text { "{full_date(day_at(hour))}, {time_of_day(hour)}" }

@@ -41,7 +41,7 @@ pub fn draw_welcome(edit frame: Frame, state: Game, opening: Opening) {
   match opening {
     :new_year => {}
     :carrying_on => {
-      moment = "{calendar.full_date(state.today())}, {calendar.time_of_day(state.now)}"
+      moment = calendar.date_and_time(state.now)
       paint.centered(edit frame, 22, "Countryside {state.seed} stands at {moment}.", paint.good)
     }
     :giving_up(day) => {

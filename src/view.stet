@@ -131,10 +131,7 @@ fn draw_header(edit frame: Frame, state: Game, saving: Saving) {
   today = state.today()
   weather = if state.rain.get(today) is some(true) { ", rain" } else { "" }
   frame.put(0, 0, " ".repeat(paint.columns), paint.bar)
-  frame.put(1, 0, "{calendar.full_date(today)}, {calendar.time_of_day(state.now)}{weather}", Style {
-    ..paint.bar,
-    bold: true,
-  })
+  frame.put(1, 0, "{calendar.date_and_time(state.now)}{weather}", Style { ..paint.bar, bold: true })
 
   var regulars = "Regulars {verdict.regulars(state)}"
   var purse = "Purse {household.money(state.purse)}"
