@@ -37,6 +37,7 @@ pub type App {
   pub readonly state: Game,
   // The year as it was before his last walk or rest, until he takes that back or does a job.
   pub readonly before: Game? = none,
+  has_gone_back: Bool = false,
   pub readonly walk: Walk? = none,
   // Whether the walk has yet to take its first step.
   is_setting_out: Bool = false,
@@ -83,16 +84,21 @@ pub fn App.record(self) -> Record? {
   if @saving is :off { none } else { records.counting(@earlier, @state) }
 }
 
+// Time that he took back counts too, since a save may have it.
+pub fn App.has_time_passed(self) -> Bool {
+  @state.now > 0 or @has_gone_back or @opening is :carrying_on
+}
+
 // Whether there's anything new to save. There isn't until some time has passed.
 pub fn App.has_changed(self) -> Bool {
   // Once time has passed, no new move or change to the round is overlooked.
-  claim if @state.now > 0 and not result {
+  claim if (@state.now > 0 or @has_gone_back or @opening is :carrying_on) and not result {
     @last_tried is some(tried)
       and tried.moves == @state.moves
       and tried.stops == @state.circuit.stops
   }
 
-  @state.now > 0 and @last_tried != diary.of(@state)
+  @has_time_passed() and @last_tried != diary.of(@state)
 }
 
 pub fn App.note_save(edit self, has_worked: Bool) {
@@ -127,6 +133,7 @@ fn App.take_back(edit self) {
   @finish_walk()
   if not is_in_record and @before.take() is some(before) {
     @state = before
+    @has_gone_back = true
     @visit = none
     @hint = "Back to {calendar.date_and_time(@state.now)}."
   } else {

@@ -75,7 +75,7 @@ fn play(take app: App, tenancy: Tenancy?) -> u8 {
 
   // This comes before printing, which ends the program if the window has been closed.
   has_closed = close_sitting(app, tenancy)
-  if app.state.now > 0 { Console.print(words.summary(app.state)) }
+  if app.has_time_passed() { Console.print(words.summary(app.state)) }
   if not has_closed { return 1 }
 
   // If a signal stopped the program, it exits by that signal once main has returned.

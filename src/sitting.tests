@@ -335,11 +335,13 @@ test "a finished year is counted once, and one that's given up isn't counted" wi
   on_a_new_machine(() => {
     first = meet_ellery()
     first.rest_all_year("Finished 1, best 1s 5d.")
+    first.press("u", "There's nothing to take back.")
     first.kill()
 
     // A change to the round saves the finished year again.
     for key in ["1", "2"] {
       again = Window.new("--seed 1")
+      again.press("u", "There's nothing to take back.")
       expect again.shows("Finished 1, best 1s 5d.")
       again.press("\t{key}\t\t", "Mon 10 May 1830    lost to Rook")
       again.quit("q")
@@ -412,4 +414,49 @@ test "whatever fails, he's left with the last year that was shown as saved, or a
     if sitting.power_cut is some(way) { Disk.restart(way) }
     expect acceptable.has(saves.load(1)?.state else Game.new(1))
   }
+}
+
+// It's 8 am on 3 March, and he has promised Ellery 10 May and Finch 11 May.
+fn at_finchs() -> Window {
+  window = meet_ellery()
+  window.press("f2\r", "Purse 3s 2d")
+  window
+}
+
+test "taking back is saved before it's shown" with scenarios {
+  on_a_new_machine(() => {
+    window = at_finchs()
+    window.press("\x1b[C", "Thu 4 Mar 1830, 2 pm")
+    window.press("u", "Back to")
+    window.kill()
+    expect listed_years()
+      == "Countryside 1, Wed 3 Mar 1830: earned 3s 2d. Promises: 0 kept, 0 broken, 2 open.\n"
+  })
+}
+
+test "u with nothing to take back saves nothing, and on the welcome it sets out" with scenarios {
+  on_a_new_machine(() => {
+    window = Window.new("--seed 1")
+    window.press("u", "next stop")
+    expect not window.shows("take back")
+    window.press("u", "There's nothing to take back.")
+    window.quit()
+    expect listed_years() == "No years yet.\n"
+  })
+}
+
+test "a year that's back at its first hour is saved, and so are later changes" with scenarios {
+  (keys, expected) = each(("r", "Tue 2 Mar"), ("e", "Ellery the"), ("e", ""))
+  on_a_new_machine(() => {
+    first = Window.new("--seed 1")
+    first.press("\r{keys}", expected)
+    first.press("u", "Back to Mon 1 Mar 1830, 8 am.")
+    first.kill()
+    expect listed_years() == "Countryside 1, Mon 1 Mar 1830: {nothing_done}\n"
+
+    second = Window.new("")
+    second.quit("\r\tfqy")
+    expect second.process.terminal_output().contains(nothing_done)
+    Window.new("").press("\r", "Next: Finch")
+  })
 }
