@@ -2,7 +2,7 @@
 import extra/tui { Key }
 import ./blades { Job }
 import ./calendar { Day }
-import ./diary { Diary }
+import ./diary { Bookmark, Diary }
 import ./game { Game, HouseholdId }
 import ./notebook { Notebook, Page }
 import ./records { Record }
@@ -52,8 +52,8 @@ pub type App {
   // The record of this countryside's years before this one.
   pub readonly earlier: Record? = none,
   pub readonly saving: Saving = :off,
-  // The year as it stood at the latest save, whether or not that worked.
-  last_tried: Diary? = none,
+  // The year and its step back as they stood at the latest save, whether or not that worked.
+  last_tried: (Diary, Bookmark?)? = none,
 }
 
 // Starts a year that won't be saved.
@@ -61,10 +61,11 @@ pub fn App.new(seed: u32) -> App { App { state: Game.new(seed) } }
 
 pub fn App.first_year(seed: u32) -> App { App { state: Game.new(seed), saving: :nothing_yet } }
 
-pub fn App.carrying_on(take state: Game, earlier: Record?) -> App {
+pub fn App.carrying_on(take state: Game, take before: Game?, earlier: Record?) -> App {
   notice: Notice? = if state.is_over() { none } else { :welcome }
-  last_tried = diary.of(state)
-  App { state, notice, opening: :carrying_on, earlier, saving: :saved, last_tried }
+  var app = App { state, before, notice, opening: :carrying_on, earlier }
+  app.note_save(has_worked: true)
+  app
 }
 
 // Starts this year's countryside again. If the year is finished, it goes into the record.
@@ -84,6 +85,8 @@ pub fn App.record(self) -> Record? {
   if @saving is :off { none } else { records.counting(@earlier, @state) }
 }
 
+pub fn App.bookmark(self) -> Bookmark? { diary.bookmark(try @before) }
+
 // Time that he took back counts too, since a save may have it.
 pub fn App.has_time_passed(self) -> Bool {
   @state.now > 0 or @has_gone_back or @opening is :carrying_on
@@ -91,18 +94,19 @@ pub fn App.has_time_passed(self) -> Bool {
 
 // Whether there's anything new to save. There isn't until some time has passed.
 pub fn App.has_changed(self) -> Bool {
-  // Once time has passed, no new move or change to the round is overlooked.
+  // Once time has passed, no change to the moves, the round or the step back is overlooked.
   claim if (@state.now > 0 or @has_gone_back or @opening is :carrying_on) and not result {
-    @last_tried is some(tried)
+    @last_tried is some((tried, mark))
       and tried.moves == @state.moves
       and tried.stops == @state.circuit.stops
+      and mark == @bookmark()
   }
 
-  @has_time_passed() and @last_tried != diary.of(@state)
+  @has_time_passed() and @last_tried != (diary.of(@state), @bookmark())
 }
 
 pub fn App.note_save(edit self, has_worked: Bool) {
-  @last_tried = diary.of(@state)
+  @last_tried = (diary.of(@state), @bookmark())
   @saving = if has_worked { :saved } else { :failed }
 }
 

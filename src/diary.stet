@@ -30,3 +30,17 @@ pub fn Diary.replay(self) -> Game? {
   state.circuit = Round.new(@stops)
   state
 }
+
+// An earlier point in a diary's year: how many of its moves had been made, and the round then.
+pub data Bookmark { moves_made: Size, stops: List<Stop> }
+
+pub fn bookmark(state: Game) -> Bookmark {
+  Bookmark { moves_made: state.moves.size, stops: state.circuit.stops }
+}
+
+// Returns none unless he has walked or rested since the bookmark, and done no job.
+pub fn Diary.back_to(self, mark: Bookmark) -> Diary? {
+  if mark.moves_made >= @moves.size { return none }
+  if @moves[mark.moves_made..].any(move => move is :serve(_, _)) { return none }
+  Diary { seed: @seed, moves: @moves[..mark.moves_made], stops: mark.stops }
+}

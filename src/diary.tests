@@ -6,7 +6,7 @@ type Choices = List<u8> where it.size <= 200
 
 test "after any keys, replaying the diary gives the very same year" (seed: u8, choices: Choices) {
   special: List<Key> = [:enter, :enter, :enter, :enter, :escape, :tab, :up, :down, :left, :right]
-  keys = special + " srrx12abcdefgh".char_list().map(char => Key.char(char))
+  keys = special + " srrux12abcdefgh".char_list().map(char => Key.char(char))
   var current = app.resuming(Game.new(seed))
   for choice in choices {
     current.press(keys[choice % keys.size])
@@ -14,6 +14,9 @@ test "after any keys, replaying the diary gives the very same year" (seed: u8, c
   }
 
   expect of(current.state).replay() == current.state
+  if current.before is some(before) {
+    expect of(current.state).back_to(bookmark(before))?.replay() == before
+  }
 }
 
 test "a whole year is replayed, with its footpaths and its losses to Rook" {

@@ -1,6 +1,7 @@
 // The folder of saves, which has one file for each countryside.
 import io
 import system
+import ./diary { Bookmark }
 import ./game { Game }
 import ./records { Record }
 import ./save { Save }
@@ -63,13 +64,20 @@ fn Folder.read_save(self, seed: u32) -> Save? {
 }
 
 // A save whose year has been replayed.
-pub data SavedYear { state: Game, earlier: Record?, changed: Moment }
+pub data SavedYear { state: Game, earlier: Record?, changed: Moment, bookmark: Bookmark? }
 
 // Returns none if the countryside has no save.
 pub fn Folder.load(self, seed: u32) -> SavedYear? {
   found = try @read_save(seed)
   state = found.year.replay() else fail @bad_save(seed, "its moves break the rules")
-  SavedYear { state, earlier: found.earlier, changed: found.changed }
+  SavedYear { state, earlier: found.earlier, changed: found.changed, bookmark: found.bookmark }
+}
+
+// Returns the year that u goes back to, if any. Only a year that will be played needs this replay.
+pub fn Folder.replay_to_bookmark(self, year: SavedYear) -> Game? {
+  mark = try year.bookmark
+  diary.of(year.state).back_to(mark)?.replay()
+    else fail @bad_save(year.state.seed, "its step back breaks the rules")
 }
 
 // Returns the countryside whose unfinished year changed last. Fails if any save is bad, since that

@@ -1,12 +1,12 @@
 // What a countryside's file holds.
 import bytes { Bytes }
 import crc
-import ./diary { Diary }
+import ./diary { Bookmark, Diary }
 import ./records { Record }
 
 // `earlier` is the record of the years before this one. `changed` is kept here, since copying a
-// file can change its own time.
-pub data Save { year: Diary, earlier: Record?, changed: Moment }
+// file can change its own time. `bookmark` is where u goes back to.
+pub data Save { year: Diary, earlier: Record?, changed: Moment, bookmark: Bookmark? = none }
 
 pub Save is Bytes { is_saved = true }
 

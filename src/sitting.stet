@@ -22,7 +22,7 @@ fn open_countryside(saves: Folder, seed: u32, is_afresh: Bool) -> (App, Tenancy)
   current = match saves.load(seed) {
     none => App.first_year(seed)
     some(year) if is_afresh => App.afresh(year.state, year.earlier)
-    some(year) => App.carrying_on(year.state, year.earlier)
+    some(year) => App.carrying_on(year.state, saves.replay_to_bookmark(year), year.earlier)
   }
 
   (current, tenancy)
@@ -47,6 +47,7 @@ fn write(current: App, tenancy: Tenancy) {
     year: diary.of(current.state),
     earlier: current.earlier,
     changed: tenancy.now(),
+    bookmark: current.bookmark(),
   })
 }
 
@@ -55,7 +56,9 @@ pub fn save_changes(edit current: App, tenancy: Tenancy) {
   // Either the year has been written just as it stands, or it's marked as not saved.
   claim if (old current).has_changed() and current.saving is not :failed {
     any Tenancy.write(_, written) returned _ {
-      written.year == diary.of(current.state) and written.earlier == current.earlier
+      written.year == diary.of(current.state)
+        and written.earlier == current.earlier
+        and written.bookmark == current.bookmark()
     }
   }
 

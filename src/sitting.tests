@@ -5,6 +5,7 @@ import extra/tui
 import server/scenarios { CommandResult, HostProcess, run_command, start_command }
 import ./game { Game }
 import ./main as program
+import ./round
 
 fn on_a_new_machine(scene: fn()) { program.on_a_machine(["HOME=/home/me"], scene) }
 
@@ -394,9 +395,9 @@ test "whatever fails, he's left with the last year that was shown as saved, or a
 ) with Fs, Disk, FileInfo, FileControl = FakeDisk.new() {
   run_as_written()  // The test chooses its own faults.
   special: List<tui.Key> = [:enter, :enter, :enter, :enter, :escape, :tab]
-  keys = special + "efrs1".char_list().map(char => tui.Key.char(char))
+  keys = special + "efrs1u".char_list().map(char => tui.Key.char(char))
   saves = Folder { path: "saves" }
-  var acceptable: List<Game> = [Game.new(1)]
+  var acceptable: List<(Game, Game?)> = [(Game.new(1), none)]
   for sitting in sittings {
     (opened, tenancy) = open(saves, 1, false)
     var current = opened
@@ -404,15 +405,16 @@ test "whatever fails, he's left with the last year that was shown as saved, or a
       Fs.failing_changes = if press.failing_change is some(change) { [change] } else { [] }
       current.press(keys[press.choice % keys.size])
       save_changes(edit current, tenancy)
-      if current.state.now == 0 { continue }
+      if current.state.now == 0 and current.saving is :nothing_yet { continue }
       if current.saving is not :failed { acceptable.clear() }
-      acceptable.push(current.state)
+      acceptable.push((current.state, current.before))
     }
 
     Fs.failing_changes = []
     _ = take tenancy
     if sitting.power_cut is some(way) { Disk.restart(way) }
-    expect acceptable.has(saves.load(1)?.state else Game.new(1))
+    (reopened, _) = open(saves, 1, false)
+    expect acceptable.has((reopened.state, reopened.before))
   }
 }
 
@@ -459,4 +461,54 @@ test "a year that's back at its first hour is saved, and so are later changes" w
     expect second.process.terminal_output().contains(nothing_done)
     Window.new("").press("\r", "Next: Finch")
   })
+}
+
+test "carrying on keeps his one step back, with its round, and gives no second" with scenarios {
+  on_a_new_machine(() => {
+    first = at_finchs()
+    first.press("e", "Ellery the")
+    first.press("\x1b", "next stop")
+    first.press("s", "Next: Finch")
+    first.kill()
+
+    second = Window.new("")
+    second.press("\ru", "Back to Wed 3 Mar 1830, 8 am.")
+    expect second.shows("Next: Ellery")
+    second.kill()
+    Window.new("").press("\ru", "There's nothing to take back.")
+  })
+}
+
+test "a walk that Ctrl-C cut short can be taken back in the next sitting" with scenarios {
+  on_a_new_machine(() => {
+    in_mid_walk().quit("\x03", 130)
+    Window.new("").press("\ru", "Back to Mon 1 Mar 1830, 10 am.")
+  })
+}
+
+// That leaves the very moves and round that were last saved.
+test "taking back a walk that was never saved leaves no step back for the next sitting"
+    with scenarios {
+  on_a_new_machine(() => {
+    window = in_mid_walk()
+    window.press("u", "Back to Mon 1 Mar 1830, 10 am.")
+    window.kill()
+    Window.new("").press("\ru", "There's nothing to take back.")
+  })
+}
+
+test "a save is refused if its step back undoes a job or nothing, or has an unknown door"
+    with Fs, Disk, FileInfo, FileControl = FakeDisk.new() {
+  bookmark = each(
+    diary.Bookmark { moves_made: 1, stops: [] },
+    diary.Bookmark { moves_made: 3, stops: [] },
+    diary.Bookmark { moves_made: 4, stops: [] },
+    diary.Bookmark { moves_made: 2, stops: [round.Stop { id: 0, job: :quick }] },
+  )
+
+  year = diary.Diary { seed: 1, moves: [:walk(:west), :serve(:quick, 9), :rest], stops: [] }
+  saves = Folder { path: "saves" }
+  saves.make()
+  saves.occupy(1).write(Save { year, earlier: none, changed: Clock.now(), bookmark })
+  expect open(saves, 1, false) fails :bad_save(_)
 }
