@@ -26,7 +26,10 @@ It needs a window of at least 80 by 24, and in a smaller one it ignores every ke
 | Tab | Open the notebook, and turn its pages: your round, the households and your promises |
 | Enter, Esc | Knock where you stand. Leave a door, or stop walking |
 | r | Rest until morning |
+| u | Take back your last walk or rest |
 | ?, q | Show the rules. Quit |
+
+u puts you back on the map, with the year and your round as they were. It's free, and works in mid-walk, at a door or at its calendar, but not in the notebook. You get one step back, which is kept between sittings. A job ends it, since a promise is never dropped. So does the year's end, since the year is then in your record, unless you play with `--no-save`.
 
 The notebook's timetable is cautious, so you may arrive sooner than it says. Rook's customers refuse a quick job, and the notebook can't know when he'll reach a door. So whichever job is planned, it allows a lasting job's 7 hours at a household that's Rook's, or whose promised day will be over when you get there. That goes only for a household's first stop on the round.
 

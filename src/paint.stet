@@ -48,11 +48,13 @@ pub fn for_edge(percent: Int) -> Style {
 
 // Lists keys and what they do, along the last row. They're written as in "r: rest, q: quit".
 pub fn key_help(edit frame: Frame, keys: Str) {
+  // The entries are two spaces apart if there's room, and otherwise one.
+  gap = if tui.display_width(keys.replace(":", "")) < columns { " " } else { "" }
   var runs = List<Run>()
   for entry in keys.split_text(", ") {
     (key, some(action)) = entry.cut_text(": ") else panic("each key has an action")
     runs.push(Run { text: " {key} ", style: Style { ..bar, bold: true } })
-    runs.push(Run { text: "{action} ", style: Style { ..bar, color: :numbered(187) } })
+    runs.push(Run { text: "{action}{gap}", style: Style { ..bar, color: :numbered(187) } })
   }
 
   frame.put(0, rows - 1, " ".repeat(columns), bar)

@@ -51,9 +51,10 @@ pub fn draw_welcome(edit frame: Frame, state: Game, opening: Opening) {
   }
 }
 
-const help: [(Str, Str); 20] = [
+const help: [(Str, Str); 21] = [
   ("Walking", "An arrow follows a way to its next door or fork, and a letter"),
   ("", "walks to that door. Esc stops, and Enter knocks where you stand."),
+  ("Undo", "u takes back just your last walk or rest, until you do a job."),
   ("The map", "@ is you, R is Rook, and ? is a way that you haven't tried. Roads ━"),
   ("", "and footpaths ┄ take 2 hours a step, lanes ─ 3, and a day has 10."),
   ("Blades", "They dull as their owners work. Call twice to learn how fast."),

@@ -123,7 +123,8 @@ fn keys_for(current: App) -> Str {
     (_, _, some(visit)) if visit.due is none =>
       "↑↓: choose, Enter: do the job, Tab: notebook, Esc: leave, ?: help"
     (_, _, some(_)) => "←→: day, ↑↓: week, Enter: promise, Tab: notebook, Esc: back, ?: help"
-    else => "←↑↓→ a-p: walk, Space: next stop, s: skip, r: rest, Tab: notebook, ?: help, q: quit"
+    else =>
+      "←↑↓→ a-p: walk, Space: next stop, s: skip, r: rest, u: undo, Tab: notebook, ?: help, q: quit"
   }
 }
 

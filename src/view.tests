@@ -517,3 +517,13 @@ test "a year that isn't saved has no record at its ending" {
   ending = screen_after("r".repeat(365))
   expect ending.contains("number 1") and not ending.contains("Finished")
 }
+
+test "the map's line of keys and the help have u, and aren't cut short" {
+  expect screen_after("").lines()[23].trim()
+    == "←↑↓→ a-p walk Space next stop s skip r rest u undo Tab notebook ? help q quit"
+  expect screen_after("\t").lines()[23].trim().ends_with("Tab page  Esc close")
+
+  help = screen_after("?")
+  expect help.contains("u takes back just your last walk or rest, until you do a job.")
+  expect help.contains("An arrow follows a way") and help.contains("will show you at ♥♥♥.")
+}
