@@ -328,7 +328,7 @@ fn Player.check_promises_page(edit self, memos: [Memo]) {
 // Types random keys until the year is over. Returns the promises that he made.
 fn Player.type_for_a_year(edit self, seed: u32) -> List<Memo> {
   // In the notebook, a letter adds a stop and x drops one, so there are about as many of each.
-  letters = "abcdefghijklmnop" + "x".repeat(16) + "\r".repeat(12) + "     \t1122rrs?qé"
+  letters = "abcdefghijklmnop" + "x".repeat(16) + "\r".repeat(12) + "     \t1122rrsuu?qé"
   others = [escape, escape, escape, left, right, up, down, page_up, page_up, page_down, delete]
   keys = letters.char_list().map(char => "{char}") + others.map(key => "{key}")
 
@@ -501,4 +501,45 @@ test "u only closes the help or the question about quitting" {
   player.type_keys(each("?u", "qu"))
   expect player.screen == screen
   player.check_going_back_to_finchs()
+}
+
+// Before a key that he means, he may take a wrong turning, and follow it for this many steps.
+type Patience = Int where 0 <= it <= 12
+data Slip { key: u8, patience: Patience, changes_round: Bool }
+data Turn { slip: Slip?, key: u8 }
+type Turns = List<Turn> where it.size <= 30
+
+fn Player.moment(self) -> Text {
+  @screen.lines()[0].cut_text("  ").0.trim().trim_suffix(", rain")
+}
+
+fn Player.slip_and_take_back(edit self, slip: Slip) {
+  keys: List<Str> = ["r", " ", "a", "e", "f", left, right, up, down]
+  moment = @moment()
+  @type_keys(keys[slip.key % keys.size], slip.patience)
+  @type_keys(escape)
+  if @moment() == moment { return }
+
+  if slip.changes_round { @type_keys("s\tabcdefghx1" + escape) }
+  @type_keys("u")
+  expect @shows("Back to {moment}.")
+}
+
+test "with each wrong turning taken back, the year goes as if he had made none" (
+  seed: u8,
+  turns: Turns,
+) {
+  var state = Game.new(seed)
+  players.explore(edit state, 5, :lasting, 3)
+  var careful = Player.new(state), careless = Player.new(state)
+  keys: List<Str> = ["r", " ", " ", "s", "\r1\r", "\r2\r", left, right, up, down]
+  for turn in turns {
+    if turn.slip is some(slip) { careless.slip_and_take_back(slip) }
+    for meant in [keys[turn.key % keys.size], escape] {
+      careful.type_keys(meant)
+      careless.type_keys(meant)
+    }
+
+    expect careless.screen == careful.screen and careless.current.state == careful.current.state
+  }
 }

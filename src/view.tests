@@ -242,7 +242,7 @@ test "no keys make the screen fail, or end the game unasked" (seed: u8, choices:
     :page_down,
     :delete,
   ]
-  all_keys = keys + " srx12?qabcdefghé".char_list().map(char => tui.Key.char(char))
+  all_keys = keys + " srux12?qabcdefghé".char_list().map(char => tui.Key.char(char))
   current.press(:enter)
   for choice in choices {
     current.press(all_keys[choice % all_keys.size])
@@ -457,7 +457,7 @@ test "the game goes just as it would in a large window, with only the keys that 
   happenings: Happenings,
 ) {
   openings = ["", "\r", "\r\x1b[A", "\re", "\re2", "\re2\r\t", "\r?", "\rq"]
-  keys = "\r\t\x1b srx12?qyef".char_list().map(char => "{char}") + ["\x1b[A", "\x1b[C", "\x1b[6~"]
+  keys = "\r\t\x1b srux12?qyef".char_list().map(char => "{char}") + ["\x1b[A", "\x1b[C", "\x1b[6~"]
   var current = App.new(1), session = ui.Session.new((80, 24))
   var twin = App.new(1), large = ui.Session.new((80, 24)), can_see = true
   session.send_keys(openings[opening % openings.size])

@@ -65,7 +65,15 @@ with Window() as window:
     window.type_and_wait("", "Countryside 1 stands at Mon 1 Mar 1830, noon")
 
     # A quick job every two hours makes the most promises that a year has room for.
-    window.type_and_wait("\r" + "\r1\r" * 1823, "Rook's country")
+    window.type_and_wait("\r" + "\r1\r" * 1818 + "f", "Finch the")
+
+with Window() as window:
+    window.type_and_wait("", "stands at Mon 28 Feb 1831, noon")
+    window.type_and_wait("\ru", "Back to")
+
+with Window() as window:
+    window.type_and_wait("", "stands at Mon 28 Feb 1831, 8 am")
+    window.type_and_wait("\r" + "\r1\r" * 5, "Rook's country")
     window.type_and_wait("\t\t\t", "1807 more")
     line = window.type_and_wait("q", r"Countryside 1, Tue 1 Mar 1831: earned (.*)\. Promises: (.*)\.")
     assert line[2] == b"1823 kept, 0 broken, 1 open", line[2]
