@@ -55,6 +55,8 @@ pub type App {
   // The year and its step back as they stood at the latest save, whether or not that worked.
   last_tried: (Diary, Bookmark?)? = none,
 }
+  // Going back can't drop a promise or change its date.
+  claim if @before is some(before) { before.has_promises_of(@state) }
 
 // Starts a year that won't be saved.
 pub fn App.new(seed: u32) -> App { App { state: Game.new(seed) } }
@@ -62,6 +64,8 @@ pub fn App.new(seed: u32) -> App { App { state: Game.new(seed) } }
 pub fn App.first_year(seed: u32) -> App { App { state: Game.new(seed), saving: :nothing_yet } }
 
 pub fn App.carrying_on(take state: Game, take before: Game?, earlier: Record?) -> App {
+  require if before is some(year) { year.has_promises_of(state) }
+
   notice: Notice? = if state.is_over() { none } else { :welcome }
   var app = App { state, before, notice, opening: :carrying_on, earlier }
   app.note_save(has_worked: true)
@@ -113,6 +117,10 @@ pub fn App.note_save(edit self, has_worked: Bool) {
 // Escape stops a walk. Any other key finishes it first, so that what typing ahead does never
 // depends on how fast it's typed.
 pub fn App.press(edit self, key: Key) {
+  // No key drops a promise, or takes a finished year out of the record.
+  claim @state.has_promises_of(old @state)
+  claim if (old @state).is_over() { @record() == (old self).record() }
+
   @hint.clear()
   if @walk is not none and key is :escape {
     @walk = none
@@ -131,7 +139,24 @@ pub fn App.press(edit self, key: Key) {
   }
 }
 
+// The year before the walk that's under way, even if it hasn't taken a step, or else before the
+// last walk or rest.
+spec fn App.way_back(self) -> Game? {
+  match @walk {
+    some(:along(_)) if @is_setting_out => @state
+    some(:to(id)) if @is_setting_out and @state.land.doors.get(id) != @state.at => @state
+    else => @before
+  }
+}
+
 fn App.take_back(edit self) {
+  spec start = old self
+  claim if start.way_back() is some(before) and (start.state.now < 3_650 or start.saving is :off) {
+    identical(@state, before) and @before is none and @walk is none and @visit is none
+  } else if start.walk is none {
+    identical(self, App { ..start, hint: @hint })
+  }
+
   // A year that's in the record stays finished. A walk that's still under way hasn't put it there.
   is_in_record = @state.is_over() and @saving is not :off
   @finish_walk()
@@ -156,6 +181,8 @@ fn App.dismiss(edit self, shown: Notice, key: Key) {
 }
 
 fn App.press_in_game(edit self, key: Key) {
+  claim @state.has_promises_of(old @state)
+
   if @book is not none { return @press_in_notebook(key) }
   if @state.is_over() { return }
 
@@ -198,6 +225,8 @@ fn App.press_on_road(edit self, key: Key) {
 }
 
 fn App.rest(edit self) {
+  claim identical(@before, some(old @state))
+
   @before = @state
   @state.rest_until_morning()
 }
@@ -298,15 +327,27 @@ fn App.walk_to(edit self, id: HouseholdId) {
 }
 
 fn App.set_out(edit self, walk: Walk) {
+  claim if walk is :to(id) and @state.land.doors.get(id) == @state.at {
+    identical(@way_back(), old @before)
+  } else {
+    identical(@way_back(), some(old @state))
+  }
+
   @walk = walk
   @is_setting_out = true
 }
 
 fn App.finish_walk(edit self) {
+  claim @state.has_promises_of(old @state)
+  claim if (old @state).is_over() { identical(@state, old @state) }
+
   while @walk is not none { @take_step() }
 }
 
 pub fn App.take_step(edit self) {
+  // However far a walk gets, u goes back to where it began.
+  claim identical(@way_back(), (old self).way_back())
+
   walk = @walk else return
   is_only_a_knock = walk is :to(id) and @state.at == @state.land.doors[id]
   if @is_setting_out and not is_only_a_knock { @before = @state }

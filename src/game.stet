@@ -91,6 +91,12 @@ spec fn keeps_the_record(before: [Household], after: [Household]) -> Bool {
   }
 }
 
+// Walking and resting make no promise.
+spec fn adds_no_promise(before: [Household], after: [Household]) -> Bool {
+  before.size == after.size
+    and every id in 0..before.size { after[id].promises.all.size == before[id].promises.all.size }
+}
+
 // Whether a household has had no promise, or has one that's still good on this day.
 spec fn is_not_let_down(home: Household, day: Int) -> Bool {
   if home.promises.all.last() is some(latest) {
@@ -171,6 +177,17 @@ pub fn Game.promises(self) -> List<Entry> {
   }
 
   entries.sorted_by(entry => entry.promise.made)
+}
+
+// Whether each of the other year's promises is in this one too, with the same dates.
+pub fn Game.has_promises_of(self, other: Game) -> Bool {
+  every id in 0..household_count {
+    every i, promise in other.households[id].promises.all {
+      @households[id].promises.all.get(i) is some(same)
+        and same.made == promise.made
+        and same.due == promise.due
+    }
+  }
 }
 
 // Returns the quickest way that he knows to a door.
@@ -405,6 +422,7 @@ pub fn Game.rest_until_morning(edit self) {
 // The clock stops at the end of the year, even in the middle of a step or a job.
 fn Game.pass_hours(edit self, hours: Size) {
   claim leaves_alone(old @households, @households, @today())
+  claim adds_no_promise(old @households, @households)
   claim @now == min(old @now + hours, hours_in_year)
 
   for hour in 0..hours {
