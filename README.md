@@ -54,14 +54,16 @@ The exit code is 1 after a refusal, if `--years` finds a bad save, or if the yea
 - The timetable counts just the quickest walks on your map and the planned jobs, except for the 7 hours that are described above.
 - If you follow your round, you never arrive later than the timetable or the calendar said, though the year may end first. Following it means that you walk to each stop without resting, do the planned job or the one that the door insists on, skip a door only if it wants no job, and promise no sooner than the round is back.
 - A finished year adds just one to the record of the years before it, and an unfinished one adds nothing. The best is the better of that year and the old best, so it never gets worse. Starting afresh carries the record over as it stands. That the ending and `--years` show it, and that reopening a year doesn't count it again, are only tested.
-- Each step, job and rest is written down, and a save's bytes read back as the same moves, round and record. A good save with any one byte changed doesn't read at all. A year that's replayed has just the saved moves and round. That all the rest of it comes out the same is only tested.
-- When the game is asked to save a year in which time has passed, and its moves or round have changed since the last try, either the file has been written and synced, or the year is marked as not saved. That it's asked before each change is shown, and that the screens show the mark, are only tested.
+- Each step, job and rest is written down, and a save's bytes read back as the same moves, round, step back and record. A good save with any one byte changed doesn't read at all. A year that's replayed has just the saved moves and round. That all the rest of it comes out the same is only tested.
+- When the game is asked to save a year in which time has passed, and its moves, round or step back have changed since the last try, either the file has been written and synced, or the year is marked as not saved. That it's asked before each change is shown, and that the screens show the mark, are only tested.
 - The listing for `--years` only reads files.
+- A rest or a walk keeps the year as it stood, however far the walk gets, and taking it back restores just that year and leaves no second step. With nothing to take back and no walk under way, it changes only the message. Which keys do those things, and that other keys leave the kept year alone, are only tested.
+- No key, not even u, drops a promise or changes its date, or changes the record once the year is over. That a saved step back has every promise is checked each time that a year is carried on.
 - Choosing a job never opens the calendar on a day before your round is back, if you may promise that late.
 - The handler that gets every key changes nothing if it's told that the window is under 80 by 24. That it's told the true size is only tested.
 
 Where the proofs stop:
-- Apart from the last two, they're about the game's rules and its saves, and not its keys. None is about the screens. The one on following your round is about a player in src/on_time.stet, whose round has only doors that he has seen. That the keys make the same moves as he does, and put no other door on the round, is only tested.
+- Apart from the last four, they're about the game's rules and its saves, and not its keys. None is about the screens. The one on following your round is about a player in src/on_time.stet, whose round has only doors that he has seen. That the keys make the same moves as he does, and put no other door on the round, is only tested.
 - The calendar's date for being back is proved only at your round's next stop. For a new customer or a call out of turn, it's only tested.
 - They're about actions that finish. That none of them panics is only tested, and indexes and ranges are checked as the game runs.
 - The search for a way comes from a library, and isn't proved. So it's checked on every call that what it finds runs between the right spots, and for a route, that none is quicker or that there really is none. Those checks are proved to be enough. If one failed, the game would panic.
@@ -71,6 +73,7 @@ Where the proofs stop:
 - The amounts of pay and goodwill, who is a regular, the news of one that lapses, and what Rook does to an edge. Random play and whole years are compared with a plain model, which works them out for itself.
 - The calendar's warning of a lapse, and the exact day on which it starts. In countrysides 1 to 100, a newcomer who explores with lasting jobs, takes each day as offered and then follows his round keeps every first promise.
 - That stopping and carrying on changes nothing. Random play and whole years are replayed and compared with the original, and a year that's quit every morning is compared with one sitting.
+- That the keys give the same year after u, and that u goes back to the same place after carrying on. A player who makes random wrong turnings and takes them back is compared with one who makes none.
 - That no promise is lost, through kills, power cuts and a full or failing disk, all simulated.
 - Which year a start opens, one window at a time, the refusals, and that a save that's cut short is noticed.
 - The work of each trade and season, and the notebook's forecasts.
@@ -78,4 +81,4 @@ Where the proofs stop:
 - That the rival does come for a household that was let down.
 - That the shop can be won. A simple player wins it in each of countrysides 1 to 100 except 29. Not every countryside has to be winnable.
 
-test/run.py also plays the fullest possible year in the built program, and checks what's saved after a real kill and a closed window.
+test/run.py also plays the fullest possible year in the built program, takes back a walk on its last day, and checks what's saved after a real kill and a closed window.
