@@ -57,7 +57,7 @@ The exit code is 1 after a refusal, if `--years` finds a bad save, or if the yea
 - Each step, job and rest is written down, and a save's bytes read back as the same moves, round, step back and record. A good save with any one byte changed doesn't read at all. A year that's replayed has just the saved moves and round. That all the rest of it comes out the same is only tested.
 - When the game is asked to save a year in which time has passed, and its moves, round or step back have changed since the last try, either the file has been written and synced, or the year is marked as not saved. That it's asked before each change is shown, and that the screens show the mark, are only tested.
 - The listing for `--years` only reads files.
-- A rest or a walk keeps the year as it stood, however far the walk gets, and taking it back restores just that year and leaves no second step. With nothing to take back and no walk under way, it changes only the message. Which keys do those things, and that other keys leave the kept year alone, are only tested.
+- The year is remembered as it stood before a rest or a walk, however far the walk gets. Taking back restores just that year, and leaves no second step. With nothing to take back and no walk under way, it changes only the message. Which keys do those things, and that other keys leave the remembered year alone, are only tested.
 - No key, not even u, drops a promise or changes its date, or changes the record once the year is over. That a saved step back has every promise is checked each time that a year is carried on.
 - Choosing a job never opens the calendar on a day before your round is back, if you may promise that late.
 - The handler that gets every key changes nothing if it's told that the window is under 80 by 24. That it's told the true size is only tested.
