@@ -43,29 +43,36 @@ Once any time has passed, your year is saved at each change, and a walk as it en
 The exit code is 1 after a refusal, if `--years` finds a bad save, or if the year can't be saved on quitting. It's 2 for a wrong option.
 
 ## What's proved
+The game's rules:
 - Each night takes exactly that day's work off a household's edge, until it's blunt. Nothing that either grinder does changes what work that is, or leaves an edge duller.
-- The rival only ever gets a household after its promised day. Until that day is over, or if it has had no promise, no walking, resting or work at another door changes a household at all.
+- The rival only ever gets a household after its promised day. Until that day is over, or if it has had no promise, nothing but its own work changes a household while you walk, rest or work at another door.
 - A promise is written down with the date that you gave, and it's never dropped or given another date. The notebook's list has every promise.
 - Only Rook's customers ever refuse a job. A job that's begun by the promised day marks the promise as kept, for good.
 - A job gives the edge and the pay that were quoted, and one that's refused changes nothing. It pays nothing if it does no good, and something if it puts back a tenth of an edge. Walking and resting never change your purse. The amount of a quote is only tested.
 - A household gains a heart only if its own work has taken a tenth off its edge since it was last ground.
-- Your count of regulars is never more than the number of households that you've made a promise in the last 70 days, and each job's promise is dated the day that the job began. Just who counts is only tested.
+- Your count of regulars is never more than the number of households to which you've made a promise in the last 70 days, and each job's promise is dated the day that the job began. Just who counts is only tested.
 - In every countryside, each household has a door to itself, and roads and lanes lead to it from every village. Wherever you stand, your map has a way back to a village and every road and lane out of that spot, and you can walk them until the year ends.
 - The timetable counts just the quickest walks on your map and the planned jobs, except for the 7 hours that are described above.
 - If you follow your round, you never arrive later than the timetable or the calendar said, though the year may end first. Following it means that you walk to each stop without resting, do the planned job or the one that the door insists on, skip a door only if it wants no job, and promise no sooner than the round is back.
-- A finished year adds just one to the record of the years before it, and an unfinished one adds nothing. The best is the better of that year and the old best, so it never gets worse. Starting afresh carries the record over as it stands. That the ending and `--years` show it, and that reopening a year doesn't count it again, are only tested.
-- Each step, job and rest is written down, and a save's bytes read back as the same moves, round, step back and record. A good save with any one byte changed doesn't read at all. A year that's replayed has just the saved moves and round. That all the rest of it comes out the same is only tested.
-- When the game is asked to save a year in which time has passed, and its moves, round or step back have changed since the last try, either the file has been written and synced, or the year is marked as not saved. That it's asked before each change is shown, and that the screens show the mark, are only tested.
+
+Your record and your saves:
+- A finished year adds just one to the record, and an unfinished one adds nothing. The best is the better of that year and the old best, so no year makes it worse. Starting afresh leaves the record as it stands.
+- Each step, job and rest is written down, and a save reads back just as it was written. A good save with any one byte changed doesn't read at all. If the game accepts a saved year, that year has just the saved moves and round.
+- Once time has passed, when the game is asked to save a change to your moves, round or step back, either the file is written and synced, or the year is marked as not saved. That it's asked before each change is shown is only tested. So is its memory of what it last tried to save, and of time that you took back.
 - The listing for `--years` only reads files.
-- The year is remembered as it stood before a rest or a walk, however far the walk gets. Taking back restores just that year, and leaves no second step. With nothing to take back and no walk under way, it changes only the message. Which keys do those things, and that other keys leave the remembered year alone, are only tested.
+
+The keys:
+- The year is remembered as it stood before a rest or a walk, however far the walk gets. Until the year is in your record, taking back restores just what was remembered, and leaves no second step. With nothing to take back and no walk under way, it changes only the message. Which keys do those things, and that other keys leave the remembered year alone, are only tested.
 - No key, not even u, drops a promise or changes its date, or changes the record once the year is over. That a saved step back has every promise is checked each time that a year is carried on.
 - Choosing a job never opens the calendar on a day before your round is back, if you may promise that late.
-- The handler that gets every key changes nothing if it's told that the window is under 80 by 24. That it's told the true size is only tested.
+- No key changes your year while the game is told that the window is under 80 by 24. That it's told the true size is only tested.
 
 Where the proofs stop:
-- Apart from the last four, they're about the game's rules and its saves, and not its keys. None is about the screens. The one on following your round is about a player in src/on_time.stet, whose round has only doors that he has seen. That the keys make the same moves as he does, and put no other door on the round, is only tested.
+- None is about the screens, or about what `--years` prints. Only those under "The keys" are about what a key does.
+- Opening a save is only tested: that a good one is accepted, that Rook, the blades and the rest of the year come out the same, and that your step back and your record come back as they were, with no year counted twice.
+- The proof on following your round is about a player in src/on_time.stet, whose round has only doors that he has seen. That the keys make the same moves as he does, and put no other door on the round, is only tested.
 - The calendar's date for being back is proved only at your round's next stop. For a new customer or a call out of turn, it's only tested.
-- They're about actions that finish. That none of them panics is only tested, and indexes and ranges are checked as the game runs.
+- The proofs are about actions that finish. That no action panics is only tested, and indexes and ranges are checked as the game runs.
 - The search for a way comes from a library, and isn't proved. So it's checked on every call that what it finds runs between the right spots, and for a route, that none is quicker or that there really is none. Those checks are proved to be enough. If one failed, the game would panic.
 
 ## What's only tested
