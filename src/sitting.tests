@@ -512,3 +512,66 @@ test "a save is refused if its step back undoes a job or nothing, or has an unkn
   saves.occupy(1).write(Save { year, earlier: none, changed: Clock.now(), bookmark })
   expect open(saves, 1, false) fails :bad_save(_)
 }
+
+const first_save = "/home/me/.grinders-round/countryside-1.save"
+
+fn read_first_save() -> List<u8> {
+  scenarios.read_file_bytes(first_save) else panic("it wasn't saved")
+}
+
+// This leaves a window with the lock on a file that's no longer there. So does putting an exact
+// copy in the folder's place, which also gives it a new file for its save.
+fn lose_the_lock(is_copied: Bool) {
+  scenarios.remove_file("/home/me/.grinders-round/.countryside-1.lock")
+  if is_copied {
+    contents = read_first_save()
+    scenarios.remove_file(first_save)
+    scenarios.write_file(first_save, contents)
+  }
+}
+
+// Returns the first window, which is still at Finch's. The second has done a job for Ellery.
+fn overtaken_at_finchs(is_copied: Bool) -> Window {
+  first = at_finchs()
+  lose_the_lock(is_copied)
+  Window.new("--seed 1").quit("\re2\rqy")
+  first
+}
+
+const second_windows_line =
+  "Countryside 1, Thu 4 Mar 1830: earned 3s 3d. Promises: 1 kept, 0 broken, 2 open.\n"
+
+fn finchs_line(date: Str = "Wed 3 Mar") -> Text {
+  "Countryside 1, {date} 1830: earned 3s 2d. Promises: 0 kept, 0 broken, 2 open.\n"
+}
+
+test "if a second window gets in, the first doesn't write over its promise" with scenarios {
+  is_copied = each(false, true)
+  on_a_new_machine(() => {
+    first = overtaken_at_finchs(is_copied)
+    first.press("r", "Thu 4 Mar 1830")
+    expect first.shows("Not saved")
+    first.press("q", "Your latest changes will be lost")
+    first.quit("y", 1)
+    expect listed_years() == second_windows_line
+  })
+}
+
+test "once the other window's save is moved away, the first saves again" with scenarios {
+  on_a_new_machine(() => {
+    first = overtaken_at_finchs(is_copied: true)
+    first.press("r", "Not saved")
+    scenarios.remove_file(first_save)
+    first.press("r", "Fri 5 Mar 1830")
+    expect not first.shows("Not saved") and listed_years() == finchs_line("Fri 5 Mar")
+  })
+}
+
+test "an exact copy of a window's save counts as its own" with scenarios {
+  on_a_new_machine(() => {
+    window = at_finchs()
+    lose_the_lock(is_copied: true)
+    window.press("r", "Thu 4 Mar 1830")
+    expect not window.shows("Not saved") and listed_years() == finchs_line("Thu 4 Mar")
+  })
+}
