@@ -1,11 +1,13 @@
 // These tests run the real main, in windows that share a simulated disk.
 import io
+import random { Rng }
 import system { FakeDisk }
 import extra/tui
 import server/scenarios { CommandResult, HostProcess, run_command, start_command }
 import ./game { Game }
 import ./main as program
 import ./round
+import ./save
 
 fn on_a_new_machine(scene: fn()) { program.on_a_machine(["HOME=/home/me"], scene) }
 
@@ -574,4 +576,80 @@ test "an exact copy of a window's save counts as its own" with scenarios {
     window.press("r", "Thu 4 Mar 1830")
     expect not window.shows("Not saved") and listed_years() == finchs_line("Thu 4 Mar")
   })
+}
+
+const shared_save = "saves/countryside-1.save"
+
+fn shared_file() -> List<u8>? {
+  io.read(shared_save) catch io.Error { reason: :missing, .. } { none }
+}
+
+// Deletes the save, damages it, or puts back any of those that have been written.
+fn meddle(good: [List<u8>], edit rng: Rng) {
+  var contents = copy (rng.choice(good) else return)
+  at = rng.below(contents.size)
+  match rng.below(5) {
+    0 => return io.remove(shared_save)
+    1 => contents.truncate(at)
+    2 => contents[at] ^= 1
+    else => {}
+  }
+
+  io.save(shared_save, contents)
+}
+
+// A window that has got into countryside 1, whether or not another has it open. `own` is the test's
+// note of the saves that it has opened or written.
+data Sharer { current: App, tenancy: Tenancy, own: List<List<u8>> }
+
+fn Sharer.new(is_afresh: Bool) -> Sharer {
+  io.remove("saves/.countryside-1.lock")
+  (opened, tenancy) = open(Folder { path: "saves" }, 1, is_afresh)
+  var current = opened
+  current.press(:enter)
+  Sharer { current, tenancy, own: if shared_file() is some(found) { [found] } else { [] } }
+}
+
+fn Sharer.is_on_disk(self) -> Bool {
+  found = save.decode(shared_file() else return false) else return false
+  found.year == diary.of(@current.state) and found.bookmark == @current.bookmark()
+}
+
+// `good` has every save that any window has written.
+fn Sharer.check_key(edit self, key: tui.Key, edit good: List<List<u8>>) {
+  before = shared_file()
+  is_anothers = before is some(found) and good.has(found) and not @own.has(found)
+  @current.press(key)
+  needs_saving = @current.has_changed()
+  save_changes(edit @current, @tenancy)
+
+  after = shared_file()
+  if is_anothers { expect after == before }
+  if needs_saving {
+    expect (@current.saving is :failed) == is_anothers
+    expect is_anothers or @is_on_disk()
+  }
+
+  if after != before and after is some(written) {
+    @own.push(written)
+    good.push(written)
+  }
+}
+
+test "whatever befalls the file, a window saves unless another's good save is there" (seed: u32)
+    with Fs, Disk, FileInfo, FileControl = FakeDisk.new() {
+  run_as_written()  // With no faults, there's an exact answer.
+  typing: List<Str> = ["r", "r", "u", "s", "e1\r", "f2\r"]
+  var rng = random.new(seed), good = List<List<u8>>()
+  var windows: List<Sharer> = [Sharer.new(false), Sharer.new(false)]
+  for _ in 0..80 {
+    side = rng.below(2)
+    match rng.below(20) {
+      0 => windows[side] = Sharer.new(rng.chance(0.3)) catch :bad_save(_) { continue }
+      1..=6 => meddle(good, edit rng)
+      else => for char in typing[rng.below(typing.size)].chars {
+        windows[side].check_key(if char == '\r' { :enter } else { :char(char) }, edit good)
+      }
+    }
+  }
 }
