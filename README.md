@@ -37,6 +37,7 @@ The notebook's timetable is cautious, so you may arrive sooner than it says. Roo
 Once any time has passed, your year is saved at each change, and a walk as it ends or is stopped. Each countryside has one file, such as countryside-1.save, with its latest year and its record. The record counts the years that you've finished there, and keeps the best: one that won the shop beats one that didn't, and then the larger purse wins.
 
 - A countryside is open in one window at a time. An empty, hidden .lock file stays in the folder for that, and blocks nothing once the game has ended or been killed.
+- If that file is deleted, or the folder is replaced with a copy, a second window can get in. Even then, a window leaves alone a good save that it neither opened nor wrote. It says "Not saved", and saves again once you move that file away. An exact copy of its own save counts as its own. The limit is that windows take turns only with each other: a save that another program puts there in the instant between a window's last look and its write is lost.
 - A save that's unreadable, cut short or damaged is refused, even by `--seed N --new`, and so is a start with no options. Move the file that's named out of the folder, or put back a good copy.
 - If a save fails, you can play on, and every screen says "Not saved" until one works. The last good save stays.
 
@@ -59,6 +60,7 @@ Your record and your saves:
 - A finished year adds just one to the record, and an unfinished one adds nothing. The best is the better of that year and the old best, so no year makes it worse. Starting afresh leaves the record as it stands.
 - Each step, job and rest is written down, and a save reads back just as it was written. A good save with any one byte changed doesn't read at all. If the game accepts a saved year, that year has just the saved moves and round.
 - Once time has passed, when the game is asked to save a change to your moves, round or step back, either the file is written and synced, or the year is marked as not saved. That it's asked before each change is shown is only tested. So is its memory of what it last tried to save, and of time that you took back.
+- A window never writes over a good save that it has found, unless its memory of its own saves has that one. That memory is only tested. So is that two windows which save at the same moment take turns.
 - The listing for `--years` only reads files.
 
 The keys:
@@ -82,10 +84,11 @@ Where the proofs stop:
 - That stopping and carrying on changes nothing. Random play and whole years are replayed and compared with the original, and a year that's quit every morning is compared with one sitting.
 - That the keys give the same year after u, and that u goes back to the same place after carrying on. A player who makes random wrong turnings and takes them back is compared with one who makes none.
 - That no promise is lost, through kills, power cuts and a full or failing disk, all simulated.
+- That a window saves whenever no other's good save is there. Two windows play at random, while their file is deleted, damaged or put back.
 - Which year a start opens, one window at a time, the refusals, and that a save that's cut short is noticed.
 - The work of each trade and season, and the notebook's forecasts.
 - That exploring finds every household within 100 days, that footpaths save time, and the figure for "Once around".
 - That the rival does come for a household that was let down.
 - That the shop can be won. A simple player wins it in each of countrysides 1 to 100 except 29. Not every countryside has to be winnable.
 
-test/run.py also plays the fullest possible year in the built program, takes back a walk on its last day, and checks what's saved after a real kill and a closed window.
+test/run.py also plays the fullest possible year in the built program, takes back a walk on its last day, and checks what's saved after a real kill, a closed window, and a folder that's replaced with a copy.

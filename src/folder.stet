@@ -1,12 +1,18 @@
 // The folder of saves, which has one file for each countryside.
+import file_changes { Snapshot }
 import io
 import system
 import ./diary { Bookmark }
 import ./game { Game }
+import ./own_saves { OwnSaves }
 import ./records { Record }
 import ./save { Save }
 
-pub type Refusal = unusable_folder(why: Text) | bad_save(why: Text) | already_open(seed: u32)
+pub type Refusal =
+  | unusable_folder(why: Text)
+  | bad_save(why: Text)
+  | already_open(seed: u32)
+  | anothers_save(path: Text)
 
 pub Refusal is Shown {
   fn text(self) -> LogLine {
@@ -15,6 +21,7 @@ pub Refusal is Shown {
         "Can't use the folder of saves: {why}. To play without saving, use --no-save."
       :bad_save(why) => "Can't read the save {why}."
       :already_open(seed) => "Countryside {seed} is open in another window."
+      :anothers_save(path) => "\"{path}\" has a year that this window didn't open or save"
     })
   }
 }
@@ -56,8 +63,11 @@ fn Folder.read_file(self, seed: u32) -> List<u8>? {
   io.read(path)
 }
 
-fn Folder.read_save(self, seed: u32) -> Save? {
-  contents = try (@read_file(seed) catch e { fail Refusal.bad_save("{e}") })
+fn Folder.read_contents(self, seed: u32) -> List<u8>? {
+  @read_file(seed) catch e { fail Refusal.bad_save("{e}") }
+}
+
+fn Folder.save_in(self, seed: u32, contents: [u8]) -> Save {
   found = save.decode(contents) else fail @bad_save(seed, "it's cut short or damaged")
   if found.year.seed != seed { fail @bad_save(seed, "it's another countryside's") }
   found
@@ -66,12 +76,14 @@ fn Folder.read_save(self, seed: u32) -> Save? {
 // A save whose year has been replayed.
 pub data SavedYear { state: Game, earlier: Record?, changed: Moment, bookmark: Bookmark? }
 
-// Returns none if the countryside has no save.
-pub fn Folder.load(self, seed: u32) -> SavedYear? {
-  found = try @read_save(seed)
+fn Folder.year_in(self, seed: u32, contents: [u8]) -> SavedYear {
+  found = @save_in(seed, contents)
   state = found.year.replay() else fail @bad_save(seed, "its moves break the rules")
   SavedYear { state, earlier: found.earlier, changed: found.changed, bookmark: found.bookmark }
 }
+
+// Returns none if the countryside has no save.
+pub fn Folder.load(self, seed: u32) -> SavedYear? { @year_in(seed, try @read_contents(seed)) }
 
 // Returns the year that u goes back to, if any. Only a year that will be played needs this replay.
 pub fn Folder.replay_to_bookmark(self, year: SavedYear) -> Game? {
@@ -93,12 +105,15 @@ pub fn Folder.latest_unfinished(self) -> u32? {
 
 // A bad save is passed over, since it mustn't keep another countryside from being played.
 fn Folder.time_of_last_change(self) -> Moment {
-  @seeds().filter_map(seed => (@read_save(seed) catch _ { none })?.changed).max()
-    else Moment.epoch()
+  times = @seeds().filter_map(seed => {
+    @save_in(seed, try @read_contents(seed)).changed catch _ { return none }
+  })
+
+  times.max() else Moment.epoch()
 }
 
 // The right to write one countryside's file. It ends when it's dropped, or the program is killed.
-pub type Tenancy { path: Path, lock: io.Lock, last_change_before: Moment }
+pub type Tenancy { saves: Folder, seed: u32, lock: io.Lock, last_change_before: Moment }
 
 // The lock is on an empty file of its own, since each save replaces the countryside's. That file
 // stays, because two windows could each lock one if it were ever removed.
@@ -117,19 +132,51 @@ pub fn Folder.occupy(self, seed: u32) -> Tenancy {
     fail Refusal.unusable_folder("{e}")
   }
 
-  Tenancy { path: @file_for(seed), lock, last_change_before: @time_of_last_change() }
+  Tenancy { saves: self, seed, lock, last_change_before: @time_of_last_change() }
 }
 
 // This is later than every earlier sitting's save, even if the clock has been put back.
 pub fn Tenancy.now(self) -> Moment { max(Clock.now(), @last_change_before + 1us) }
 
-// Whatever stops this, the file has the whole of the old save or of the new one.
+// Like `Folder.load`, but the save becomes one of this window's own.
+pub fn Tenancy.load(self) -> SavedYear? {
+  contents = try @saves.read_contents(@seed)
+  OwnSaves.add(contents)
+  @saves.year_in(@seed, contents)
+}
+
+fn Tenancy.is_good(self, contents: [u8]) -> Bool {
+  _ = @saves.year_in(@seed, contents) catch _ { return false }
+  true
+}
+
+// Whatever stops this, the file has the whole of the old save or of the new one. The lock isn't
+// enough to go by, since a second window gets in if its file is deleted or replaced.
 pub fn Tenancy.write(self, latest: Save) {
-  claim if succeeds {
-    any io.save(path, contents, is_durable) returned _ {
-      identical(path, @path) and is_durable and contents == save.encode(latest)
+  // A good save is replaced only if it's this window's own.
+  claim before Snapshot.replace_if_unchanged(seen, _, _, _) {
+    if seen.bytes is some(found)
+        and save.decode(found)?.year is some(year)
+        and year.seed == @seed
+        and year.replay() is not none {
+      OwnSaves.has(found) returned true
     }
   }
 
-  io.save(@path, save.encode(latest))
+  claim if succeeds {
+    any Snapshot.replace_if_unchanged(_, path, contents, _) returned _ {
+      identical(path, @saves.file_for(@seed)) and contents == save.encode(latest)
+    }
+  }
+
+  path = @saves.file_for(@seed)
+  seen = Snapshot { bytes: @saves.read_file(@seed) }
+  if seen.bytes is some(found) and not OwnSaves.has(found) and @is_good(found) {
+    fail Refusal.anothers_save(path.display())
+  }
+
+  // This comes first, since a write that fails may still have replaced the file.
+  contents = save.encode(latest)
+  OwnSaves.add(contents)
+  seen.replace_if_unchanged(path, contents)
 }

@@ -99,3 +99,29 @@ test "the year that changed last is found, even after a save with a clock that w
     expect saves.latest_unfinished() == u32(latest)
   }
 }
+
+test "a save that can't be read or is behind a link may be a good one, so it isn't written over" {
+  saves = made_folder()
+  anothers = save.encode(after_resting(1, 3))
+  if each(false, true) {
+    io.save("games/saves/elsewhere", anothers)
+    file_details.make_symlink("elsewhere", "games/saves/countryside-1.save")
+  } else {
+    io.save(saves.file_for(1), anothers)
+    file_details.chmod(saves.file_for(1), 0o200)
+  }
+
+  expect saves.occupy(1).write(after_resting(1, 4)) fails io.Error { .. }
+  expect Fs.files.values().has(anothers)
+}
+
+test "a save that failed, wherever it got to, doesn't stand in the way of the next" {
+  saves = made_folder()
+  tenancy = saves.occupy(1)
+  tenancy.write(after_resting(1, 3))
+  Fs.failing_changes = [each(0..10)]
+  tenancy.write(after_resting(1, 4)) catch _ {}
+  Fs.failing_changes = []
+  tenancy.write(after_resting(1, 5))
+  expect saves.load(1)?.state.today() == 5
+}

@@ -17,6 +17,9 @@ import ./sitting
 import ./view
 import ./words
 
+// Only `Tenancy.write` changes a save. `make` and `occupy` make the folder and its lock file.
+claim never uses files except [files.read, Folder.make, Folder.occupy, Tenancy.write]
+
 // Walk a countryside as a knife grinder for one year, which is saved as you play. With no options,
 // carry on with the unfinished year that changed last, or start a new countryside.
 data Options {

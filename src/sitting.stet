@@ -17,9 +17,9 @@ pub fn open(saves: Folder, seed: u32?, is_afresh: Bool) -> (App, Tenancy) {
 }
 
 fn open_countryside(saves: Folder, seed: u32, is_afresh: Bool) -> (App, Tenancy) {
-  // The save is read only once no other window can change it.
+  // The save is read only once other windows are locked out.
   tenancy = saves.occupy(seed)
-  current = match saves.load(seed) {
+  current = match tenancy.load() {
     none => App.first_year(seed)
     some(year) if is_afresh => App.afresh(year.state, year.earlier)
     some(year) => App.carrying_on(year.state, saves.replay_to_bookmark(year), year.earlier)

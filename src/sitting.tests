@@ -6,6 +6,7 @@ import extra/tui
 import server/scenarios { CommandResult, HostProcess, run_command, start_command }
 import ./game { Game }
 import ./main as program
+import ./own_saves { Memory, OwnSaves }
 import ./round
 import ./save
 
@@ -600,14 +601,15 @@ fn meddle(good: [List<u8>], edit rng: Rng) {
 
 // A window that has got into countryside 1, whether or not another has it open. `own` is the test's
 // note of the saves that it has opened or written.
-data Sharer { current: App, tenancy: Tenancy, own: List<List<u8>> }
+data Sharer { current: App, tenancy: Tenancy, memory: Memory, own: List<List<u8>> }
 
 fn Sharer.new(is_afresh: Bool) -> Sharer {
   io.remove("saves/.countryside-1.lock")
-  (opened, tenancy) = open(Folder { path: "saves" }, 1, is_afresh)
+  var memory = Memory.new()
+  (opened, tenancy) = with OwnSaves = edit memory { open(Folder { path: "saves" }, 1, is_afresh) }
   var current = opened
   current.press(:enter)
-  Sharer { current, tenancy, own: if shared_file() is some(found) { [found] } else { [] } }
+  Sharer { current, tenancy, memory, own: if shared_file() is some(found) { [found] } else { [] } }
 }
 
 fn Sharer.is_on_disk(self) -> Bool {
@@ -621,7 +623,7 @@ fn Sharer.check_key(edit self, key: tui.Key, edit good: List<List<u8>>) {
   is_anothers = before is some(found) and good.has(found) and not @own.has(found)
   @current.press(key)
   needs_saving = @current.has_changed()
-  save_changes(edit @current, @tenancy)
+  with OwnSaves = edit @memory { save_changes(edit @current, @tenancy) }
 
   after = shared_file()
   if is_anothers { expect after == before }
@@ -652,4 +654,21 @@ test "whatever befalls the file, a window saves unless another's good save is th
       }
     }
   }
+}
+
+test "of two windows that save at the same moment, one is told that it's not saved" with scenarios {
+  on_a_new_machine(() => {
+    first = at_finchs()
+    lose_the_lock(is_copied: false)
+    second = Window.new("--seed 1")
+    second.press("\r\r2", "I'll be back by")
+    simulate(only: [], () => {
+      first.process.type_text("r")
+      second.process.type_text("\r")
+      scenarios.wait(60s)
+    })
+
+    expect first.shows("Not saved") != second.shows("Not saved")
+    expect listed_years().contains("1 kept") == first.shows("Not saved")
+  })
 }

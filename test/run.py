@@ -6,6 +6,7 @@ import os
 import pty
 import re
 import select
+import shutil
 import struct
 import subprocess
 import tempfile
@@ -91,3 +92,19 @@ with Window("--seed", "1", "--new") as closed:
 
 listed = run("--years")[1]
 assert re.fullmatch(rb"Countryside 1, (Tue 2|Wed 3) Mar 1830: .* Finished 1, .*\n", listed), listed
+
+# If the folder is replaced with a copy, a second window gets in, and the first leaves its year alone.
+saves = os.path.join(home.name, "saves")
+with Window("--seed", "1", "--saves", saves) as first:
+    first.type_and_wait("", "set out")
+    first.type_and_wait("\re2\rf2\r", "Purse 3s 2d")
+    os.rename(saves, saves + ".old")
+    shutil.copytree(saves + ".old", saves)
+    with Window("--saves", saves) as second:
+        second.type_and_wait("", "carry on")
+        second.type_and_wait("\re2\rqy", "1 kept")
+    first.type_and_wait("r", "Not saved")
+    first.type_and_wait("qy", "0 kept")
+    assert first.program.wait(10) == 1
+
+assert b"Thu 4 Mar 1830: earned 3s 3d. Promises: 1 kept" in run("--years", "--saves", saves)[1]
