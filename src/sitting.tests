@@ -579,6 +579,55 @@ test "an exact copy of a window's save counts as its own" with scenarios {
   })
 }
 
+fn spoil_first_save(is_deleted: Bool) {
+  contents = read_first_save()
+  scenarios.remove_file(first_save)
+  if not is_deleted { scenarios.write_file(first_save, contents[..10]) }
+}
+
+test "a save that's missing or damaged is written again before q says that it's saved"
+    with scenarios {
+  is_deleted = each(true, false)
+  on_a_new_machine(() => {
+    window = at_finchs()
+    spoil_first_save(is_deleted)
+    window.press("q", "Your year is saved.")
+    expect listed_years() == finchs_line()
+    window.quit("y")
+  })
+}
+
+test "it's written again on quitting too, by y or by Ctrl-C" with scenarios {
+  is_deleted = each(true, false)
+  is_asked = each(true, false)
+  on_a_new_machine(() => {
+    window = at_finchs()
+    if is_asked { window.press("q", "Your year is saved.") }
+    spoil_first_save(is_deleted)
+    if is_asked { window.quit("y") } else { window.quit("\x03", 130) }
+    expect listed_years() == finchs_line()
+  })
+}
+
+test "if a missing save can't be written again, q warns of it, and quitting fails" with scenarios {
+  on_a_new_machine(() => {
+    window = at_finchs()
+    spoil_first_save(is_deleted: true)
+    set_free_bytes(0)
+    window.press("q", "Your latest changes will be lost")
+    window.quit("y", 1)
+  })
+}
+
+test "quitting fails if another window's save is there, even with no change since" with scenarios {
+  is_copied = each(false, true)
+  keys = each("qy", "\x03")
+  on_a_new_machine(() => {
+    overtaken_at_finchs(is_copied).quit(keys, 1)
+    expect listed_years() == second_windows_line
+  })
+}
+
 const shared_save = "saves/countryside-1.save"
 
 fn shared_file() -> List<u8>? {
