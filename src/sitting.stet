@@ -51,15 +51,23 @@ fn write(current: App, tenancy: Tenancy) {
   })
 }
 
+spec fn is_save_of(written: Save, current: App) -> Bool {
+  written.year == diary.of(current.state)
+    and written.earlier == current.earlier
+    and written.bookmark == current.bookmark()
+}
+
 // If it fails, the game goes on, and says so.
 pub fn save_changes(edit current: App, tenancy: Tenancy) {
   // Either the year has been written just as it stands, or it's marked as not saved.
   claim if (old current).has_changed() and current.saving is not :failed {
-    any Tenancy.write(_, written) returned _ {
-      written.year == diary.of(current.state)
-        and written.earlier == current.earlier
-        and written.bookmark == current.bookmark()
-    }
+    any Tenancy.write(_, written) returned _ { is_save_of(written, current) }
+  }
+
+  // What q says never rests on an earlier write.
+  claim if current.has_time_passed() and current.notice is :quit_question {
+    current.saving is :failed
+      or any Tenancy.write(_, written) returned _ { is_save_of(written, current) }
   }
 
   claim identical(current.state, (old current).state)
@@ -71,5 +79,9 @@ pub fn save_changes(edit current: App, tenancy: Tenancy) {
 
 // Saves a walk that was cut short, or tries a failed save again.
 pub fn close(current: App, tenancy: Tenancy) {
+  claim if succeeds and current.has_time_passed() {
+    any Tenancy.write(_, written) returned _ { is_save_of(written, current) }
+  }
+
   if current.has_changed() or current.saving is :failed { write(current, tenancy) }
 }

@@ -667,19 +667,22 @@ fn Sharer.is_on_disk(self) -> Bool {
 }
 
 // `good` has every save that any window has written.
+fn Sharer.is_anothers(self, good: [List<u8>]) -> Bool {
+  shared_file() is some(found) and good.has(found) and not @own.has(found)
+}
+
 fn Sharer.check_key(edit self, key: tui.Key, edit good: List<List<u8>>) {
   before = shared_file()
-  is_anothers = before is some(found) and good.has(found) and not @own.has(found)
+  is_anothers = @is_anothers(good)
   @current.press(key)
-  needs_saving = @current.has_changed()
+  is_asking = @current.notice is :quit_question
+  needs_saving = @current.has_changed() or (is_asking and @current.has_time_passed())
   with OwnSaves = edit @memory { save_changes(edit @current, @tenancy) }
 
   after = shared_file()
   if is_anothers { expect after == before }
-  if needs_saving {
-    expect (@current.saving is :failed) == is_anothers
-    expect is_anothers or @is_on_disk()
-  }
+  if needs_saving { expect (@current.saving is :failed) == is_anothers }
+  if (needs_saving or is_asking) and @current.saving is :saved { expect @is_on_disk() }
 
   if after != before and after is some(written) {
     @own.push(written)
@@ -687,17 +690,37 @@ fn Sharer.check_key(edit self, key: tui.Key, edit good: List<List<u8>>) {
   }
 }
 
+fn Sharer.check_closing(edit self, edit good: List<List<u8>>) {
+  before = shared_file()
+  is_anothers = @is_anothers(good)
+  var has_failed = false
+  with OwnSaves = edit @memory {
+    close(@current, @tenancy) catch _ { has_failed = true }
+  }
+
+  expect has_failed == (is_anothers and @current.has_time_passed())
+  if @current.has_time_passed() and not is_anothers {
+    expect @is_on_disk()
+    good.push(shared_file() else panic("it's on the disk"))
+  } else {
+    expect shared_file() == before
+  }
+}
+
 test "whatever befalls the file, a window saves unless another's good save is there" (seed: u32)
     with Fs, Disk, FileInfo, FileControl = FakeDisk.new() {
   run_as_written()  // With no faults, there's an exact answer.
-  typing: List<Str> = ["r", "r", "u", "s", "e1\r", "f2\r"]
+  typing: List<Str> = ["r", "r", "u", "s", "qn", "e1\r", "f2\r"]
   var rng = random.new(seed), good = List<List<u8>>()
   var windows: List<Sharer> = [Sharer.new(false), Sharer.new(false)]
   for _ in 0..80 {
     side = rng.below(2)
     match rng.below(20) {
-      0 => windows[side] = Sharer.new(rng.chance(0.3)) catch :bad_save(_) { continue }
-      1..=6 => meddle(good, edit rng)
+      0 | 1 => {
+        if rng.chance(0.7) { windows[side].check_closing(edit good) }  // or else it's killed
+        windows[side] = Sharer.new(rng.chance(0.3)) catch :bad_save(_) { continue }
+      }
+      2..=7 => meddle(good, edit rng)
       else => for char in typing[rng.below(typing.size)].chars {
         windows[side].check_key(if char == '\r' { :enter } else { :char(char) }, edit good)
       }
