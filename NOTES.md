@@ -23,6 +23,7 @@
 16. A countryside is open in one window at a time, so long as its lock file is left alone. Neither a refusal nor `--years` changes any save.
 17. Once I've taken a walk or a rest back, the same moves give the same year as if I'd never made it.
 18. No window writes over a good save that it neither opened nor wrote.
+19. When q says that my year is saved, it is.
 
 ## Other rules
 - The year is 1 March 1830 to 28 February 1831, and is judged on the morning of 1 March. A day has 10 hours, and a step or a job can run overnight.
@@ -54,11 +55,13 @@
 - Once any time has passed, quitting prints the countryside's number and the year's earnings and promises so far. Ctrl-C quits without asking.
 - Once any time has passed, each change to the year or the round is saved before it's shown. A walk is saved as it ends or is stopped, even by Ctrl-C or a closed window. Until time passes, q says that there's nothing to save.
 - A year carries on at the map, so a job whose promise wasn't made wasn't done. A finished year opens at its ending, with no welcome.
-- `--saves` alone counts as a start with no options. Opening a year or reading its notebook doesn't make it the one that changed last, and nor does copying its file. A change counts as later than all that was saved before its sitting began, even if the clock has been put back.
+- `--saves` alone counts as a start with no options. Opening a year or reading its notebook doesn't make it the one that changed last, and nor does copying its file, or writing it again once it's lost. A change counts as later than all that was saved before its sitting began, even if the clock has been put back.
 - A new countryside has no save, not even a bad one, and isn't open in another window.
 - A save is bad if it's under another countryside's name, or isn't a plain file. A name such as countryside-01.save is just another file.
 - A window's own saves are the one that it opened, even to give it up, and every one that it has written since. So it writes over an older one of those that's put back. It also writes over a bad save, unless that can't be read or isn't a plain file, when it's "Not saved".
 - A folder can't be used if it can't be listed, or an empty file can't be made in it. `--years` only has to list it, and takes a missing one as empty. If every save is bad, it doesn't say "No years yet."
 - "Not saved" is in the top bar, where it takes the room of the shop's two targets, and on the screen of a window that's too small.
-- A failed save is tried again at each change and on quitting. If that last try fails, the exit is 1, even after Ctrl-C or a signal.
+- A failed save is tried again at each change, before q's question and on quitting. If that last try fails, the exit is 1, even after Ctrl-C or a signal.
+- In a year that's carried on, time has passed already. So quitting even at its welcome or its ending writes a lost save again, and fails if another window's is there.
+- The folder is made only as the game starts. If it's deleted during play, it's "Not saved" until there's a folder there again.
 - With `--no-save`, the ending has no record.

@@ -39,6 +39,7 @@ Once any time has passed, your year is saved at each change, and a walk as it en
 - A countryside is open in one window at a time. An empty, hidden .lock file stays in the folder for that, and blocks nothing once the game has ended or been killed.
 - If that file is deleted, or the folder is replaced with a copy, a second window can get in. Even then, a window leaves alone a good save that it neither opened nor wrote. It says "Not saved", and saves again once you move that file away. An exact copy of its own save counts as its own. The limit is that windows take turns only with each other: a save that another program puts there in the instant between a window's last look and its write is lost.
 - A save that's unreadable, cut short or damaged is refused, even by `--seed N --new`, and so is a start with no options. Move the file that's named out of the folder, or put back a good copy.
+- If your save is deleted or damaged during play, it's written again at the next change, before q's question, and on quitting, even by Ctrl-C. If that fails, or another good save is there, it's a failed save. An intact save isn't rewritten.
 - If a save fails, you can play on, and every screen says "Not saved" until one works. The last good save stays.
 
 The exit code is 1 after a refusal, if `--years` finds a bad save, or if the year can't be saved on quitting. It's 2 for a wrong option.
@@ -59,7 +60,7 @@ The game's rules:
 Your record and your saves:
 - A finished year adds just one to the record, and an unfinished one adds nothing. The best is the better of that year and the old best, so no year makes it worse. Starting afresh leaves the record as it stands.
 - Each step, job and rest is written down, and a save reads back just as it was written. A good save with any one byte changed doesn't read at all. If the game accepts a saved year, that year has just the saved moves and round.
-- Once time has passed, when the game is asked to save a change to your moves, round or step back, either the file is written and synced, or the year is marked as not saved. That it's asked before each change is shown is only tested. So is its memory of what it last tried to save, and of time that you took back.
+- Once time has passed, when the game is asked to save a change to your moves, round or step back, or is asked to save while q's question is up, either the file has the year and is synced, or the year is marked as not saved. The last save of a sitting likewise does that or fails. That the game is asked before each change or question is shown, and on quitting, is only tested. So is its memory of what it last tried to save, and of time that you took back.
 - A window never writes over a good save that it has found, unless its memory of its own saves has that one. That memory is only tested. So is that two windows which save at the same moment take turns.
 - The listing for `--years` only reads files.
 
@@ -84,7 +85,7 @@ Where the proofs stop:
 - That stopping and carrying on changes nothing. Random play and whole years are replayed and compared with the original, and a year that's quit every morning is compared with one sitting.
 - That the keys give the same year after u, and that u goes back to the same place after carrying on. A player who makes random wrong turnings and takes them back is compared with one who makes none.
 - That no promise is lost, through kills, power cuts and a full or failing disk, all simulated.
-- That a window saves whenever no other's good save is there. Two windows play at random, while their file is deleted, damaged or put back.
+- That a window saves whenever no other's good save is there. Two windows play and quit at random, while their file is deleted, damaged or put back.
 - Which year a start opens, one window at a time, the refusals, and that a save that's cut short is noticed.
 - The work of each trade and season, and the notebook's forecasts.
 - That exploring finds every household within 100 days, that footpaths save time, and the figure for "Once around".

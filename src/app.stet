@@ -54,6 +54,8 @@ pub type App {
   pub readonly saving: Saving = :off,
   // The year and its step back as they stood at the latest save, whether or not that worked.
   last_tried: (Diary, Bookmark?)? = none,
+  // When the year came to stand like that. Saving it again doesn't make it a later change.
+  pub readonly changed: Moment = Moment.epoch(),
 }
   // Going back can't drop a promise or change its date.
   claim if @before is some(before) { before.has_promises_of(@state) }
@@ -63,12 +65,17 @@ pub fn App.new(seed: u32) -> App { App { state: Game.new(seed) } }
 
 pub fn App.first_year(seed: u32) -> App { App { state: Game.new(seed), saving: :nothing_yet } }
 
-pub fn App.carrying_on(take state: Game, take before: Game?, earlier: Record?) -> App {
+pub fn App.carrying_on(
+  take state: Game,
+  take before: Game?,
+  earlier: Record?,
+  changed: Moment,
+) -> App {
   require if before is some(year) { year.has_promises_of(state) }
 
   notice: Notice? = if state.is_over() { none } else { :welcome }
   var app = App { state, before, notice, opening: :carrying_on, earlier }
-  app.note_save(has_worked: true)
+  app.note_save(changed, has_worked: true)
   app
 }
 
@@ -109,8 +116,9 @@ pub fn App.has_changed(self) -> Bool {
   @has_time_passed() and @last_tried != (diary.of(@state), @bookmark())
 }
 
-pub fn App.note_save(edit self, has_worked: Bool) {
+pub fn App.note_save(edit self, changed: Moment, has_worked: Bool) {
   @last_tried = (diary.of(@state), @bookmark())
+  @changed = changed
   @saving = if has_worked { :saved } else { :failed }
 }
 

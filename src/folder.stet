@@ -150,6 +150,8 @@ fn Tenancy.is_good(self, contents: [u8]) -> Bool {
   true
 }
 
+spec fn Tenancy.is_at(self, path: Path) -> Bool { identical(path, @saves.file_for(@seed)) }
+
 // Whatever stops this, the file has the whole of the old save or of the new one. The lock isn't
 // enough to go by, since a second window gets in if its file is deleted or replaced.
 pub fn Tenancy.write(self, latest: Save) {
@@ -163,16 +165,27 @@ pub fn Tenancy.write(self, latest: Save) {
     }
   }
 
-  claim if succeeds {
+  // Either it's written, or it was found there and has been synced.
+  claim if succeeds and Snapshot.replace_if_unchanged called {
     any Snapshot.replace_if_unchanged(_, path, contents, _) returned _ {
-      identical(path, @saves.file_for(@seed)) and contents == save.encode(latest)
+      @is_at(path) and contents == save.encode(latest)
     }
+  } else if succeeds {
+    any io.read(path) returned found { @is_at(path) and save.decode(found) == latest }
+      and any io.sync(path) returned _ { @is_at(path) }
+      and any io.sync_parent(path) returned _ { @is_at(path) }
   }
 
   path = @saves.file_for(@seed)
   seen = Snapshot { bytes: @saves.read_file(@seed) }
   if seen.bytes is some(found) and not OwnSaves.has(found) and @is_good(found) {
     fail Refusal.anothers_save(path.display())
+  }
+
+  // An intact save isn't rewritten. But it may be a copy, or from a write that failed to sync it.
+  if seen.bytes is some(found) and save.decode(found) == latest {
+    io.sync(path)
+    return io.sync_parent(path)
   }
 
   // This comes first, since a write that fails may still have replaced the file.

@@ -125,3 +125,25 @@ test "a save that failed, wherever it got to, doesn't stand in the way of the ne
   tenancy.write(after_resting(1, 5))
   expect saves.load(1)?.state.today() == 5
 }
+
+test "a save that's tried again outlasts a power cut, however far the first try got" {
+  saves = made_folder()
+  tenancy = saves.occupy(1)
+  tenancy.write(after_resting(1, 3))
+  Fs.failing_changes = [each(0..10)]
+  tenancy.write(after_resting(1, 4)) catch _ {}
+  Fs.failing_changes = []
+  tenancy.write(after_resting(1, 4))
+  Disk.restart(each(0..10))
+  expect saves.load(1)?.state.today() == 4
+}
+
+test "an intact save isn't rewritten, even if it's in the first version's form" {
+  saves = made_folder()
+  io.save(saves.file_for(1), save.first_version_save())
+  file_details.chmod(saves.file_for(1), 0o400)
+  tenancy = saves.occupy(1)
+  year = tenancy.load() else panic("it's there")
+  tenancy.write(Save { year: diary.of(year.state), earlier: year.earlier, changed: year.changed })
+  expect io.read(saves.file_for(1)) == save.first_version_save()
+}

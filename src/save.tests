@@ -44,10 +44,13 @@ const first_version = """
   wCrXwCrXwCrXwCrXwCrXwCrXwCrXwCrXwCrXwCrXwCrXwCrXwCrXpALYXQjyBcCzwQrAs8EGwLPBBMCzwQE=
   """
 
+pub fn first_version_save() -> List<u8> {
+  codec.from_base64(first_version.replace("\n", "")) else panic("it's base64")
+}
+
 // If a new rule fails this, it would change the years that players have saved too.
 test "a save of the first version still opens as the year that it was" {
-  contents = codec.from_base64(first_version.replace("\n", "")) else panic("it's base64")
-  save = decode(contents) else panic("it's refused")
+  save = decode(first_version_save()) else panic("it's refused")
   state = save.year.replay() else panic("it can't be replayed")
   expect words.summary(state)
     == "Countryside 1, Fri 16 Apr 1830: earned 14s 4d. Promises: 5 kept, 4 broken, 0 open."

@@ -22,7 +22,8 @@ fn open_countryside(saves: Folder, seed: u32, is_afresh: Bool) -> (App, Tenancy)
   current = match tenancy.load() {
     none => App.first_year(seed)
     some(year) if is_afresh => App.afresh(year.state, year.earlier)
-    some(year) => App.carrying_on(year.state, saves.replay_to_bookmark(year), year.earlier)
+    some(year) =>
+      App.carrying_on(year.state, saves.replay_to_bookmark(year), year.earlier, year.changed)
   }
 
   (current, tenancy)
@@ -42,13 +43,13 @@ fn open_new_countryside(saves: Folder, first: u32) -> (App, Tenancy) {
   panic("no folder holds four billion saves")
 }
 
-fn write(current: App, tenancy: Tenancy) {
-  tenancy.write(Save {
+fn latest_save(current: App, tenancy: Tenancy) -> Save {
+  Save {
     year: diary.of(current.state),
     earlier: current.earlier,
-    changed: tenancy.now(),
+    changed: if current.has_changed() { tenancy.now() } else { current.changed },
     bookmark: current.bookmark(),
-  })
+  }
 }
 
 spec fn is_save_of(written: Save, current: App) -> Bool {
@@ -72,16 +73,18 @@ pub fn save_changes(edit current: App, tenancy: Tenancy) {
 
   claim identical(current.state, (old current).state)
 
-  if not current.has_changed() { return }
-  write(current, tenancy) catch _ { return current.note_save(has_worked: false) }
-  current.note_save(has_worked: true)
+  is_asking = current.has_time_passed() and current.notice is :quit_question
+  if not (current.has_changed() or is_asking) { return }
+  latest = latest_save(current, tenancy)
+  tenancy.write(latest) catch _ { return current.note_save(latest.changed, has_worked: false) }
+  current.note_save(latest.changed, has_worked: true)
 }
 
-// Saves a walk that was cut short, or tries a failed save again.
+// Saves a walk that was cut short, tries a failed save again, or replaces one that has been lost.
 pub fn close(current: App, tenancy: Tenancy) {
   claim if succeeds and current.has_time_passed() {
     any Tenancy.write(_, written) returned _ { is_save_of(written, current) }
   }
 
-  if current.has_changed() or current.saving is :failed { write(current, tenancy) }
+  if current.has_time_passed() { tenancy.write(latest_save(current, tenancy)) }
 }

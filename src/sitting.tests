@@ -203,11 +203,14 @@ test "once there's room, the next change is saved, and the warning goes" with sc
   })
 }
 
-test "quitting tries a failed save again" with scenarios {
+test "q and quitting each try a failed save again" with scenarios {
+  is_asked = each(false, true)
   on_a_new_machine(() => {
     window = rest_on_a_full_disk()
+    if is_asked { window.press("q", "Your latest changes will be lost") }
     set_free_bytes(1_000_000)
-    window.quit()
+    if not is_asked { window.press("q", "Your year is saved.") }
+    window.quit("y")
     expect Window.new("--seed 1").shows("stands at Tue 2 Mar 1830, 8 am.")
   })
 }
@@ -616,6 +619,35 @@ test "if a missing save can't be written again, q warns of it, and quitting fail
     set_free_bytes(0)
     window.press("q", "Your latest changes will be lost")
     window.quit("y", 1)
+  })
+}
+
+test "an intact save isn't rewritten, so quitting needs no room on the disk" with scenarios {
+  is_carrying_on = each(false, true)
+  on_a_new_machine(() => {
+    var window = at_finchs()
+    if is_carrying_on {
+      window.quit()
+      window = Window.new("")
+      window.press("\r", "next stop")
+    }
+
+    set_free_bytes(0)
+    window.press("q", "Your year is saved.")
+    window.quit("y")
+  })
+}
+
+test "writing a lost save again doesn't make its year the one that changed last" with scenarios {
+  on_a_new_machine(() => {
+    at_finchs().quit()
+    Window.new("--seed 2").quit("\rrqy")
+    window = Window.new("--seed 1")
+    lost = read_first_save()
+    spoil_first_save(is_deleted: true)
+    window.quit("q")
+    expect read_first_save() == lost
+    expect Window.new("").shows("Countryside 2 stands at")
   })
 }
 

@@ -503,7 +503,7 @@ test "a promise that has a ! can still be kept, so the help says only that it mi
 
 test "after a failed save, every screen says so, and still has the date and the purse" {
   var current = App.first_year(1), session = ui.Session.new((80, 24))
-  current.note_save(has_worked: false)
+  current.note_save(Moment.epoch(), has_worked: false)
   keys = each("", "\r", "\r2", "\t", "\t\t", "\t\t\t", "?", "q", "a", "f", "r".repeat(365))
   session.send_keys("\re2\r" + keys)
   bar = screen_of(edit current, edit session).lines()[0]
