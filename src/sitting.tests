@@ -295,6 +295,48 @@ test "a year that's given up stays until time passes in the new one" with scenar
   })
 }
 
+const warning = "This gives up your year at Wed 3 Mar 1830."
+
+fn at_the_warning() -> Window {
+  at_finchs().quit()
+  Window.new("--seed 1 --new")
+}
+
+test "the warning about giving up a year waits for an answer, and n, Esc or q quits"
+    with scenarios {
+  answer = each("n", "\x1b", "q")
+  on_a_new_machine(() => {
+    window = at_the_warning()
+    for key in ["\x1b[D", "r", "e", " ", "u"] {
+      window.process.type_text(key)
+      scenarios.wait(1s)
+      expect window.shows(warning)
+    }
+
+    window.press("?", "Late costs")
+    window.press("\r", warning)
+    window.quit(answer)
+    expect listed_years() == finchs_line()
+  })
+}
+
+test "keys that are typed ahead don't undo his no" with scenarios {
+  answer = each("n", "q")
+  on_a_new_machine(() => {
+    at_the_warning().quit("{answer}\rr")
+    expect listed_years() == finchs_line()
+  })
+}
+
+test "Enter at the warning sets out, and the help no longer leads back to it" with scenarios {
+  on_a_new_machine(() => {
+    window = at_the_warning()
+    window.press("\r?", "Late costs")
+    window.press("\rr", "Tue 2 Mar 1830")
+    expect listed_years() == "Countryside 1, Tue 2 Mar 1830: {nothing_done}\n"
+  })
+}
+
 test "a new countryside has no save, good or bad, and isn't open in another window"
     with Fs, Disk, FileInfo, FileControl = FakeDisk.new() {
   saves = Folder { path: "saves" }
