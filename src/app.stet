@@ -79,10 +79,19 @@ pub fn App.carrying_on(
   app
 }
 
+// He's at the warning that this gives up a year, or at its help, and that year is still safe.
+spec fn App.awaits_consent(self) -> Bool {
+  @opening is :giving_up(_)
+    and @notice is some(:welcome | :help)
+    and @walk is none
+    and not @has_time_passed()
+}
+
 // Starts this year's countryside again. If the year is finished, it goes into the record.
 pub fn App.afresh(last_year: Game, earlier: Record?) -> App {
   // Starting afresh neither adds to the record nor takes from it.
   claim result.record() == records.counting(earlier, last_year)
+  claim if not last_year.is_over() { result.awaits_consent() }
 
   App {
     ..App.first_year(last_year.seed),
@@ -128,6 +137,13 @@ pub fn App.press(edit self, key: Key) {
   // No key drops a promise, or takes a finished year out of the record.
   claim @state.has_promises_of(old @state)
   claim if (old @state).is_over() { @record() == (old self).record() }
+
+  // Only Enter at the warning can give up a year, and not once he has said no.
+  claim if (old self).awaits_consent() and not @awaits_consent() {
+    key is :enter and (old @notice) is :welcome and not old @has_quit
+  }
+
+  claim if (old self).awaits_consent() and old @has_quit { @has_quit }
 
   @hint.clear()
   if @walk is not none and key is :escape {

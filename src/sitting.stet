@@ -71,6 +71,7 @@ pub fn save_changes(edit current: App, tenancy: Tenancy) {
       or any Tenancy.write(_, written) returned _ { is_save_of(written, current) }
   }
 
+  claim if not (old current).has_time_passed() { Tenancy.write never called }
   claim identical(current.state, (old current).state)
 
   is_asking = current.has_time_passed() and current.notice is :quit_question
@@ -85,6 +86,8 @@ pub fn close(current: App, tenancy: Tenancy) {
   claim if succeeds and current.has_time_passed() {
     any Tenancy.write(_, written) returned _ { is_save_of(written, current) }
   }
+
+  claim if not current.has_time_passed() { Tenancy.write never called }
 
   if current.has_time_passed() { tenancy.write(latest_save(current, tenancy)) }
 }
