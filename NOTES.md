@@ -54,6 +54,7 @@
 - In a window that's too small, even Escape and Ctrl-Z are ignored, and a walk that's under way goes on.
 - Once any time has passed, quitting prints the countryside's number and the year's earnings and promises so far. Ctrl-C quits without asking.
 - Once any time has passed, each change to the year or the round is saved before it's shown. A walk is saved as it ends or is stopped, even by Ctrl-C or a closed window. Until time passes, q says that there's nothing to save.
+- At the warning about giving up a year, ? shows the help, and any key goes back from there to the warning. Any other welcome is left by any key, and only q quits it.
 - A year carries on at the map, so a job whose promise wasn't made wasn't done. A finished year opens at its ending, with no welcome.
 - `--saves` alone counts as a start with no options. Opening a year or reading its notebook doesn't make it the one that changed last, and nor does copying its file, or writing it again once it's lost. A change counts as later than all that was saved before its sitting began, even if the clock has been put back.
 - A new countryside has no save, not even a bad one, and isn't open in another window.

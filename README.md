@@ -10,7 +10,7 @@ A game for the terminal. You push a knife grinder's wheel around an unknown coun
 | None | Carry on with the unfinished year that changed last, or start a new countryside if there's none |
 | `--seed N` | Open that countryside's year, or start one. A finished year opens at its ending |
 | `--new` | Start a new countryside |
-| `--seed N --new` | Start that countryside afresh. The old year stays until time passes in the new one, and the record always stays |
+| `--seed N --new` | Start that countryside afresh. If that gives up an unfinished year, you're warned: only Enter sets out, and q, n or Esc quits. The old year stays until time passes in the new one, and the record always stays |
 | `--saves DIR` | Keep the saves in this folder, in place of `~/.grinders-round`. It's made if it's missing |
 | `--no-save` | Play without reading or writing any save. It takes no option but `--seed` |
 | `--years` | List each saved countryside's year and record. It needs no terminal, and takes no option but `--saves` |
@@ -67,6 +67,7 @@ Your record and your saves:
 The keys:
 - The year is remembered as it stood before a rest or a walk, however far the walk gets. Until the year is in your record, taking back restores just what was remembered, and leaves no second step. With nothing to take back and no walk under way, it changes only the message. Which keys do those things, and that other keys leave the remembered year alone, are only tested.
 - No key, not even u, drops a promise or changes its date, or changes the record once the year is over. That a saved step back has every promise is checked each time that a year is carried on.
+- At the warning that you're giving up a year, no key but Enter lets time pass, and not even Enter in its help or once you've quit. Until time passes, nothing is saved. That Enter does set out, and which keys quit, are only tested.
 - Choosing a job never opens the calendar on a day before your round is back, if you may promise that late.
 - No key changes your year while the game is told that the window is under 80 by 24. That it's told the true size is only tested.
 

@@ -24,10 +24,11 @@ const usual_absence = 28
 // rest of the county, which isn't on the round yet.
 const first_absence = 70
 
-// A screen that covers the game until the next key.
+// A screen that covers the game until the next key, unless it warns of giving up a year.
 pub type Notice = welcome | help | quit_question
 
-// How this sitting began.
+// How this sitting began. One that's `giving_up` a year becomes a `new_year` once he agrees to
+// that.
 pub type Opening = new_year | carrying_on | giving_up(old_years_day: Day)
 
 // How the latest save went.
@@ -195,6 +196,8 @@ fn App.take_back(edit self) {
 }
 
 fn App.dismiss(edit self, shown: Notice, key: Key) {
+  if @opening is :giving_up(_) { return @press_at_warning(shown, key) }
+
   @has_quit = match shown {
     :quit_question => key is :char('y')
     :welcome => key is :char('q')
@@ -202,6 +205,20 @@ fn App.dismiss(edit self, shown: Notice, key: Key) {
   }
 
   @notice = if shown is :welcome and key is :char('?') { :help } else { none }
+}
+
+fn App.press_at_warning(edit self, shown: Notice, key: Key) {
+  if @has_quit { return }  // Keys that were typed ahead can still arrive.
+  match (shown, key) {
+    (:help, _) => @notice = :welcome
+    (_, :char('?')) => @notice = :help
+    (_, :char('q') | :char('n') | :escape) => @has_quit = true
+    (_, :enter) => {
+      @opening = :new_year
+      @notice = none
+    }
+    else => {}
+  }
 }
 
 fn App.press_in_game(edit self, key: Key) {
