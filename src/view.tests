@@ -10,10 +10,10 @@ pub fn screen_of(edit current: App, edit session: ui.Session) -> Text {
     .text()
 }
 
-// Returns the text on the screen after these keys are typed in countryside 1, after its
+// Returns the text on the screen after these keys are typed in a countryside, after its
 // welcome, and any walk is over.
-fn screen_after(keys: Str) -> Text {
-  var current = App.new(1), session = ui.Session.new((80, 24))
+fn screen_after(keys: Str, seed: u32 = 1) -> Text {
+  var current = App.new(seed), session = ui.Session.new((80, 24))
   session.send_keys("\r" + keys, uses_alt: false)
   _ = screen_of(edit current, edit session)
   while current.walk is not none { current.take_step() }
@@ -139,6 +139,28 @@ test "a second call turns hearsay into the household's own pace" {
 
   again = screen_after("e2\r" + "r".repeat(18) + "e")
   expect again.contains(" 30 days") and not again.contains("21-44 days?")
+}
+
+// In countryside 53, it's 6 November. The ? and Enter let the first walk end.
+fn meeting_ives() -> Text { "r".repeat(248) + "\x1b[D?\r\x1b\x1b[D?\r" }
+
+fn promising_ives() -> Text { meeting_ives() + "2" + "\x1b[B".repeat(7) + "\r" }
+
+test "a forecast that reaches the year's end by hearsay is marked as a guess" {
+  door = screen_after(meeting_ives(), 53)
+  expect door.contains("6 Nov 1830") and door.contains("Ives the reaper")
+  expect door.contains("60%   14 Jan? ") and door.contains("100%  spring? ")
+  expect screen_after(meeting_ives() + "2", 53)
+    .contains("At a guess, the edge will see the year out.")
+  expect screen_after(promising_ives() + "\t\t", 53).contains("spring?   5 Mar")
+}
+
+test "it's no guess once he has measured every season that's left" {
+  back_again = promising_ives() + "r".repeat(93) + "\r"
+  door = screen_after(back_again, 53)
+  expect door.contains("8 Feb 1831") and door.contains(" 93 days") and door.contains("10-21 days?")
+  expect door.contains("60%   spring ") and door.contains("100%  spring ")
+  expect screen_after(back_again + "2", 53).contains("The edge should see the year out.")
 }
 
 test "knocking again and again in one day doesn't make a regular" {
