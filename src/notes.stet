@@ -49,14 +49,26 @@ pub fn Note.pace(self, is_rush: Bool) -> Pace {
   )
 }
 
+// Whether he has yet to see a week of this day's season, with some work done in it.
+spec fn Note.is_hearsay_on(self, day: Day) -> Bool {
+  tally = if @trade.rush.has(day) { @in_rush } else { @usual }
+  tally.days < 7 or tally.wear == 0
+}
+
 // A forecast is a guess if it had to use hearsay, and then it assumes the worst.
 pub data Forecast { blunt_on: Day, is_guess: Bool }
 
 // Returns when blades that had this edge on day `from` will be blunt, or none if they should see
 // the year out.
 pub fn Note.forecast(self, edge: Edge, from: Day) -> Forecast? {
+  // It's a guess just if it goes by hearsay for any of its days.
+  claim (result?.is_guess == true)
+    == any day in from..(result?.blunt_on else days_in_year) { @is_hearsay_on(day) }
+
   var wear = 0, is_guess = false
   for day in from..days_in_year {
+    invariant is_guess == any earlier in from..day { @is_hearsay_on(earlier) }
+
     if wear >= edge { return Forecast { blunt_on: day, is_guess } }
 
     match @pace(@trade.rush.has(day)) {
