@@ -24,6 +24,7 @@
 17. Once I've taken a walk or a rest back, the same moves give the same year as if I'd never made it.
 18. No window writes over a good save that it neither opened nor wrote.
 19. When q says that my year is saved, it is.
+20. A forecast that rests on hearsay is always marked as a guess.
 
 ## Other rules
 - The year is 1 March 1830 to 28 February 1831, and is judged on the morning of 1 March. A day has 10 hours, and a step or a job can run overnight.
@@ -42,7 +43,7 @@
 - The rival has to walk to the door, so a grinder who is late can still get there first.
 - The rival ignores households that have had no promise. He's an hour slower on each step, uses no footpaths, does only quick jobs, and goes back to his customers only when they're blunt.
 - The rival's customer has no hearts. It's won back, with 1, by a lasting job once its edge is down to 30%. The broken promise stays in the notebook.
-- The notebook learns only at a household's door, even in passing. Until it has 7 days of a season there, it goes by hearsay, marks the figure with a ?, and assumes the worst.
+- The notebook learns only at a household's door, even in passing. Until it has 7 days of a season there, it goes by hearsay, and marks the figure with a ?.
 - New customers join the end of the round, and serving its next stop moves it on, and makes that job the stop's planned one. A call out of turn doesn't change it.
 - The page's arrivals and days to spare, the sidebar's "!" and the calendar's dates all come from the same cautious timetable. It doesn't change a stop's planned job, and "Once around" counts only the planned jobs.
 - The calendar starts on the day after the round would be back, or 28 days ahead if it gives no such day. For a household that has had no promise, it starts at least 70 days ahead. It never starts more than a year ahead.

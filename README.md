@@ -33,6 +33,8 @@ u puts you back on the map, with the year and your round as they were. It's free
 
 The notebook's timetable is cautious, so you may arrive sooner than it says. Rook's customers refuse a quick job, and the notebook can't know when he'll reach a door. So whichever job is planned, it allows a lasting job's 7 hours at a household that's Rook's, or whose promised day will be over when you get there. That goes only for a household's first stop on the round.
 
+A forecast of when an edge will be blunt is a guess if it goes by hearsay for any day, which it does until you've measured seven days of that season at that door. A guess has a ?, as in "14 Jan?", or "spring?" if it reaches the year's end. Hearsay assumes the heaviest hand at average work, not the worst that can happen. Any forecast can be late, even with no ?, and by months if you measured a slack week.
+
 ## Saves
 Once any time has passed, your year is saved at each change, and a walk as it ends or is stopped. Each countryside has one file, such as countryside-1.save, with its latest year and its record. The record counts the years that you've finished there, and keeps the best: one that won the shop beats one that didn't, and then the larger purse wins.
 
@@ -54,6 +56,7 @@ The game's rules:
 - A household gains a heart only if its own work has taken a tenth off its edge since it was last ground.
 - Your count of regulars is never more than the number of households to which you've made a promise in the last 70 days, and each job's promise is dated the day that the job began. Just who counts is only tested.
 - In every countryside, each household has a door to itself, and roads and lanes lead to it from every village. Wherever you stand, your map has a way back to a village and every road and lane out of that spot, and you can walk them until the year ends.
+- A forecast counts as a guess just if one of its days is in a season of which the notebook has fewer than seven days, or no work. That the screens mark it, the counting of those days, and its date are only tested.
 - The timetable counts just the quickest walks on your map and the planned jobs, except for the 7 hours that are described above.
 - If you follow your round, you never arrive later than the timetable or the calendar said, though the year may end first. Following it means that you walk to each stop without resting, do the planned job or the one that the door insists on, skip a door only if it wants no job, and promise no sooner than the round is back.
 

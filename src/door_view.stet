@@ -98,7 +98,7 @@ fn offer(state: Game, id: HouseholdId, job: Job) -> Text {
     + words.hearts(quote.goodwill)
 }
 
-fn forecast_after(state: Game, id: HouseholdId, job: Job) -> Forecast? {
+fn forecast_after(state: Game, id: HouseholdId, job: Job) -> Forecast {
   edge = state.households[id].blades.edge_after(job, state.today())
   state.note_at_door(id).forecast(edge, state.today())
 }
@@ -168,10 +168,17 @@ fn draw_lapse_warning(edit frame: Frame, state: Game, visit: Visit, due: Day) {
   }
 }
 
-fn outlook_for(forecast: Forecast?, due: Day) -> (Text, Style) {
-  found = forecast else return ("The edge should see the year out.", paint.good)
-  date = calendar.short_date(found.blunt_on)
-  match (due <= found.blunt_on, found.is_guess) {
+fn outlook_for(forecast: Forecast, due: Day) -> (Text, Style) {
+  blunt_on = forecast.blunt_on else {
+    if forecast.is_guess {
+      return ("At a guess, the edge will see the year out.", paint.good)
+    }
+
+    return ("The edge should see the year out.", paint.good)
+  }
+
+  date = calendar.short_date(blunt_on)
+  match (due <= blunt_on, forecast.is_guess) {
     (true, false) => ("The edge should hold until {date}.", paint.good)
     (true, true) => ("At a guess, the edge will hold until {date}.", paint.good)
     (false, true) => ("They might be blunt as soon as {date}.", paint.warning)
@@ -179,13 +186,13 @@ fn outlook_for(forecast: Forecast?, due: Day) -> (Text, Style) {
   }
 }
 
-fn calendar_cell(state: Game, visit: Visit, forecast: Forecast?, day: Day) -> List<Run> {
+fn calendar_cell(state: Game, visit: Visit, forecast: Forecast, day: Day) -> List<Run> {
   style = if day == visit.due {
     paint.chosen
   } else if day < state.first_day_to_promise(visit.job) {
     paint.past
-  } else if forecast is some(found) and day > found.blunt_on {
-    if found.is_guess { paint.warning } else { paint.bad }
+  } else if forecast.blunt_on is some(blunt_on) and day > blunt_on {
+    if forecast.is_guess { paint.warning } else { paint.bad }
   } else {
     paint.plain
   }

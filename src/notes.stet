@@ -55,15 +55,15 @@ spec fn Note.is_hearsay_on(self, day: Day) -> Bool {
   tally.days < 7 or tally.wear == 0
 }
 
-// A forecast is a guess if it had to use hearsay, and then it assumes the worst.
-pub data Forecast { blunt_on: Day, is_guess: Bool }
+// `blunt_on` is none if the blades should see the year out. A forecast is a guess if it had to use
+// hearsay, which assumes the heaviest hand at average work.
+pub data Forecast { blunt_on: Day?, is_guess: Bool }
 
-// Returns when blades that had this edge on day `from` will be blunt, or none if they should see
-// the year out.
-pub fn Note.forecast(self, edge: Edge, from: Day) -> Forecast? {
+// Returns when blades that had this edge on day `from` will be blunt.
+pub fn Note.forecast(self, edge: Edge, from: Day) -> Forecast {
   // It's a guess just if it goes by hearsay for any of its days.
-  claim (result?.is_guess == true)
-    == any day in from..(result?.blunt_on else days_in_year) { @is_hearsay_on(day) }
+  claim result.is_guess
+    == any day in from..(result.blunt_on else days_in_year) { @is_hearsay_on(day) }
 
   var wear = 0, is_guess = false
   for day in from..days_in_year {
@@ -80,5 +80,5 @@ pub fn Note.forecast(self, edge: Edge, from: Day) -> Forecast? {
     }
   }
 
-  none
+  Forecast { blunt_on: none, is_guess }
 }

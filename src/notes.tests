@@ -27,15 +27,16 @@ test "a week's work gives the household's own pace" {
 
 test "the rush has to be learned by itself" {
   before = note_after_calls([0, 50])
-  expect before.pace(true) is :hearsay(_, _) and before.forecast(10_000, 50)?.is_guess == true
+  expect before.pace(true) is :hearsay(_, _) and before.forecast(10_000, 50).is_guess
 
   during = note_after_calls([0, 63])
   expect during.pace(false) == :measured(200) and during.pace(true) == :measured(1_000)
   expect during.forecast(10_000, 86) == Forecast { blunt_on: 116, is_guess: false }
 }
 
-test "there's no forecast for blades that will see the year out" {
+test "there's no date for blades that will see the year out" {
   note = note_after_calls([0, 7])
-  expect note.forecast(10_000, 315) is none and note.forecast(10_000, 314)?.blunt_on == 364
-  expect note.forecast(0, 20)?.blunt_on == 20
+  expect note.forecast(10_000, 315) == Forecast { blunt_on: none, is_guess: false }
+  expect note.forecast(10_000, 314).blunt_on == 364
+  expect note.forecast(0, 20).blunt_on == 20
 }

@@ -86,7 +86,7 @@ fn make_thrifty_stop(edit state: Game) {
   today = state.today()
   back = today + lap_hours(state, state.circuit) / 10 + 5
   will_last =
-    not (state.note_at_door(id).forecast(6_000, today) is some(found) and found.blunt_on <= back)
+    not (state.note_at_door(id).forecast(6_000, today).blunt_on is some(day) and day <= back)
   is_rivals = state.households[id].standing(today) is :with_rival
   state.circuit.set_job(0, if will_last and not is_rivals { :quick } else { :lasting })
   _ = make_next_stop(edit state, 1)

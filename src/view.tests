@@ -1,8 +1,8 @@
 import random
+import ./blades { Job }
 import ./players
 import ./round
 import ./ways
-import ./blades
 
 pub fn screen_of(edit current: App, edit session: ui.Session) -> Text {
   session
@@ -185,7 +185,7 @@ fn lines_of(frame: Frame) -> List<Text> { frame.text().lines().map(line => "{lin
 
 fn check_guesses_at_door(state: Game, id: game.HouseholdId) {
   door = lines_of(door_view.draw(state, app.Visit { id, job: :quick }))
-  for job in blades.Job.all.filter(job => state.households[id].would_accept(job, state.today())) {
+  for job in Job.all.filter(job => state.households[id].would_accept(job, state.today())) {
     until = cell_at(door[15 + Int(job)], 27)
     is_guess = rests_on_hearsay(state, id, door, until)
     expect until.ends_with("?") == is_guess

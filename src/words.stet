@@ -37,9 +37,9 @@ pub fn lifetime(pace: Pace, unit: Str = " days") -> Text {
   }
 }
 
-pub fn blunt_date(forecast: Forecast?) -> Text {
-  found = forecast else return "spring"
-  "{calendar.short_date(found.blunt_on)}{if found.is_guess { "?" } else { "" }}"
+pub fn blunt_date(forecast: Forecast) -> Text {
+  date = forecast.blunt_on.map(day => calendar.short_date(day)) else "spring"
+  "{date}{if forecast.is_guess { "?" } else { "" }}"
 }
 
 pub fn dates(rush: Rush) -> Text {
