@@ -15,11 +15,16 @@ pub fn screen_of(edit current: App, edit session: ui.Session) -> Text {
 // Returns the text on the screen after these keys are typed in a countryside, after its
 // welcome, and any walk is over.
 fn screen_after(keys: Str, seed: u32 = 1) -> Text {
+  var current = app_after(keys, seed), session = ui.Session.new((80, 24))
+  screen_of(edit current, edit session)
+}
+
+fn app_after(keys: Str, seed: u32) -> App {
   var current = App.new(seed), session = ui.Session.new((80, 24))
   session.send_keys("\r" + keys, uses_alt: false)
   _ = screen_of(edit current, edit session)
   while current.walk is not none { current.take_step() }
-  screen_of(edit current, edit session)
+  current
 }
 
 // On a calendar that's no more than 12 weeks ahead, these keys choose the first day that he may
@@ -62,6 +67,37 @@ test "even the fullest map names each village, nearer to its own green than to a
     x = lines[y].cut_text(village.name).0.char_count() / 2 + 1
     expect state.land.village_near(ways.Spot { x, y }) == village
   }
+}
+
+data Cell { char: Char, style: Style }
+
+fn cells_of(frame: Frame) -> List<List<Cell>> {
+  frame.runs().map(row => {
+    row.flat_map(run => run.text.char_list().map(char => Cell { char, style: run.style }))
+  })
+}
+
+// In countryside 8, he does a job for Oakley, and another on the day that he promised.
+fn courting_oakley() -> Text {
+  to_oakley = "\x1b[C?\r\x1b" + "\x1b[A\x1b[A\x1b[D"
+  to_oakley + "2{soonest_plus(19)}\r" + "r".repeat(20) + "\r2\r"
+}
+
+test "the footpath's one step south to Pym's door doesn't look like the lane that it leaves" {
+  screen = screen_after(courting_oakley(), 8)
+  expect screen.contains("Thu 25 Mar 1830, 3 pm")
+  expect screen.contains("Oakley shows you a footpath to Pym's door!")
+  expect screen_after(courting_oakley() + "p", 8).contains("Sat 27 Mar 1830, 9 am")
+
+  state = app_after(courting_oakley(), 8).state
+  cells = cells_of(map_view.draw(state))
+  (x, y) = (2 * state.at.x - 8, state.at.y)
+  expect cells[y + 1][x].char == 'P'
+  lane = cells[y][x + 1]
+  expect lane.char == '─'
+    and cells[y][x + 1..x + 8].all(cell => cell.style.color == lane.style.color)
+  expect cells[y][x + 1..x + 9].all(cell => not cell.style.underline and cell.char != '┄')
+  expect cells[y][x].style != lane.style
 }
 
 test "a walk ends at a door, which shows the blades and what each job would pay" {
