@@ -100,6 +100,34 @@ test "the footpath's one step south to Pym's door doesn't look like the lane tha
   expect cells[y][x].style != lane.style
 }
 
+// Reads each step off the map without its colors. Each spot shows its step east and its step south.
+fn check_footpaths(state: Game, highlighted: [ways.Spot]) {
+  cells = cells_of(map_view.draw(state, highlighted))
+  for spot in ways.all_spots() {
+    (left, right) = (cells[spot.y][2 * spot.x], cells[spot.y][2 * spot.x + 1])
+    (east, south) = (state.map.network.step(spot, :east), state.map.network.step(spot, :south))
+    expect (right.char == '┄') == (east?.way is :footpath)
+    expect (left.char == '┆' or left.style.underline) == (south?.way is :footpath)
+  }
+}
+
+test "in any countryside, just the steps of footpath look like one" (seed: u32) {
+  check_footpaths(game.with_whole_map(seed), [])
+  check_footpaths(game.with_every_footpath(seed), [])
+}
+
+test "they do wherever he and Rook stand, and when a walk is highlighted" {
+  var state = game.with_every_footpath(u32(each(1..=8)))
+  for shortcut in copy state.land.shortcuts {
+    players.go_to(edit state, state.household_at(shortcut.start()) else panic("it's a door"))
+    for next in shortcut.course[1..] {
+      check_footpaths(state, shortcut.course)
+      direction = ways.Direction.all.first_where(each => state.at.toward(each) == next)
+      expect state.walk(direction else panic("they're neighbors"))
+    }
+  }
+}
+
 test "a walk ends at a door, which shows the blades and what each job would pay" {
   screen = screen_after("e")
   expect screen.contains("Ellery the ") and screen.contains("at Wick")
