@@ -29,6 +29,8 @@ It needs a window of at least 80 by 24, and in a smaller one it ignores every ke
 | u | Take back your last walk or rest |
 | ?, q | Show the rules. Quit |
 
+On the map, a road is thick, a lane is thin and a footpath is dotted. Where a footpath goes south from a door, a fork or a bend, that spot is underlined, even if you or Rook stand on it.
+
 u puts you back on the map, with the year and your round as they were. It's free, and works in mid-walk, at a door or at its calendar, but not in the notebook. You get one step back, which is kept between sittings. A job ends it, since a promise is never dropped. So does the year's end, since the year is then in your record, unless you play with `--no-save`.
 
 The notebook's timetable is cautious, so you may arrive sooner than it says. Rook's customers refuse a quick job, and the notebook can't know when he'll reach a door. So whichever job is planned, it allows a lasting job's 7 hours at a household that's Rook's, or whose promised day will be over when you get there. That goes only for a household's first stop on the round.
@@ -92,6 +94,7 @@ Where the proofs stop:
 - That a window saves whenever no other's good save is there. Two windows play and quit at random, while their file is deleted, damaged or put back.
 - Which year a start opens, one window at a time, the refusals, and that a save that's cut short is noticed.
 - The work of each trade and season, and the notebook's forecasts.
+- That just the steps of footpath look like one. Each step is read back from the maps of random countrysides.
 - That exploring finds every household within 100 days, that footpaths save time, and the figure for "Once around".
 - That the rival does come for a household that was let down.
 - That the shop can be won. A simple player wins it in each of countrysides 1 to 100 except 29. Not every countryside has to be winnable.

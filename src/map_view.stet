@@ -69,17 +69,24 @@ pub fn draw(state: Game, highlighted: [Spot] = []) -> Frame {
 
   for id, door in state.land.doors {
     if state.map.has_seen(door) {
-      put_at(edit frame, door, "{letter(id)}", door_style(state, id))
+      put_on_way(edit frame, state, door, letter(id), door_style(state, id))
     }
   }
 
-  if state.map.has_seen(state.rook.at) { put_at(edit frame, state.rook.at, "R", rook) }
-  put_at(edit frame, state.at, "@", you)
+  if state.map.has_seen(state.rook.at) { put_on_way(edit frame, state, state.rook.at, 'R', rook) }
+  put_on_way(edit frame, state, state.at, '@', you)
   frame
 }
 
 fn put_at(edit frame: Frame, spot: Spot, text: Str, style: Style) {
   frame.put(2 * spot.x, spot.y, text, style)
+}
+
+// A step south has no cell of its own, and no junction has a dotted arm. So where a footpath goes
+// south, whatever is drawn there is underlined, unless it's dotted already.
+fn put_on_way(edit frame: Frame, state: Game, spot: Spot, mark: Char, style: Style) {
+  underline = mark != '┆' and state.map.network.step(spot, :south)?.way is :footpath
+  put_at(edit frame, spot, "{mark}", Style { ..style, underline })
 }
 
 fn draw_spot(edit frame: Frame, state: Game, spot: Spot, season: Season, is_highlighted: Bool) {
@@ -97,7 +104,9 @@ fn draw_spot(edit frame: Frame, state: Game, spot: Spot, season: Season, is_high
     reverse: is_highlighted,
   }
 
-  put_at(edit frame, spot, "{junction(exits)}{eastward(exits[Int(Direction.east)])}", style)
+  frame.put(2 * spot.x + 1, spot.y, "{eastward(exits[Int(Direction.east)])}", style)
+  color = if exits[Int(Direction.south)] is :footpath { footpath_ink } else { style.color }
+  put_on_way(edit frame, state, spot, junction(exits), Style { ..style, color })
 }
 
 fn junction(exits: [Way?]) -> Char {

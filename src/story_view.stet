@@ -51,7 +51,7 @@ pub fn draw_welcome(edit frame: Frame, state: Game, opening: Opening) {
   }
 }
 
-const help: [(Str, Str); 21] = [
+const help: [(Str, Str); 22] = [
   ("Walking", "An arrow follows a way to its next door or fork, and a letter"),
   ("", "walks to that door. Esc stops, and Enter knocks where you stand."),
   ("Undo", "u takes back just your last walk or rest, until you do a job."),
@@ -73,12 +73,13 @@ const help: [(Str, Str); 21] = [
   ("", "next. Tab opens the notebook, where you can put it in better"),
   ("", "order. A ! beside a promise means that the round might miss it."),
   ("Footpaths", "Some households know one, and will show you at ♥♥♥."),
+  ("", "On the map, one goes south from any spot that's underlined."),
 ]
 
 pub fn draw_help(edit frame: Frame) {
   for row, (topic, line) in help {
-    frame.put(1, 2 + row, topic, paint.heading)
-    frame.put(12, 2 + row, line, paint.plain)
+    frame.put(1, 1 + row, topic, paint.heading)
+    frame.put(12, 1 + row, line, paint.plain)
   }
 }
 

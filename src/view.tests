@@ -97,7 +97,8 @@ test "the footpath's one step south to Pym's door doesn't look like the lane tha
   expect lane.char == '─'
     and cells[y][x + 1..x + 8].all(cell => cell.style.color == lane.style.color)
   expect cells[y][x + 1..x + 9].all(cell => not cell.style.underline and cell.char != '┄')
-  expect cells[y][x].style != lane.style
+  expect cells[y][x].style.underline and cells[y][x].style.color != lane.style.color
+  expect screen_after("?").contains("one goes south from any spot that's underlined.")
 }
 
 // Reads each step off the map without its colors. Each spot shows its step east and its step south.
