@@ -1,8 +1,7 @@
 # Notes
 
 ## Open questions
-- Should u take back a walk or rest after I've done a job? That would drop the job's promise, against rules 3 and 14. For now it says "There's nothing to take back."
-- Should u take back the walk or rest that ended the year? That would take a finished year out of the record, against rule 15. For now it says "There's nothing to take back." at the ending, except with `--no-save`, which has no record.
+None.
 
 ## Rules that must always hold
 1. Blades dull by the work that their owners do, and by nothing else, wherever I am.
@@ -49,6 +48,7 @@
 - The calendar starts on the day after the round would be back, or 28 days ahead if it gives no such day. For a household that has had no promise, it starts at least 70 days ahead. It never starts more than a year ahead.
 - The promises' page numbers one day's promises in the alphabet's order of their households, and not by the hour.
 - A key that's pressed during a walk finishes the walk first, except Escape, which stops it. u takes back a walk that's under way, even before its first step, or if it would have ended the year.
+- After a job, u says "There's nothing to take back." So it does at the ending, except with `--no-save`.
 - A walk that Escape stops before its first step took no time, so u reaches the walk or rest before it.
 - My one step back is saved with the year, so u does the same after carrying on. A save from before there was a u has nothing to take back.
 - Time that's taken back still counts as having passed. So a year that's back at its first hour is saved and listed, and one that I gave up for it stays given up.
