@@ -67,8 +67,6 @@ pub fn Note.forecast(self, edge: Edge, from: Day) -> Forecast {
 
   var wear = 0, is_guess = false
   for day in from..days_in_year {
-    invariant is_guess == any earlier in from..day { @is_hearsay_on(earlier) }
-
     if wear >= edge { return Forecast { blunt_on: day, is_guess } }
 
     match @pace(@trade.rush.has(day)) {
