@@ -1,5 +1,6 @@
 import file_details
 import system { FakeDisk }
+import tasks
 import ./diary { Diary }
 import ./game { Move }
 
@@ -146,4 +147,24 @@ test "an intact save isn't rewritten, even if it's in the first version's form" 
   year = tenancy.load() else panic("it's there")
   tenancy.write(Save { year: diary.of(year.state), earlier: year.earlier, changed: year.changed })
   expect io.read(saves.file_for(1)) == save.first_version_save()
+}
+
+// Returns whether a window that has got in, lock or no lock, could save this many days.
+fn gets_in_and_saves(saves: Folder, days: Size) -> Bool {
+  var memory = own_saves.Memory.new()
+  lock = io.lock("games/window-{days}.lock", 0s)
+  tenancy = Tenancy { saves, seed: 1, lock, last_change_before: Moment.epoch() }
+  with OwnSaves = edit memory {
+    tenancy.write(after_resting(1, days)) catch _ { return false }
+  }
+
+  true
+}
+
+test "of three windows that write at once, in any order, just one saves, and its year stays" {
+  saves = made_folder()
+  years: List<Size> = [3, 4, 5]
+  has_saved = simulate(only: [], () => tasks.map(years, days => gets_in_and_saves(saves, days)))
+  kept = saves.load(1)?.state.today()
+  expect has_saved == years.map(days => kept == days) and kept is not none
 }
