@@ -61,8 +61,7 @@ pub type App {
   // Going back can't drop a promise or change its date.
   claim if @before is some(before) { before.has_promises_of(@state) }
 
-// Starts a year that won't be saved.
-pub fn App.new(seed: u32) -> App { App { state: Game.new(seed) } }
+pub fn App.unsaved(take state: Game) -> App { App { state } }
 
 pub fn App.first_year(seed: u32) -> App { App { state: Game.new(seed), saving: :nothing_yet } }
 

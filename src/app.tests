@@ -1,15 +1,13 @@
-import ./players
+import ./helpers/players
+import ./helpers/setups { resuming }
 
 // In countryside 1, the road east from the start passes Finch's door, and bends twice before it
 // meets a lane.
 fn setting_out() -> App {
-  var app = App.new(1)
+  var app = App.unsaved(Game.new(1))
   app.press(:enter)
   app
 }
-
-// Opens on a game that's already under way.
-pub fn resuming(take state: Game) -> App { App { state, notice: none } }
 
 test "an arrow follows the road to the next door, or around its bends to the next fork" {
   var app = setting_out()
@@ -75,8 +73,8 @@ test "a walk that reaches a door as the year ends doesn't knock" {
 }
 
 // This ties the keys to the proof in on_time.stet. Returns the days that were promised.
-fn check_against_the_proved_player(seed: u8, plan: game.Plan, rest: game.Days) -> List<Day> {
-  var proved_player = game.game_with(seed, plan, rest)
+fn check_against_the_proved_player(seed: u8, plan: setups.Plan, rest: setups.Days) -> List<Day> {
+  var proved_player = setups.game_with(seed, plan, rest)
   var app = resuming(copy proved_player), wishes = List<Day>()
   for _ in 1..plan.size {
     for key in [Key.char(' '), :enter] { app.press(key) }
@@ -99,14 +97,14 @@ fn check_against_the_proved_player(seed: u8, plan: game.Plan, rest: game.Days) -
 
 test "Space, Enter and s make the same moves as the player who is proved to be on time" (
   seed: u8,
-  plan: game.Plan,
-  rest: game.Days,
+  plan: setups.Plan,
+  rest: setups.Days,
 ) {
   _ = check_against_the_proved_player(seed, plan, rest)
 }
 
 test "they do on a round of new customers that takes over four weeks" {
-  plan = [0, 2, 1, 2, 1, 2, 1, 2].map(id => game.PlannedStop { id, job: :lasting, absence: none })
+  plan = [0, 2, 1, 2, 1, 2, 1, 2].map(id => setups.PlannedStop { id, job: :lasting, absence: none })
   expect check_against_the_proved_player(5, plan, 0)[0] == 75  // He reaches Abbot on day 5.
 }
 
@@ -131,7 +129,8 @@ fn on_the_last_day(take app: App) -> App {
 }
 
 test "the rest that ended the year is taken back only if no record is kept" {
-  var counted = on_the_last_day(App.first_year(1)), unsaved = on_the_last_day(App.new(1))
+  var counted = on_the_last_day(App.first_year(1))
+  var unsaved = on_the_last_day(App.unsaved(Game.new(1)))
   for char in "ru".chars {
     counted.press(:char(char))
     unsaved.press(:char(char))

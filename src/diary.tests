@@ -1,13 +1,13 @@
 import extra/tui { Key }
-import ./app
-import ./players
+import ./helpers/players
+import ./helpers/setups
 
 type Choices = List<u8> where it.size <= 200
 
 test "after any keys, replaying the diary gives the very same year" (seed: u8, choices: Choices) {
   special: List<Key> = [:enter, :enter, :enter, :enter, :escape, :tab, :up, :down, :left, :right]
   keys = special + " srrux12abcdefgh".char_list().map(char => Key.char(char))
-  var current = app.resuming(Game.new(seed))
+  var current = setups.resuming(Game.new(seed))
   for choice in choices {
     current.press(keys[choice % keys.size])
     current.take_step()

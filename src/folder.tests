@@ -1,8 +1,8 @@
 import file_details
 import system { FakeDisk }
 import tasks
-import ./diary { Diary }
-import ./game { Move }
+import ./diary
+import ./helpers/setups { after_resting }
 
 with Fs, Disk, FileInfo, FileControl = FakeDisk.new()
 
@@ -10,11 +10,6 @@ fn made_folder() -> Folder {
   saves = Folder { path: "games/saves" }
   saves.make()
   saves
-}
-
-pub fn after_resting(seed: u32, days: Size, changed: Moment = Moment.epoch()) -> Save {
-  year = Diary { seed, moves: List.filled(days, Move.rest), stops: [] }
-  Save { year, earlier: none, changed }
 }
 
 test "each countryside has its own latest year" {
@@ -141,12 +136,12 @@ test "a save that's tried again outlasts a power cut, however far the first try 
 
 test "an intact save isn't rewritten, even if it's in the first version's form" {
   saves = made_folder()
-  io.save(saves.file_for(1), save.first_version_save())
+  io.save(saves.file_for(1), setups.first_version_save())
   file_details.chmod(saves.file_for(1), 0o400)
   tenancy = saves.occupy(1)
   year = tenancy.load() else panic("it's there")
   tenancy.write(Save { year: diary.of(year.state), earlier: year.earlier, changed: year.changed })
-  expect io.read(saves.file_for(1)) == save.first_version_save()
+  expect io.read(saves.file_for(1)) == setups.first_version_save()
 }
 
 // Returns whether a window that has got in, lock or no lock, could save this many days.

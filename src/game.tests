@@ -1,4 +1,5 @@
-import ./players
+import ./helpers/players
+import ./helpers/setups { Days, Plan, game_with }
 
 test "he starts on a green between two doors, with the rest to discover" (seed: u32) {
   game = Game.new(seed)
@@ -34,20 +35,6 @@ test "the year ends after 365 nights, and the clock stops" {
 
 test "each household's name begins with its letter" {
   for id, home in Game.new(1).households { expect home.name[0] == 'A' + id }
-}
-
-// A new game in which he already knows every road and lane.
-pub fn with_whole_map(seed: u32) -> Game {
-  var game = Game.new(seed)
-  for spot in ways.all_spots() { game.map.look_around(spot, game.land.network) }
-  game
-}
-
-// The fullest that his map can get.
-pub fn with_every_footpath(seed: u32) -> Game {
-  var game = with_whole_map(seed)
-  for shortcut in game.land.shortcuts { game.map.add_footpath(shortcut.course, game.land.network) }
-  game
 }
 
 // Ellery's door is a step west of where he starts in countryside 1.
@@ -222,34 +209,6 @@ test "a newcomer who does quick jobs and promises only four weeks keeps up with 
   var game = Game.new(u32(each(1..=12)))
   players.explore(edit game, 28, :quick)
   check_following_the_round(edit game, 2 * household_count, 1)
-}
-
-// Abbot and Bunce are neighbors, and so are Cobb and Dimmock. With these few, a round often has
-// repeats, and a promise often runs out just as he comes to the door.
-pub type NearDoor = Int where 0 <= it <= 3
-pub type Days = Int where 0 <= it <= 40
-pub data PlannedStop { id: NearDoor, job: Job, absence: Days? }
-pub type Plan = List<PlannedStop> where 2 <= it.size <= 8
-
-// He calls at each stop that has an `absence`, and promises to be back that long after. Then he
-// rests, and makes the plan his round.
-pub fn game_with(seed: u8, plan: Plan, rest: Days) -> Game {
-  var game = with_whole_map(seed)
-  for stop in plan {
-    absence = stop.absence else continue
-    players.go_to(edit game, stop.id)
-    if game.households[stop.id].would_accept(stop.job, game.today()) {
-      game.serve(stop.job, game.first_day_to_promise(stop.job) + absence)
-    }
-  }
-
-  game.rest_until(game.today() + rest)
-  game.circuit = Round.new()
-  for position, stop in plan {
-    game.circuit.insert(position, Stop { id: stop.id, job: stop.job })
-  }
-
-  game
 }
 
 test "following any round never brings him later than his notebook said" (

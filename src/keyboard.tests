@@ -5,7 +5,8 @@ import extra/term_ui as ui
 import ./app { App }
 import ./blades { Job }
 import ./game { Game }
-import ./players
+import ./helpers/players
+import ./helpers/setups
 import ./sidebar
 import ./view
 
@@ -21,7 +22,7 @@ const delete = "\x1b[3~"
 data Player { current: App, session: ui.Session, screen: Text = "" }
 
 fn Player.new(take state: Game) -> Player {
-  var player = Player { current: app.resuming(state), session: ui.Session.new((80, 24)) }
+  var player = Player { current: setups.resuming(state), session: ui.Session.new((80, 24)) }
   player.type_keys("")
   player
 }
@@ -186,11 +187,11 @@ type DaysToSpare = Int where 0 <= it <= 2
 
 test "by Space and Enter, he's never later on any round than the screen said" (
   seed: u8,
-  plan: game.Plan,
-  rest: game.Days,
+  plan: setups.Plan,
+  rest: setups.Days,
   days_to_spare: DaysToSpare?,
 ) {
-  var player = Player.new(game.game_with(seed, plan, rest))
+  var player = Player.new(setups.game_with(seed, plan, rest))
   player.check_following_the_round(2, days_to_spare)
 }
 
@@ -201,7 +202,7 @@ test "nor is a newcomer, in a countryside that he has half explored" (
   seed: u32,
   customers: Customers,
   job: Job,
-  absence: game.Days,
+  absence: setups.Days,
   days_to_spare: DaysToSpare?,
 ) {
   var state = Game.new(seed)
@@ -215,13 +216,13 @@ type Caller = Int where 0 <= it <= 4
 
 test "what the calendar says of the round comes true, even out of turn or for a new customer" (
   seed: u8,
-  plan: game.Plan,
-  rest: game.Days,
+  plan: setups.Plan,
+  rest: setups.Days,
   drops_a_stop: Bool,
   id: Caller,
   job: Job,
 ) {
-  var player = Player.new(game.game_with(seed, plan, rest))
+  var player = Player.new(setups.game_with(seed, plan, rest))
   if drops_a_stop { player.type_keys("\tx" + escape) }
   player.type_keys("abcde"[id..id + 1])
   name = player.host()
@@ -252,11 +253,11 @@ type Tens = Int where 0 <= it <= 15
 
 test "at any door, on a short round or a long one, the calendar starts on the right day" (
   seed: u8,
-  plan: game.Plan,
+  plan: setups.Plan,
   more_stops: Tens,
   id: Caller,
 ) {
-  var player = Player.new(game.game_with(seed, plan, 0))
+  var player = Player.new(setups.game_with(seed, plan, 0))
   player.type_keys("\t" + "a".repeat(10 * more_stops) + escape + "abcde"[id..id + 1])
   is_new = player.screen.contains("A grinder!")
   player.type_keys("\r")

@@ -12,6 +12,7 @@ import unix
 import extra/term_ui as ui
 import ./app { App }
 import ./folder { Folder, Refusal, Tenancy }
+import ./game { Game }
 import ./records
 import ./sitting
 import ./view
@@ -116,7 +117,7 @@ fn list_years(saves: Folder) -> u8 {
 fn run(options: Options) -> u8 {
   if options.years { return list_years(options.folder()) }
   if options.no_save {
-    return play(App.new(options.seed else sitting.random_seed()), none)
+    return play(App.unsaved(Game.new(options.seed else sitting.random_seed())), none)
   }
 
   (app, tenancy) = sitting.open(options.folder(), options.seed, options.new)

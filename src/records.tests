@@ -1,4 +1,4 @@
-import ./players
+import ./helpers/players
 
 fn record_after(scores: [Score]) -> Text? {
   var so_far: Record? = none

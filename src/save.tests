@@ -1,6 +1,6 @@
-import codec
 import ./game
-import ./players
+import ./helpers/players
+import ./helpers/setups { first_version_save }
 import ./words
 
 fn sample() -> Save {
@@ -28,24 +28,6 @@ test "a save that's cut short, added to or has any one byte changed is refused" 
 
 test "so is a file of zeros, though its checksum may be right" {
   expect decode(List.filled(each(0..9), u8(0))) is none
-}
-
-// Nine jobs and three weeks' rest in countryside 1, as the first version to save wrote them.
-const first_version = """
-  GfXsQYPqoLKuY+OCOBRC24IUQxOfARkQEQIeAICYKBdlBoM0B86j6ex4dME2gsBHo8L5OMCzwQzBNoLAb3LBNoLAb3LC+TjA
-  s8ENwTaCwG9ywTaCwG9ywTaCwG9ywTaCwG9ywTaCwF0jwTaCwF0jwTaCwG9ywTaCwG9ywTaCwF0jwTaCwF0jwvk4wLPBEME2
-  gsBvcsE2gsBvcsE2gsBvcsE2gsDrScE2gsBvcsE2gsBvcsE2gsBvcsE2gsBvcsE2gsBvcsE2gsDrScL5OMCzwRPBNoLAXSPB
-  NoLAR6PBNoLAR6PBNoLAR6PBNoLAR6PBNoLAR6PBNoLAR6PBNoLA60nBNoLAR6PBNoLAR6PBNoLAR6PBNoLAR6PBNoLA60nB
-  NoLA60nBNoLAR6PBNoLAR6PBNoLAR6PBNoLAR6PBNoLAR6PBNoLAR6PC+TjAs8EYGME2gsBvcsE2gsBvcsL5OMCzwRgZwTaC
-  wG9ywTaCwG9ywTaCwG9ywTaCwG9ywTaCwF0jwTaCwF0jwTaCwG9ywTaCwG9ywTaCwF0jwTaCwF0jwvk4wLPBGBzBNoLAb3LB
-  NoLAb3LBNoLAb3LBNoLA60nBNoLAb3LBNoLAb3LBNoLAb3LBNoLAb3LBNoLAb3LBNoLA60nC+TjAs8EYH8E2gsBdI8E2gsBH
-  o8E2gsBHo8E2gsBHo8E2gsBHo8E2gsBHo8E2gsBHo8E2gsDrScE2gsBHo8E2gsBHo8E2gsBHo8E2gsBHo8E2gsDrScE2gsDr
-  ScE2gsBHo8E2gsBHo8E2gsBHo8E2gsBHo8E2gsBHo8E2gsBHo8L5OMCzwRgkwCrXwCrXwCrXwCrXwCrXwCrXwCrXwCrXwCrX
-  wCrXwCrXwCrXwCrXwCrXwCrXwCrXwCrXwCrXwCrXwCrXwCrXwCrXpALYXQjyBcCzwQrAs8EGwLPBBMCzwQE=
-  """
-
-pub fn first_version_save() -> List<u8> {
-  codec.from_base64(first_version.replace("\n", "")) else panic("it's base64")
 }
 
 // If a new rule fails this, it would change the years that players have saved too.

@@ -5,6 +5,7 @@ import system { FakeDisk }
 import extra/tui
 import server/scenarios { CommandResult, HostProcess, run_command, start_command }
 import ./game { Game }
+import ./helpers/setups
 import ./main as program
 import ./own_saves { Memory, OwnSaves }
 import ./round
@@ -341,7 +342,7 @@ test "a new countryside has no save, good or bad, and isn't open in another wind
     with Fs, Disk, FileInfo, FileControl = FakeDisk.new() {
   saves = Folder { path: "saves" }
   saves.make()
-  saves.occupy(5).write(folder.after_resting(5, 365))
+  saves.occupy(5).write(setups.after_resting(5, 365))
   io.save("saves/countryside-6.save", "")
   _other_window = saves.occupy(7)
   expect open_new_countryside(saves, 5).0.state.seed == 8

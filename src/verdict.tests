@@ -1,5 +1,5 @@
 import ./calendar { Day }
-import ./players
+import ./helpers/players
 
 test judge {
   4320, 10 => :shop

@@ -1,6 +1,7 @@
 import random
 import ./blades { Job }
-import ./players
+import ./helpers/players
+import ./helpers/setups
 import ./round
 import ./ways
 
@@ -20,7 +21,7 @@ fn screen_after(keys: Str, seed: u32 = 1) -> Text {
 }
 
 fn app_after(keys: Str, seed: u32) -> App {
-  var current = App.new(seed), session = ui.Session.new((80, 24))
+  var current = App.unsaved(Game.new(seed)), session = ui.Session.new((80, 24))
   session.send_keys("\r" + keys, uses_alt: false)
   _ = screen_of(edit current, edit session)
   while current.walk is not none { current.take_step() }
@@ -41,7 +42,7 @@ test "resting brings the next morning" {
 }
 
 test "a walk goes on by itself" {
-  var current = App.new(1), session = ui.Session.new((80, 24))
+  var current = App.unsaved(Game.new(1)), session = ui.Session.new((80, 24))
   session.send_keys("\r\x1b[C")
   expect screen_of(edit current, edit session).contains("8 am")
   session.advance(step_time)
@@ -49,7 +50,8 @@ test "a walk goes on by itself" {
 }
 
 test "a window that's too small says so" {
-  var current = App.new(1), session = ui.Session.new(each((79, 24), (80, 23), (24, 2)))
+  var current = App.unsaved(Game.new(1))
+  var session = ui.Session.new(each((79, 24), (80, 23), (24, 2)))
   screen = screen_of(edit current, edit session)
   expect screen.contains("Needs an 80 by 24 window") and screen.contains("Ctrl-C quits")
 }
@@ -372,7 +374,7 @@ test "help and the question about quitting go back to where he was" {
 type Keys = List<u8> where it.size <= 80
 
 test "no keys make the screen fail, or end the game unasked" (seed: u8, choices: Keys) {
-  var current = App.new(seed)
+  var current = App.unsaved(Game.new(seed))
   keys: List<tui.Key> = [
     :enter,
     :enter,
@@ -545,7 +547,7 @@ test "the calendar doesn't warn of a lapse that's after the year's end" {
 }
 
 test "the welcome and the help say how long a regular lasts" {
-  var current = App.new(1), session = ui.Session.new((80, 24))
+  var current = App.unsaved(Game.new(1)), session = ui.Session.new((80, 24))
   expect screen_of(edit current, edit session).contains("last 70 days")
   expect screen_after("?").contains("last 70 days") and screen_after("?").contains("Footpaths")
 }
@@ -568,13 +570,13 @@ test "if the round takes over a year, the calendar starts on the last day that h
   var state = Game.new(1)
   for _ in 0..530 { state.circuit.insert(0, round.Stop { id: 4, job: :lasting }) }
 
-  var current = app.resuming(state)
+  var current = setups.resuming(state)
   for char in "f2".chars { current.press(:char(char)) }
   expect draw(current).text().contains("in 365 days")
 }
 
 test "keys do nothing while the window is too small, and work again once it isn't" {
-  var current = App.new(1), session = ui.Session.new((80, 24))
+  var current = App.unsaved(Game.new(1)), session = ui.Session.new((80, 24))
   session.send_keys("\re2")
   before = screen_of(edit current, edit session)
   expect before.contains("1 Mar 1830, 10 am") and before.contains("Purse 0d")
@@ -603,8 +605,8 @@ test "the game goes just as it would in a large window, with only the keys that 
 ) {
   openings = ["", "\r", "\r\x1b[A", "\re", "\re2", "\re2\r\t", "\r?", "\rq"]
   keys = "\r\t\x1b srux12?qyef".char_list().map(char => "{char}") + ["\x1b[A", "\x1b[C", "\x1b[6~"]
-  var current = App.new(1), session = ui.Session.new((80, 24))
-  var twin = App.new(1), large = ui.Session.new((80, 24)), can_see = true
+  var current = App.unsaved(Game.new(1)), session = ui.Session.new((80, 24))
+  var twin = App.unsaved(Game.new(1)), large = ui.Session.new((80, 24)), can_see = true
   session.send_keys(openings[opening % openings.size])
   large.send_keys(openings[opening % openings.size])
   expect screen_of(edit current, edit session) == screen_of(edit twin, edit large)
@@ -633,7 +635,7 @@ test "the game goes just as it would in a large window, with only the keys that 
 }
 
 test "Ctrl-Z is left for term_ui to suspend the game, unless the window is too small" {
-  var current = App.new(1)
+  var current = App.unsaved(Game.new(1))
   expect not take_event(edit current, :key(:char('z'), :ctrl), 80, 24)
   expect take_event(edit current, :key(:char('z'), :ctrl), 79, 24)
 }

@@ -1,10 +1,10 @@
 // Simple players, for tests that need a whole year. They use only what's on the grinder's map.
-import ./blades { Job }
-import ./calendar { Day }
-import ./game { Game, HouseholdId }
-import ./household
-import ./round { Round, Stop }
-import ./ways { Step }
+import ../blades { Job }
+import ../calendar { Day }
+import ../game { Game, HouseholdId }
+import ../household
+import ../round { Round, Stop }
+import ../ways { Step }
 
 pub fn follow(edit state: Game, steps: [Step]) {
   for step in steps { _ = state.walk(step.direction) }
