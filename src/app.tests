@@ -1,75 +1,56 @@
+import ./helpers/keys { escape, right }
 import ./helpers/players
+import ./helpers/screens { player_after }
 import ./helpers/setups { resuming }
 
 // In countryside 1, the road east from the start passes Finch's door, and bends twice before it
 // meets a lane.
-fn setting_out() -> App {
-  var app = App.unsaved(Game.new(1))
-  app.press(:enter)
-  app
-}
-
 test "an arrow follows the road to the next door, or around its bends to the next fork" {
-  var app = setting_out()
-  app.press(:right)
-  app.finish_walk()
-  expect app.visit?.id == 5
+  at_door = player_after(right).current
+  expect at_door.visit?.id == 5
 
-  door = app.state.at
-  app.press(:escape)
-  app.press(:right)
-  app.finish_walk()
-  expect app.state.at.y != door.y and app.state.map.network.exits(app.state.at).size > 2
-  expect app.visit is none
+  app = player_after(right + escape + right).current
+  expect app.state.at.y != at_door.state.at.y
+  expect app.state.map.network.exits(app.state.at).size > 2 and app.visit is none
 }
 
 test "Escape stops a walk where he is" {
-  var app = setting_out()
-  for key in [Key.right, :char('?'), :enter, :escape, :right] { app.press(key) }
-  app.take_step()
-  app.press(:escape)
-  expect app.walk is none and app.state.now == 4
+  var player = player_after(right + escape)
+  player.type_impatiently(right, patience: 1)
+  expect player.current.walk is none and player.current.state.now == 4
 }
 
 test "typing ahead comes to the same as waiting for each walk" {
-  var hasty = setting_out(), patient = setting_out()
-  for key in [Key.char('f'), :char('2'), :enter, :right, :char('e'), :enter, :enter] {
-    hasty.press(key)
-    patient.press(key)
-    patient.finish_walk()
-  }
-
-  expect hasty == patient and hasty.state.promises().size == 2
+  typing = "f2\r{right}e\r\r"
+  var hasty = player_after("")
+  hasty.type_ahead(typing)
+  expect hasty.current == player_after(typing).current and hasty.current.state.promises().size == 2
 }
 
 test "the rival's customer refuses a quick job, and is won back by a lasting one" {
-  var app = setting_out()
-  for key in [Key.char('e'), :char('1'), :enter] { app.press(key) }
-  while app.state.rooks_purse == 0 { app.press(:char('r')) }
-  for key in [Key.enter, :enter] { app.press(key) }
-  expect app.hint == "They don't want that." and app.visit?.due is none
+  var player = player_after("e1\r")
+  while player.current.state.rooks_purse == 0 { player.type_keys("r") }
+  player.type_keys("\r\r")
+  expect player.current.hint == "They don't want that." and player.current.visit?.due is none
 
-  app.press(:escape)
-  for _ in 0..12 { app.press(:char('r')) }
-  for key in [Key.enter, :char('1')] { app.press(key) }
-  expect app.hint == "They don't want that."
+  player.type_keys(escape + "r".repeat(12) + "\r1")
+  expect player.current.hint == "They don't want that."
 
-  for key in [Key.enter, :enter] { app.press(key) }
-  expect app.state.households[4].standing(app.state.today()) is :waiting(_)
+  player.type_keys("\r\r")
+  state = player.current.state
+  expect state.households[4].standing(state.today()) is :waiting(_)
 }
 
 test "a walk that reaches a door as the year ends doesn't knock" {
-  var app = setting_out()
-  for _ in 0..364 { app.press(:char('r')) }
-  for char in "efe".chars {
-    app.press(:char(char))
-    app.finish_walk()
-    if not app.state.is_over() { app.press(:escape) }
+  var player = player_after("r".repeat(364))
+  for door in ["e", "f", "e"] {
+    player.type_keys(door)
+    if not player.current.state.is_over() { player.type_keys(escape) }
   }
 
-  expect app.state.is_over() and app.visit is none
-  app.press(:char('q'))
-  expect app.has_quit
+  expect player.current.state.is_over() and player.current.visit is none
+  player.type_keys("q")
+  expect player.has_quit()
 }
 
 // This ties the keys to the proof in on_time.stet. Returns the days that were promised.

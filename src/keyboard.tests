@@ -1,43 +1,13 @@
 // Tests that play as a person does. Once the game is set up, they only type keys and read the
 // screen, so they share no rule, date or sum with the program.
 import random
-import extra/term_ui as ui
-import ./app { App }
 import ./blades { Job }
 import ./game { Game }
+import ./helpers/keys { delete, down, escape, left, page_down, page_up, right, up }
 import ./helpers/players
+import ./helpers/screens { Player, player_after }
 import ./helpers/setups
 import ./sidebar
-import ./view
-
-const escape = "\x1b"
-const left = "\x1b[D"
-const right = "\x1b[C"
-const up = "\x1b[A"
-const down = "\x1b[B"
-const page_up = "\x1b[5~"
-const page_down = "\x1b[6~"
-const delete = "\x1b[3~"
-
-data Player { current: App, session: ui.Session, screen: Text = "" }
-
-fn Player.new(take state: Game) -> Player {
-  var player = Player { current: setups.resuming(state), session: ui.Session.new((80, 24)) }
-  player.type_keys("")
-  player
-}
-
-// Types the keys, waits for any walk to end, and looks at the screen. If the walk takes more steps
-// than he has `patience` for, he stops it.
-fn Player.type_keys(edit self, keys: Str, patience: Size = 999) {
-  @session.send_keys(keys, uses_alt: false)
-  @screen = view.screen_of(edit @current, edit @session)
-  if @current.walk is none { return }
-
-  for _ in 0..patience { @current.take_step() }
-  if @current.walk is not none { @session.send_keys(escape, uses_alt: false) }
-  @screen = view.screen_of(edit @current, edit @session)
-}
 
 // Returns the words that follow this phrase on its line, if it's on the screen.
 fn Player.words_after(self, phrase: Str) -> List<Str>? {
@@ -95,11 +65,6 @@ fn Player.chosen_day(self) -> Int {
 // The day on which the calendar says that the round is back, if it gives one.
 fn Player.day_back(self) -> Int? {
   @words_after("is back here on").map(words => @next_date(words[0], words[1]))
-}
-
-// The household whose door he's at.
-fn Player.host(self) -> Text {
-  @screen.lines()[2].words().first() else panic("the door has a name")
 }
 
 data ListedStop { name: Text, job: Text, day: Int }
@@ -346,8 +311,8 @@ fn Player.type_for_a_year(edit self, seed: u32) -> List<Memo> {
       purse += quoted
     }
 
-    @type_keys(key, patience: rng.below(40))
-    expect @purse() == purse and not @session.has_quit()
+    @type_impatiently(key, patience: rng.below(40))
+    expect @purse() == purse and not @has_quit()
     if @screen.contains("days left") { @check_sidebar(memos) }
   }
 
@@ -361,15 +326,6 @@ test "through a whole year of random keys, he's paid what he was quoted and no p
   memos = player.type_for_a_year(seed)
   expect memos.size >= 20
   player.check_promises_page(memos)
-}
-
-fn Player.shows(self, text: Str) -> Bool { @screen.contains(text) }
-
-// Types the keys one at a time, and waits for each walk.
-fn player_after(keys: Str) -> Player {
-  var player = Player.new(Game.new(1))
-  for key in keys.chars { player.type_keys("{key}") }
-  player
 }
 
 // It's 8 am on 3 March, and he has promised Ellery 10 May and Finch 11 May.
@@ -394,14 +350,14 @@ test "u takes back a walk from the door that it reached, or from its calendar" {
 
 test "u takes back a walk that's under way, even before its first step" {
   var player = at_finchs()
-  player.current.press(:char('e'))
-  for _ in 0..each(0, 1) { player.current.take_step() }
+  player.type_ahead("e")
+  player.watch_walk(steps: each(0, 1))
   player.check_going_back_to_finchs()
 }
 
 test "u takes back a walk that was stopped" {
   var player = at_finchs()
-  player.type_keys("e", patience: 1)
+  player.type_impatiently("e", patience: 1)
   expect player.shows("Wed 3 Mar 1830, 10 am")
   player.check_going_back_to_finchs()
 }
@@ -448,9 +404,7 @@ test "u does nothing in the notebook, and outside it takes back what he learned 
 
 // He promises Ellery 8 March, and rests at his door until this day of the month.
 fn letting_ellery_down(date: Int) -> Player {
-  var player = player_after("e2")
-  player.type_keys(up.repeat(9) + "\r" + "r".repeat(date - 1))
-  player
+  player_after("e2" + up.repeat(9) + "\r" + "r".repeat(date - 1))
 }
 
 test "a promise that one rest too many broke can still be kept" {
@@ -477,8 +431,8 @@ test "Rook goes back too, and the news tells just once of what he does again" {
 
 test "keys that take no time aren't walks, and his round goes back as it was" {
   var player = at_finchs()
-  for keys in ["e", escape, "s", "e", escape] { player.type_keys(keys) }
-  player.type_keys("f", patience: 0)
+  player.type_keys("e{escape}se{escape}")
+  player.type_impatiently("f", patience: 0)
   player.type_keys("a")
   expect player.shows("Next: Finch") and player.shows("You don't know the way there yet.")
 
@@ -517,7 +471,7 @@ fn Player.moment(self) -> Text {
 fn Player.slip_and_take_back(edit self, slip: Slip) {
   keys: List<Str> = ["r", " ", "a", "e", "f", left, right, up, down]
   moment = @moment()
-  @type_keys(keys[slip.key % keys.size], slip.patience)
+  @type_impatiently(keys[slip.key % keys.size], slip.patience)
   @type_keys(escape)
   if @moment() == moment { return }
 

@@ -3,6 +3,7 @@ import sockets { FakeSignals }
 import system { FakeDisk, FakeEnv, FakeLog, FakeStdin, FakeStdout }
 import unix { FakeTerminal }
 import server/scenarios
+import ./helpers/keys { ctrl_c, ctrl_z }
 
 fn env_with_home() -> FakeEnv {
   var env = FakeEnv.new()
@@ -34,7 +35,7 @@ test "q quits, and the terminal is put back" {
 
 test "Ctrl-C isn't a success" {
   run_as_written()
-  Stdin.after(1s, "\x03")
+  Stdin.after(1s, ctrl_c)
   expect main() == 130
 }
 
@@ -44,8 +45,8 @@ test "in a window that's too small, Ctrl-C quits, and no other key does anything
   Stdin.after(1s, "\re2")
   Terminal.after(2s, 80, 23)
   Signals.after(each(2s, 3.5s), :winch)  // Word of the resize may come after the keys.
-  Stdin.after(3s, "\rr\x1aqy")
-  Stdin.after(4s, "\x03")
+  Stdin.after(3s, "\rr{ctrl_z}qy")
+  Stdin.after(4s, ctrl_c)
   expect main() == 130 and Terminal.mode is :normal
   expect Stdout.out.contains("Mon 1 Mar 1830: earned 0d. Promises: 0 kept, 0 broken, 0 open.")
 }

@@ -5,6 +5,8 @@ import system { FakeDisk }
 import extra/tui
 import server/scenarios { CommandResult, HostProcess, run_command, start_command }
 import ./game { Game }
+import ./helpers/keys { ctrl_c, escape, left, right, up }
+import ./helpers/screens { lines_of }
 import ./helpers/setups
 import ./main as program
 import ./own_saves { Memory, OwnSaves }
@@ -21,11 +23,13 @@ fn Window.new(options: Str) -> Window {
   window
 }
 
-fn Window.screen(self) -> Text {
+fn Window.frame(self) -> tui.Frame {
   var pane = tui.Pane.new(80, 24, 0)
   _ = pane.push(@process.terminal_output().bytes)
-  pane.frame(0).text()
+  pane.frame(0)
 }
+
+fn Window.screen(self) -> Text { @frame().text() }
 
 fn Window.shows(self, text: Str) -> Bool { @screen().contains(text) }
 
@@ -93,7 +97,7 @@ test "a job with no promise wasn't done, and a change to the round is kept" with
   on_a_new_machine(() => {
     first = meet_ellery()
     first.press("f2", "I'll be back by")
-    first.quit("\x03", 130)
+    first.quit(ctrl_c, 130)
 
     second = Window.new("--seed 1")
     second.press("\r", "next stop")
@@ -114,15 +118,15 @@ test "a job with no promise wasn't done, and a change to the round is kept" with
 fn in_mid_walk() -> Window {
   window = Window.new("--seed 1")
   window.press("\rf", "Finch the")
-  window.press("\x1b", "next stop")
-  window.press("\x1b[C", "Mon 1 Mar 1830, noon")
+  window.press(escape, "next stop")
+  window.press(right, "Mon 1 Mar 1830, noon")
   window
 }
 
 test "a walk is saved as it ends, as it's stopped, and as a key begins another" with scenarios {
   (keys, pause, moment) = each(
     ("", 1s, "Tue 2 Mar 1830, 4 pm"),
-    ("\x1b", 1s, "Mon 1 Mar 1830, noon"),
+    (escape, 1s, "Mon 1 Mar 1830, noon"),
     ("e", 0s, "Tue 2 Mar 1830, 4 pm"),
   )
 
@@ -172,7 +176,7 @@ fn rest_on_a_full_disk() -> Window {
   window = meet_ellery()
   set_free_bytes(0)
   window.press("r", "Tue 2 Mar 1830")
-  for (keys, expected) in [("", "next stop"), ("\t", "Once around"), ("\x1b?", "Late costs")] {
+  for (keys, expected) in [("", "next stop"), ("\t", "Once around"), ("{escape}?", "Late costs")] {
     window.press(keys, expected)
     expect window.shows("Not saved")
   }
@@ -182,7 +186,7 @@ fn rest_on_a_full_disk() -> Window {
 }
 
 test "quitting on a full disk fails, and leaves the last good save" with scenarios {
-  keys = each("y", "\x03")
+  keys = each("y", ctrl_c)
   on_a_new_machine(() => {
     window = rest_on_a_full_disk()
     window.press("q", "Stop for now?")
@@ -220,7 +224,7 @@ test "a walk is saved where Ctrl-C or a closed window stops it" with scenarios {
   is_closed = each(false, true)
   on_a_new_machine(() => {
     window = in_mid_walk()
-    if is_closed { window.process.signal(:hup) } else { window.process.type_text("\x03") }
+    if is_closed { window.process.signal(:hup) } else { window.process.type_text(ctrl_c) }
     expect window.process.wait_for_exit(5s) is not none
     expect Window.new("--seed 1").shows("stands at Mon 1 Mar 1830, noon.")
   })
@@ -230,7 +234,7 @@ test "quitting every morning shows just what one sitting does" with scenarios {
   on_a_new_machine(() => {
     var window = Window.new("--seed 1")
     unbroken = Window.new("--seed 1 --no-save")
-    for each in [window, unbroken] { each.press("\re2" + "\x1b[A".repeat(9) + "\r", "by 8 Mar.") }
+    for each in [window, unbroken] { each.press("\re2" + up.repeat(9) + "\r", "by 8 Mar.") }
     for day in 2..=13 {
       window.quit("rqy")
       window = Window.new("")
@@ -238,10 +242,10 @@ test "quitting every morning shows just what one sitting does" with scenarios {
       unbroken.press("r", " {day} Mar 1830")
       if day == 8 {
         window.press("\r", "83%")
-        lines = window.screen().lines().map(line => "{line}")
+        lines = lines_of(window.frame())
         expect lines.any(line => line.contains("Most of the year") and line.contains(" 40 days "))
         expect lines.any(line => line.contains("2 lasting") and line.contains("  6d "))
-        window.press("\x1b", "next stop")
+        window.press(escape, "next stop")
       }
 
       screen = window.screen()
@@ -305,10 +309,10 @@ fn at_the_warning() -> Window {
 
 test "the warning about giving up a year waits for an answer, and n, Esc or q quits"
     with scenarios {
-  answer = each("n", "\x1b", "q")
+  answer = each("n", escape, "q")
   on_a_new_machine(() => {
     window = at_the_warning()
-    for key in ["\x1b[D", "r", "e", " ", "u"] {
+    for key in [left, "r", "e", " ", "u"] {
       window.process.type_text(key)
       scenarios.wait(1s)
       expect window.shows(warning)
@@ -477,7 +481,7 @@ fn at_finchs() -> Window {
 test "taking back is saved before it's shown" with scenarios {
   on_a_new_machine(() => {
     window = at_finchs()
-    window.press("\x1b[C", "Thu 4 Mar 1830, 2 pm")
+    window.press(right, "Thu 4 Mar 1830, 2 pm")
     window.press("u", "Back to")
     window.kill()
     expect listed_years()
@@ -516,7 +520,7 @@ test "carrying on keeps his one step back, with its round, and gives no second" 
   on_a_new_machine(() => {
     first = at_finchs()
     first.press("e", "Ellery the")
-    first.press("\x1b", "next stop")
+    first.press(escape, "next stop")
     first.press("s", "Next: Finch")
     first.kill()
 
@@ -530,7 +534,7 @@ test "carrying on keeps his one step back, with its round, and gives no second" 
 
 test "a walk that Ctrl-C cut short can be taken back in the next sitting" with scenarios {
   on_a_new_machine(() => {
-    in_mid_walk().quit("\x03", 130)
+    in_mid_walk().quit(ctrl_c, 130)
     Window.new("").press("\ru", "Back to Mon 1 Mar 1830, 10 am.")
   })
 }
@@ -650,7 +654,7 @@ test "it's written again on quitting too, by y or by Ctrl-C" with scenarios {
     window = at_finchs()
     if is_asked { window.press("q", "Your year is saved.") }
     spoil_first_save(is_deleted)
-    if is_asked { window.quit("y") } else { window.quit("\x03", 130) }
+    if is_asked { window.quit("y") } else { window.quit(ctrl_c, 130) }
     expect listed_years() == finchs_line()
   })
 }
@@ -696,7 +700,7 @@ test "writing a lost save again doesn't make its year the one that changed last"
 
 test "quitting fails if another window's save is there, even with no change since" with scenarios {
   is_copied = each(false, true)
-  keys = each("qy", "\x03")
+  keys = each("qy", ctrl_c)
   on_a_new_machine(() => {
     overtaken_at_finchs(is_copied).quit(keys, 1)
     expect listed_years() == second_windows_line

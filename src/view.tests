@@ -1,40 +1,10 @@
 import random
 import ./blades { Job }
+import ./helpers/keys { down, escape, left, page_down, page_up, right, soonest, soonest_plus, up }
 import ./helpers/players
-import ./helpers/setups
+import ./helpers/screens { Player, cells_of, lines_of, player_after, screen_after }
 import ./round
 import ./ways
-
-pub fn screen_of(edit current: App, edit session: ui.Session) -> Text {
-  session
-    .render((edit provider) => with ui.View = edit provider {
-      ui.with_size((columns, rows) => show(edit current, columns, rows, (edit _) => {}))
-    })
-    .text()
-}
-
-// Returns the text on the screen after these keys are typed in a countryside, after its
-// welcome, and any walk is over.
-fn screen_after(keys: Str, seed: u32 = 1) -> Text {
-  var current = app_after(keys, seed), session = ui.Session.new((80, 24))
-  screen_of(edit current, edit session)
-}
-
-fn app_after(keys: Str, seed: u32) -> App {
-  var current = App.unsaved(Game.new(seed)), session = ui.Session.new((80, 24))
-  session.send_keys("\r" + keys, uses_alt: false)
-  _ = screen_of(edit current, edit session)
-  while current.walk is not none { current.take_step() }
-  current
-}
-
-// On a calendar that's no more than 12 weeks ahead, these keys choose the first day that he may
-// promise, or one that's this long after it.
-const soonest = "\x1b[5~\x1b[5~\x1b[5~"
-
-fn soonest_plus(days: Size) -> Text {
-  soonest + "\x1b[6~".repeat(days / 28) + "\x1b[C".repeat(days % 28)
-}
 
 test "resting brings the next morning" {
   expect screen_after("").contains("Mon 1 Mar 1830, 8 am")
@@ -42,18 +12,17 @@ test "resting brings the next morning" {
 }
 
 test "a walk goes on by itself" {
-  var current = App.unsaved(Game.new(1)), session = ui.Session.new((80, 24))
-  session.send_keys("\r\x1b[C")
-  expect screen_of(edit current, edit session).contains("8 am")
-  session.advance(step_time)
-  expect screen_of(edit current, edit session).contains("10 am")
+  var player = player_after("")
+  player.type_ahead(right)
+  expect player.shows("8 am")
+  player.wait(step_time)
+  expect player.shows("10 am")
 }
 
 test "a window that's too small says so" {
-  var current = App.unsaved(Game.new(1))
-  var session = ui.Session.new(each((79, 24), (80, 23), (24, 2)))
-  screen = screen_of(edit current, edit session)
-  expect screen.contains("Needs an 80 by 24 window") and screen.contains("Ctrl-C quits")
+  var player = Player.at(App.unsaved(Game.new(1)))
+  player.resize(each((79, 24), (80, 23), (24, 2)))
+  expect player.shows("Needs an 80 by 24 window") and player.shows("Ctrl-C quits")
 }
 
 test "a village that's hemmed in by roads still has its name on the map" {
@@ -63,7 +32,7 @@ test "a village that's hemmed in by roads still has its name on the map" {
 test "even the fullest map names each village, nearer to its own green than to another" {
   // In countryside 1617, the first clear ground is nearer to the next village.
   state = game.with_every_footpath(u32(each(List.filled_by(200, i => i + 1) + [1617])))
-  lines = map_view.draw(state).text().lines().map(line => "{line}")
+  lines = lines_of(map_view.draw(state))
   for village in state.land.villages {
     y = lines.find_where(line => line.contains(village.name)) else panic("no {village.name}")
     x = lines[y].cut_text(village.name).0.char_count() / 2 + 1
@@ -71,17 +40,9 @@ test "even the fullest map names each village, nearer to its own green than to a
   }
 }
 
-data Cell { char: Char, style: Style }
-
-fn cells_of(frame: Frame) -> List<List<Cell>> {
-  frame.runs().map(row => {
-    row.flat_map(run => run.text.char_list().map(char => Cell { char, style: run.style }))
-  })
-}
-
 // In countryside 8, he does a job for Oakley, and another on the day that he promised.
 fn courting_oakley() -> Text {
-  to_oakley = "\x1b[C?\r\x1b" + "\x1b[A\x1b[A\x1b[D"
+  to_oakley = right + escape + up + up + left
   to_oakley + "2{soonest_plus(19)}\r" + "r".repeat(20) + "\r2\r"
 }
 
@@ -91,7 +52,7 @@ test "the footpath's one step south to Pym's door doesn't look like the lane tha
   expect screen.contains("Oakley shows you a footpath to Pym's door!")
   expect screen_after(courting_oakley() + "p", 8).contains("Sat 27 Mar 1830, 9 am")
 
-  state = app_after(courting_oakley(), 8).state
+  state = player_after(courting_oakley(), 8).current.state
   cells = cells_of(map_view.draw(state))
   (x, y) = (2 * state.at.x - 8, state.at.y)
   expect cells[y + 1][x].char == 'P'
@@ -107,10 +68,10 @@ test "the footpath's one step south to Pym's door doesn't look like the lane tha
 fn check_footpaths(state: Game, highlighted: [ways.Spot]) {
   cells = cells_of(map_view.draw(state, highlighted))
   for spot in ways.all_spots() {
-    (left, right) = (cells[spot.y][2 * spot.x], cells[spot.y][2 * spot.x + 1])
+    (first, second) = (cells[spot.y][2 * spot.x], cells[spot.y][2 * spot.x + 1])
     (east, south) = (state.map.network.step(spot, :east), state.map.network.step(spot, :south))
-    expect (right.char == '┄') == (east?.way is :footpath)
-    expect (left.char == '┆' or left.style.underline) == (south?.way is :footpath)
+    expect (second.char == '┄') == (east?.way is :footpath)
+    expect (first.char == '┆' or first.style.underline) == (south?.way is :footpath)
   }
 }
 
@@ -139,13 +100,13 @@ test "a walk ends at a door, which shows the blades and what each job would pay"
 
 test "the arrows move the promise by days and weeks, but not into the past" {
   expect screen_after("e2").contains("back by Mon 10 May 1830")
-  expect screen_after("e2\x1b[B\x1b[D").contains("back by Sun 16 May 1830")
-  expect screen_after("e2\x1b[5~\x1b[5~\x1b[5~").contains("back by Tue 2 Mar 1830")
+  expect screen_after("e2{down}{left}").contains("back by Sun 16 May 1830")
+  expect screen_after("e2{soonest}").contains("back by Tue 2 Mar 1830")
 }
 
 test "nothing is done or promised until the date is confirmed" {
-  expect screen_after("e2\x1b\x1b").contains("10 am")
-    and screen_after("e2\x1b\x1b").contains("Purse 0d")
+  expect screen_after("e2{escape}{escape}").contains("10 am")
+    and screen_after("e2{escape}{escape}").contains("Purse 0d")
   expect screen_after("e2\r").contains("5 pm") and not screen_after("e2\r").contains("Purse 0d")
 }
 
@@ -183,7 +144,7 @@ test "whoever is promised that day is named in full, or is counted" (is_promised
 }
 
 test "the sidebar counts down to each promise, and the news tells of one that's missed" {
-  promised = "e2{soonest}\x1b[C\r"
+  promised = "e2{soonest}{right}\r"
   expect screen_after(promised).contains("E Ellery    3 Mar      2")
   expect screen_after(promised).contains("Ellery paid 1s 5d, and will look for you by 3 Mar.")
   expect screen_after(promised + "rr").contains("E Ellery    3 Mar  today")
@@ -210,10 +171,10 @@ test "a second call turns hearsay into the household's own pace" {
   expect again.contains(" 30 days") and not again.contains("21-44 days?")
 }
 
-// In countryside 53, it's 6 November. The ? and Enter let the first walk end.
-fn meeting_ives() -> Text { "r".repeat(248) + "\x1b[D?\r\x1b\x1b[D?\r" }
+// In countryside 53, it's 6 November.
+fn meeting_ives() -> Text { "r".repeat(248) + left + escape + left }
 
-fn promising_ives() -> Text { meeting_ives() + "2" + "\x1b[B".repeat(7) + "\r" }
+fn promising_ives() -> Text { meeting_ives() + "2" + down.repeat(7) + "\r" }
 
 test "a forecast that reaches the year's end by hearsay is marked as a guess" {
   door = screen_after(meeting_ives(), 53)
@@ -247,8 +208,6 @@ fn rests_on_hearsay(state: Game, id: game.HouseholdId, door: [Text], cell: Str) 
 fn cell_at(line: Str, column: Size) -> Text {
   line.char_list()[column..column + 8].map(char => "{char}").join("").trim()
 }
-
-fn lines_of(frame: Frame) -> List<Text> { frame.text().lines().map(line => "{line}") }
 
 fn check_guesses_at_door(state: Game, id: game.HouseholdId) {
   door = lines_of(door_view.draw(state, app.Visit { id, job: :quick }))
@@ -310,7 +269,7 @@ test "for an old customer, the calendar starts the day after the round would be 
 }
 
 test "the calendar says so if the round's next stop is this door again" {
-  screen = screen_after("e2\rf2\r\te\x1b 2")
+  screen = screen_after("e2\rf2\r\te{escape} 2")
   expect screen.contains("This door is the next stop on your round too.")
 }
 
@@ -328,7 +287,7 @@ test "the round's page gives each arrival, the days to spare and the length of a
 }
 
 test "the notebook can be opened in the middle of a visit" {
-  expect screen_after("e2\x1b[C\t\x1b").contains("back by Tue 11 May 1830")
+  expect screen_after("e2{right}\t{escape}").contains("back by Tue 11 May 1830")
 }
 
 test "the households' page shows what he has learned, and no more" {
@@ -341,7 +300,7 @@ test "the households' page shows what he has learned, and no more" {
 
 test "the promises' page gives each exact date, and what came of it" {
   soon = "{soonest}\r"
-  keys = "e2\r" + "e1" + soon + "rre1" + soon + "f2" + "\x1b[6~".repeat(13) + "\r" + "r".repeat(30)
+  keys = "e2\r" + "e1" + soon + "rre1" + soon + "f2" + page_down.repeat(13) + "\r" + "r".repeat(30)
   screen = screen_after(keys + "\t\t\t")
   expect screen.contains("1   1 Mar  Ellery    Mon 10 May 1830    kept on 1 Mar")
   expect screen.contains("2   1 Mar  Ellery    Wed 3 Mar 1830     came late on 4 Mar")
@@ -354,7 +313,7 @@ test "the oldest of many promises can be scrolled to" {
   keys = "e1\r".repeat(30) + "\t\t\t"
   first = "  1   1 Mar  Ellery    Mon 10 May 1830"
   expect screen_after(keys).contains("↓ 13 more") and not screen_after(keys).contains(first)
-  expect screen_after(keys + "\x1b[6~".repeat(5)).contains(first)
+  expect screen_after(keys + page_down.repeat(5)).contains(first)
 }
 
 test "the year ends with a verdict, and the notebook can still be read" {
@@ -406,9 +365,8 @@ test "the sidebar marks the households that are in their rush" {
 // promised the 23rd. These keys end at Finch's door, at 1 pm on the 2nd.
 fn promising_ellery(date: Int) -> Text { "e1{soonest_plus(date - 2)}\r" + "f2{soonest_plus(20)}\r" }
 
-// Walks back to Ellery's door, and rests there until this day of March. The glance at the help lets
-// the walk finish, since Escape would stop it.
-fn waiting_until(date: Int) -> Text { "e?\r\x1b" + "r".repeat(date - 2) }
+// Walks back to Ellery's door, and rests there until this day of March.
+fn waiting_until(date: Int) -> Text { "e{escape}" + "r".repeat(date - 2) }
 
 test "the timetable allows for the lasting job that Rook's customer insists on" {
   keys = promising_ellery(2) + waiting_until(23)
@@ -452,7 +410,7 @@ test "the calendar allows for Rook's customers too" {
 }
 
 test "only a household's first stop is allowed a longer job than was planned" {
-  page = screen_after(promising_ellery(2) + waiting_until(23) + "\t\x1b[Be1f")
+  page = screen_after(promising_ellery(2) + waiting_until(23) + "\t{down}e1f")
   for row, stop in ["Ellery  Q  23", "Finch   L  24", "Ellery  Q  25", "Finch   L  25"] {
     expect page.lines()[2 + row].contains("{stop} Mar")
   }
@@ -480,7 +438,7 @@ test "a household that he has left for over 70 days isn't a regular, though its 
 test "a knock doesn't make a lapsed household a regular again, but a job does" {
   knocking = ellery_courted() + "r".repeat(71) + "\r"
   expect screen_after(knocking).lines()[2].contains("♥♥♥♥♡")
-  expect screen_after(knocking + "\x1b").contains("Regulars 0 of 10")
+  expect screen_after(knocking + escape).contains("Regulars 0 of 10")
 
   served = screen_after(knocking + "2" + soonest_plus(34) + "\r\r")
   expect served.contains("Ellery paid 3s 3d, and will look for you by 29 Jun.")
@@ -498,7 +456,7 @@ test "a regular's 70 days count from the day that the job began, even if it ran 
 // Rests at Ellery's door until this day of December, does a lasting job and promises a week later.
 // These keys end on the calendar of a second job that day, with 1 April chosen.
 fn courting_ellery_in_december(date: Int) -> Text {
-  "e?\r\x1b{"r".repeat(274 + date)}\r2{soonest_plus(6)}\rrrrrrrr\r2{soonest_plus(114 - date)}"
+  "e{escape}{"r".repeat(274 + date)}\r2{soonest_plus(6)}\rrrrrrrr\r2{soonest_plus(114 - date)}"
 }
 
 test "a job on 21 December makes a regular at the year's end, and one on the 20th doesn't" {
@@ -517,7 +475,7 @@ test "the news tells once of a regular that lapses, on that morning" {
   expect screen_after(ellery_courted() + "r".repeat(73)).count("no longer a regular") == 1
 
   // This walk to Finch and back, and to Finch again, runs overnight.
-  expect screen_after(ellery_courted() + "r".repeat(70) + "f?\r\x1be?\r\x1bf").contains(news)
+  expect screen_after(ellery_courted() + "r".repeat(70) + "f{escape}e{escape}f").contains(news)
 }
 
 test "if the promise runs out on that same morning, the news tells only of that" {
@@ -547,8 +505,7 @@ test "the calendar doesn't warn of a lapse that's after the year's end" {
 }
 
 test "the welcome and the help say how long a regular lasts" {
-  var current = App.unsaved(Game.new(1)), session = ui.Session.new((80, 24))
-  expect screen_of(edit current, edit session).contains("last 70 days")
+  expect Player.at(App.unsaved(Game.new(1))).shows("last 70 days")
   expect screen_after("?").contains("last 70 days") and screen_after("?").contains("Footpaths")
 }
 
@@ -562,7 +519,7 @@ test "a new customer's calendar starts the day after the round is back, if that'
   long_round = "e2\r\t" + "e".repeat(99)
   expect screen_after(long_round).contains("Once around: 70 days")
 
-  screen = screen_after(long_round + "\x1bf2")
+  screen = screen_after(long_round + "{escape}f2")
   expect screen.contains("is back here on 12 May") and screen.contains("back by Thu 13 May 1830")
 }
 
@@ -570,25 +527,23 @@ test "if the round takes over a year, the calendar starts on the last day that h
   var state = Game.new(1)
   for _ in 0..530 { state.circuit.insert(0, round.Stop { id: 4, job: :lasting }) }
 
-  var current = setups.resuming(state)
-  for char in "f2".chars { current.press(:char(char)) }
-  expect draw(current).text().contains("in 365 days")
+  var player = Player.new(state)
+  player.type_keys("f2")
+  expect player.shows("in 365 days")
 }
 
 test "keys do nothing while the window is too small, and work again once it isn't" {
-  var current = App.unsaved(Game.new(1)), session = ui.Session.new((80, 24))
-  session.send_keys("\re2")
-  before = screen_of(edit current, edit session)
+  var player = player_after("e2")
+  before = player.screen
   expect before.contains("1 Mar 1830, 10 am") and before.contains("Purse 0d")
 
-  session.resize(each((80, 23), (79, 24)))
-  session.send_keys("\rr\t")
-  _ = screen_of(edit current, edit session)
-  session.resize((80, 24))
-  expect screen_of(edit current, edit session) == before
+  player.resize(each((80, 23), (79, 24)))
+  player.type_keys("\rr\t")
+  player.resize((80, 24))
+  expect player.screen == before
 
-  session.send_keys("\r")
-  expect screen_of(edit current, edit session).contains("will look for you by 10 May")
+  player.type_keys("\r")
+  expect player.shows("will look for you by 10 May")
 }
 
 // A window is often just on either side of 80 by 24.
@@ -603,34 +558,33 @@ test "the game goes just as it would in a large window, with only the keys that 
   opening: u8,
   happenings: Happenings,
 ) {
-  openings = ["", "\r", "\r\x1b[A", "\re", "\re2", "\re2\r\t", "\r?", "\rq"]
-  keys = "\r\t\x1b srux12?qyef".char_list().map(char => "{char}") + ["\x1b[A", "\x1b[C", "\x1b[6~"]
-  var current = App.unsaved(Game.new(1)), session = ui.Session.new((80, 24))
-  var twin = App.unsaved(Game.new(1)), large = ui.Session.new((80, 24)), can_see = true
-  session.send_keys(openings[opening % openings.size])
-  large.send_keys(openings[opening % openings.size])
-  expect screen_of(edit current, edit session) == screen_of(edit twin, edit large)
+  openings = ["", "\r", "\r{up}", "\re", "\re2", "\re2\r\t", "\r?", "\rq"]
+  keys = "\r\t{escape} srux12?qyef".char_list().map(char => "{char}") + [up, right, page_down]
+  var player = Player.at(App.unsaved(Game.new(1))), twin = Player.at(App.unsaved(Game.new(1)))
+  var can_see = true
+  player.type_ahead(openings[opening % openings.size])
+  twin.type_ahead(openings[opening % openings.size])
+  expect player.screen == twin.screen
 
   for happening in happenings {
     match happening {
-      :resize(across, down) => {
-        session.resize((widths[across], heights[down]))
-        can_see = widths[across] >= 80 and heights[down] >= 24
+      :resize(across, high) => {
+        player.resize((widths[across], heights[high]))
+        can_see = widths[across] >= 80 and heights[high] >= 24
       }
       :key(choice) => {
-        session.send_keys(keys[choice % keys.size], uses_alt: false)
-        if can_see { large.send_keys(keys[choice % keys.size], uses_alt: false) }
+        player.type_ahead(keys[choice % keys.size])
+        if can_see { twin.type_ahead(keys[choice % keys.size]) }
       }
       :wait => {
-        session.advance(step_time)
-        large.advance(step_time)
+        player.wait(step_time)
+        twin.wait(step_time)
       }
     }
 
-    expect screen_of(edit current, edit session).contains("Purse") == can_see
-    _ = screen_of(edit twin, edit large)
-    expect current == twin and session.has_quit() == large.has_quit()
-    if large.has_quit() { return }
+    expect player.shows("Purse") == can_see
+    expect player.current == twin.current and player.has_quit() == twin.has_quit()
+    if twin.has_quit() { return }
   }
 }
 
@@ -649,15 +603,16 @@ test "a promise that has a ! can still be kept, so the help says only that it mi
 }
 
 test "after a failed save, every screen says so, and still has the date and the purse" {
-  var current = App.first_year(1), session = ui.Session.new((80, 24))
+  var current = App.first_year(1)
   current.note_save(Moment.epoch(), has_worked: false)
+  var player = Player.at(current)
   keys = each("", "\r", "\r2", "\t", "\t\t", "\t\t\t", "?", "q", "a", "f", "r".repeat(365))
-  session.send_keys("\re2\r" + keys)
-  bar = screen_of(edit current, edit session).lines()[0]
+  player.type_ahead("\re2\r" + keys)
+  bar = player.screen.lines()[0]
   expect bar.contains("Not saved") and bar.contains(" 1 Mar 183") and bar.contains("Purse 1s 5d")
 
-  session.resize((24, 2))
-  expect screen_of(edit current, edit session).contains("Not saved")
+  player.resize((24, 2))
+  expect player.shows("Not saved")
 }
 
 test "a year that isn't saved has no record at its ending" {
