@@ -2,18 +2,12 @@
 import sockets { FakeSignals }
 import system { FakeDisk, FakeEnv, FakeLog, FakeStdin, FakeStdout }
 import unix { FakeTerminal }
-import server/scenarios
 import ./helpers/keys { ctrl_c, ctrl_z }
 
 fn env_with_home() -> FakeEnv {
   var env = FakeEnv.new()
   env.vars["HOME"] = "/home/me"
   env
-}
-
-// For tests that run main more than once.
-pub fn on_a_machine(variables: [Str], scene: fn()) {
-  scenarios.run(main, autostart: false, settings: variables, scene)
 }
 
 with Env = env_with_home(),

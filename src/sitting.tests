@@ -3,80 +3,19 @@ import io
 import random { Rng }
 import system { FakeDisk }
 import extra/tui
-import server/scenarios { CommandResult, HostProcess, run_command, start_command }
+import server/scenarios { CommandResult, run_command, start_command }
 import ./game { Game }
 import ./helpers/keys { ctrl_c, escape, left, right, up }
 import ./helpers/screens { lines_of }
 import ./helpers/setups
-import ./main as program
+import ./helpers/windows {
+  Window, at_finchs, ellerys_line, finchs_line, first_save, in_mid_walk, listed_years, meet_ellery,
+  nothing_done, read_first_save, refusal_of, set_free_bytes,
+}
+import ./main { on_a_new_machine }
 import ./own_saves { Memory, OwnSaves }
 import ./round
 import ./save
-
-fn on_a_new_machine(scene: fn()) { program.on_a_machine(["HOME=/home/me"], scene) }
-
-data Window { process: HostProcess }
-
-fn Window.new(options: Str) -> Window {
-  window = Window { process: start_command(options, has_terminal: true) }
-  window.press("", "Purse")
-  window
-}
-
-fn Window.frame(self) -> tui.Frame {
-  var pane = tui.Pane.new(80, 24, 0)
-  _ = pane.push(@process.terminal_output().bytes)
-  pane.frame(0)
-}
-
-fn Window.screen(self) -> Text { @frame().text() }
-
-fn Window.shows(self, text: Str) -> Bool { @screen().contains(text) }
-
-// Types the keys, and waits for the screen to show the text.
-fn Window.press(self, keys: Str, expected: Str) {
-  @process.type_text(keys)
-  for _ in 0..500 {
-    if @shows(expected) { return }
-    scenarios.wait(10ms)  // That's soon enough to catch each step of a walk.
-  }
-
-  expect @screen().contains(expected)
-}
-
-fn Window.quit(self, keys: Str = "qy", exit_code: Int = 0) {
-  @process.type_text(keys)
-  expect @process.wait_for_exit(5s) == exit_code
-}
-
-fn Window.kill(self) {
-  @process.signal(:kill)
-  expect @process.wait_for_exit(5s) is not none
-}
-
-fn meet_ellery() -> Window {
-  window = Window.new("--seed 1")
-  window.press("\re2\r", "Purse 1s 5d")
-  window
-}
-
-const ellerys_line =
-  "Countryside 1, Mon 1 Mar 1830: earned 1s 5d. Promises: 0 kept, 0 broken, 1 open.\n"
-
-const nothing_done = "earned 0d. Promises: 0 kept, 0 broken, 0 open."
-
-fn listed_years() -> Text {
-  ended = run_command("--years")
-  expect ended.exit_code == 0 and ended.stderr == ""
-  ended.stdout
-}
-
-// Returns the one line that says why.
-fn refusal_of(options: Str) -> Text {
-  ended = run_command(options)
-  expect ended.exit_code == 1 and ended.stdout == "" and ended.stderr.count("\n") == 1
-  ended.stderr.trim()
-}
 
 test "a promise that he has seen outlasts a kill or a power cut" with scenarios {
   is_power_cut = each(false, true)
@@ -112,15 +51,6 @@ test "a job with no promise wasn't done, and a change to the round is kept" with
     rows = third.screen().lines().map(line => line.words().list().last_items(5).join(" "))
     expect rows[2] == "Finch Q 3 Mar 69" and rows[3] == "Ellery L 3 Mar 68"
   })
-}
-
-// He's one step along the road east from Finch's door, which forks at 4 pm the next day.
-fn in_mid_walk() -> Window {
-  window = Window.new("--seed 1")
-  window.press("\rf", "Finch the")
-  window.press(escape, "next stop")
-  window.press(right, "Mon 1 Mar 1830, noon")
-  window
 }
 
 test "a walk is saved as it ends, as it's stopped, and as a key begins another" with scenarios {
@@ -166,10 +96,6 @@ test "a folder that can't be made is refused, with a word about --no-save" with 
       expect refusal_of(options).contains("--no-save")
     }
   })
-}
-
-fn set_free_bytes(count: Int) {
-  scenarios.main_host().edit_disk((edit disk) => { disk.free_bytes = count })
 }
 
 fn rest_on_a_full_disk() -> Window {
@@ -471,13 +397,6 @@ test "whatever fails, he's left with the last year that was shown as saved, or a
   }
 }
 
-// It's 8 am on 3 March, and he has promised Ellery 10 May and Finch 11 May.
-fn at_finchs() -> Window {
-  window = meet_ellery()
-  window.press("f2\r", "Purse 3s 2d")
-  window
-}
-
 test "taking back is saved before it's shown" with scenarios {
   on_a_new_machine(() => {
     window = at_finchs()
@@ -566,12 +485,6 @@ test "a save is refused if its step back undoes a job or nothing, or has an unkn
   expect open(saves, 1, false) fails :bad_save(_)
 }
 
-const first_save = "/home/me/.grinders-round/countryside-1.save"
-
-fn read_first_save() -> List<u8> {
-  scenarios.read_file_bytes(first_save) else panic("it wasn't saved")
-}
-
 // This leaves a window with the lock on a file that's no longer there. So does putting an exact
 // copy in the folder's place, which also gives it a new file for its save.
 fn lose_the_lock(is_copied: Bool) {
@@ -593,10 +506,6 @@ fn overtaken_at_finchs(is_copied: Bool) -> Window {
 
 const second_windows_line =
   "Countryside 1, Thu 4 Mar 1830: earned 3s 3d. Promises: 1 kept, 0 broken, 2 open.\n"
-
-fn finchs_line(date: Str = "Wed 3 Mar") -> Text {
-  "Countryside 1, {date} 1830: earned 3s 2d. Promises: 0 kept, 0 broken, 2 open.\n"
-}
 
 test "if a second window gets in, the first doesn't write over its promise" with scenarios {
   is_copied = each(false, true)
