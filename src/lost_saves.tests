@@ -74,3 +74,25 @@ test "writing a lost save again doesn't make its year the one that changed last"
     expect Window.new("").shows("Countryside 2 stands at")
   })
 }
+
+const saves_folder = "/home/me/.grinders-round"
+
+test "a folder that's deleted isn't made again, and saving works once it's back" with scenarios {
+  on_a_new_machine(() => {
+    window = at_finchs()
+    host = scenarios.main_host()
+    scenarios.remove_file(first_save)
+    scenarios.remove_file("{saves_folder}/.countryside-1.lock")
+    host.edit_disk((edit disk) => { _ = disk.folders.swap_remove(saves_folder) })
+
+    window.press("r", "Thu 4 Mar 1830")
+    expect window.shows("Not saved")
+    host.edit_disk((edit disk) => {
+      expect not disk.is_folder(saves_folder)
+      disk.folders[saves_folder] = true
+    })
+
+    window.press("r", "Fri 5 Mar 1830")
+    expect not window.shows("Not saved") and listed_years() == finchs_line("Fri 5 Mar")
+  })
+}

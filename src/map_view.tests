@@ -1,7 +1,18 @@
-// The map: its villages' names, and its footpaths.
+// The map: its ground, its villages' names and its footpaths.
+import crc
 import ./helpers/keys { escape, left, right, soonest_plus, up }
 import ./helpers/players
 import ./helpers/screens { cells_of, lines_of, player_after, screen_after }
+
+// A save has only its countryside's number, so that has to give the same map for good.
+test "the first hundred countrysides' fullest maps are drawn as they always were" {
+  var checksum: u32 = 0
+  for seed in 1..=100 {
+    checksum = crc.crc32(checksum, draw(game.with_every_footpath(u32(seed))).text())
+  }
+
+  expect checksum == 138_294_044
+}
 
 test "a village that's hemmed in by roads still has its name on the map" {
   expect draw(game.with_whole_map(74)).text().contains("Oxcott")

@@ -2,7 +2,7 @@
 import server/scenarios
 import ./helpers/keys { ctrl_c, escape, up }
 import ./helpers/screens { lines_of }
-import ./helpers/windows { Window, in_mid_walk, meet_ellery }
+import ./helpers/windows { Window, in_mid_walk, listed_years, meet_ellery }
 import ./main { on_a_new_machine }
 
 test "a promise that he has seen outlasts a kill or a power cut" with scenarios {
@@ -75,6 +75,17 @@ test "q says that the year is saved only once it is" with scenarios {
     expect not window.shows("Your year is saved.")
     window.press("nrq", "Your year is saved.")
     Window.new("--seed 1 --no-save").press("\rrq", "The year so far isn't saved.")
+  })
+}
+
+test "a way that isn't there takes no time, so there's nothing to save" with scenarios {
+  on_a_new_machine(() => {
+    window = Window.new("--seed 1")
+    window.press("\r{up}", "There's no way north from here.")
+    expect window.shows("Mon 1 Mar 1830, 8 am")
+    window.press("q", "No time has passed, so there's nothing to save.")
+    window.quit("y")
+    expect listed_years() == "No years yet.\n"
   })
 }
 

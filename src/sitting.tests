@@ -4,7 +4,8 @@ import system { FakeDisk }
 import server/scenarios { CommandResult, run_command }
 import ./helpers/setups
 import ./helpers/windows {
-  Window, ellerys_line, listed_years, meet_ellery, nothing_done, refusal_of,
+  Window, at_finchs, ellerys_line, finchs_line, listed_years, meet_ellery, nothing_done,
+  read_first_save, refusal_of,
 }
 import ./main { on_a_new_machine }
 
@@ -60,6 +61,17 @@ test "a bad save is refused and left alone, and other countrysides still play" w
       == CommandResult { exit_code: 1, stdout: ellerys_line, stderr: "{refusal_of("")}\n" }
     for options in ["--seed 1", "--new", "--seed 2 --no-save"] { Window.new(options).quit("\rrqy") }
     expect scenarios.read_file_bytes(second_save) == contents
+  })
+}
+
+test "a save that's copied to another countryside's name is refused" with scenarios {
+  on_a_new_machine(() => {
+    at_finchs().quit()
+    scenarios.write_file(second_save, read_first_save())
+    refusal = "Can't read the save \"{second_save}\": it's another countryside's."
+    expect refusal_of("--seed 2") == refusal
+    expect run_command("--years")
+      == CommandResult { exit_code: 1, stdout: finchs_line(), stderr: "{refusal}\n" }
   })
 }
 
