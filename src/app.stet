@@ -24,12 +24,14 @@ const usual_absence = 28
 // rest of the county, which isn't on the round yet.
 const first_absence = 70
 
-// A screen that covers the game until the next key, unless it warns of giving up a year.
+// A screen that covers the others until the next key.
 pub type Notice = welcome | help | quit_question
 
-// How this sitting began. One that's `giving_up` a year becomes a `new_year` once he agrees to
-// that.
-pub type Opening = new_year | carrying_on | giving_up(old_years_day: Day)
+// The screen that asks, in place of the welcome, whether to give up an unfinished year.
+pub data Warning { old_years_day: Day }
+
+// How this sitting began.
+pub type Opening = new_year | carrying_on
 
 // How the latest save went.
 pub type Saving = off | nothing_yet | saved | failed
@@ -45,6 +47,7 @@ pub type App {
   pub readonly visit: Visit? = none,
   // He can open it on the road, or in the middle of a visit.
   pub readonly book: Notebook? = none,
+  pub readonly warning: Warning? = none,
   pub readonly notice: Notice? = :welcome,
   // Why the last key did nothing, or when it took him back to.
   pub readonly hint: Text = "",
@@ -81,8 +84,8 @@ pub fn App.carrying_on(
 
 // He's at the warning that this gives up a year, or at its help, and that year is still safe.
 spec fn App.awaits_consent(self) -> Bool {
-  @opening is :giving_up(_)
-    and @notice is some(:welcome | :help)
+  @warning is not none
+    and @notice is none | some(:help)
     and @walk is none
     and not @has_time_passed()
 }
@@ -93,11 +96,9 @@ pub fn App.afresh(last_year: Game, earlier: Record?) -> App {
   claim result.record() == records.counting(earlier, last_year)
   claim if not last_year.is_over() { result.awaits_consent() }
 
-  App {
-    ..App.first_year(last_year.seed),
-    opening: if last_year.is_over() { :new_year } else { :giving_up(last_year.today()) },
-    earlier: records.counting(earlier, last_year),
-  }
+  app = App { ..App.first_year(last_year.seed), earlier: records.counting(earlier, last_year) }
+  if last_year.is_over() { return app }
+  App { ..app, notice: none, warning: Warning { old_years_day: last_year.today() } }
 }
 
 // The countryside's record, with this year if it's over. There's none if nothing is saved.
@@ -140,21 +141,24 @@ pub fn App.press(edit self, key: Key) {
 
   // Only Enter at the warning can give up a year, and not once he has said no.
   claim if (old self).awaits_consent() and not @awaits_consent() {
-    key is :enter and (old @notice) is :welcome and not old @has_quit
+    key is :enter and (old @notice) is none and not old @has_quit
   }
 
   claim if (old self).awaits_consent() and old @has_quit { @has_quit }
 
+  if @has_quit { return }
   @hint.clear()
+  if @notice is some(shown) { return @dismiss(shown, key) }
+  if @warning is not none { return @press_at_warning(key) }
+
   if @walk is not none and key is :escape {
     @walk = none
     return
   }
 
-  if key is :char('u') and @notice is none and @book is none { return @take_back() }
+  if key is :char('u') and @book is none { return @take_back() }
   @finish_walk()
 
-  if @notice is some(shown) { return @dismiss(shown, key) }
   match key {
     :tab => @turn_page()
     :char('?') => @notice = :help
@@ -195,8 +199,6 @@ fn App.take_back(edit self) {
 }
 
 fn App.dismiss(edit self, shown: Notice, key: Key) {
-  if @opening is :giving_up(_) { return @press_at_warning(shown, key) }
-
   @has_quit = match shown {
     :quit_question => key is :char('y')
     :welcome => key is :char('q')
@@ -206,16 +208,11 @@ fn App.dismiss(edit self, shown: Notice, key: Key) {
   @notice = if shown is :welcome and key is :char('?') { :help } else { none }
 }
 
-fn App.press_at_warning(edit self, shown: Notice, key: Key) {
-  if @has_quit { return }  // Keys that were typed ahead can still arrive.
-  match (shown, key) {
-    (:help, _) => @notice = :welcome
-    (_, :char('?')) => @notice = :help
-    (_, :char('q') | :char('n') | :escape) => @has_quit = true
-    (_, :enter) => {
-      @opening = :new_year
-      @notice = none
-    }
+fn App.press_at_warning(edit self, key: Key) {
+  match key {
+    :enter => @warning = none
+    :char('?') => @notice = :help
+    :char('q') | :char('n') | :escape => @has_quit = true
     else => {}
   }
 }

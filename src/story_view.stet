@@ -1,6 +1,6 @@
 // The screens around the game.
 import extra/tui { Frame }
-import ./app { Opening, Saving }
+import ./app { Opening, Saving, Warning }
 import ./calendar
 import ./game { Game }
 import ./household
@@ -25,7 +25,7 @@ fn draw_wheel(edit frame: Frame, top: Int) {
   for row, line in wheel { frame.put(28, top + row, line, paint.warning) }
 }
 
-pub fn draw_welcome(edit frame: Frame, state: Game, opening: Opening) {
+fn draw_story(edit frame: Frame) {
   draw_wheel(edit frame, 2)
   paint.centered(edit frame, 10, "T H E   G R I N D E R ' S   R O U N D", paint.heading)
   story = "You come into the county with a pedal wheel and an empty notebook. Follow the lanes, "
@@ -37,18 +37,22 @@ pub fn draw_welcome(edit frame: Frame, state: Game, opening: Opening) {
     + "{"♥".repeat(household.regulars_goodwill)} or more, who expect you back and have had a "
     + "job from you in the last {household.days_as_regular} days."
   paint.paragraph(edit frame, margin, 12, story, paint.plain)
+}
 
-  match opening {
-    :new_year => {}
-    :carrying_on => {
-      moment = calendar.date_and_time(state.now)
-      paint.centered(edit frame, 22, "Countryside {state.seed} stands at {moment}.", paint.good)
-    }
-    :giving_up(day) => {
-      warning = "This gives up your year at {calendar.full_date(day)}."
-      paint.centered(edit frame, 22, warning, paint.warning)
-    }
+const row_below_story = 22
+
+pub fn draw_welcome(edit frame: Frame, state: Game, opening: Opening) {
+  draw_story(edit frame)
+  if opening is :carrying_on {
+    text = "Countryside {state.seed} stands at {calendar.date_and_time(state.now)}."
+    paint.centered(edit frame, row_below_story, text, paint.good)
   }
+}
+
+pub fn draw_warning(edit frame: Frame, warning: Warning) {
+  draw_story(edit frame)
+  text = "This gives up your year at {calendar.full_date(warning.old_years_day)}."
+  paint.centered(edit frame, row_below_story, text, paint.warning)
 }
 
 const help: [(Str, Str); 22] = [

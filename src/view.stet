@@ -72,6 +72,7 @@ fn draw(current: App) -> Frame {
     some(:welcome) => story_view.draw_welcome(edit frame, current.state, current.opening)
     some(:help) => story_view.draw_help(edit frame)
     some(:quit_question) => story_view.draw_quit_question(edit frame, current.saving)
+    none if current.warning is some(warning) => story_view.draw_warning(edit frame, warning)
     none => draw_game(edit frame, current)
   }
 
@@ -108,11 +109,14 @@ fn draw_outdoors(edit frame: Frame, current: App) {
   draw_news(edit frame, current)
 }
 
+const keys_for_setting_out = "Enter: set out, ?: how to play, q: quit"
+
 fn keys_for(current: App) -> Str {
   match (current.notice, current.book?.page, current.visit) {
     (some(:welcome), _, _) if current.opening is :carrying_on =>
       "Enter: carry on, ?: how to play, q: quit"
-    (some(:welcome), _, _) => "Enter: set out, ?: how to play, q: quit"
+    (some(:welcome), _, _) => keys_for_setting_out
+    (none, _, _) if current.warning is not none => keys_for_setting_out
     (some(:help), _, _) => "Enter: back"
     (some(:quit_question), _, _) => "y: quit, n: carry on"
     (_, some(:round), _) =>
