@@ -7,6 +7,7 @@ import ./game { Game, HouseholdId }
 import ./notebook { Notebook, Page }
 import ./records { Record }
 import ./round { Stop }
+import ./step_back { StepBack }
 import ./ways { Direction }
 
 // A walk is shown a step at a time.
@@ -38,12 +39,8 @@ pub type Saving = off | nothing_yet | saved | failed
 
 pub type App {
   pub readonly state: Game,
-  // The year as it was before his last walk or rest, until he takes that back or does a job.
-  pub readonly before: Game? = none,
-  has_gone_back: Bool = false,
+  pub readonly step_back: StepBack = StepBack.new(none),
   pub readonly walk: Walk? = none,
-  // Whether the walk has yet to take its first step.
-  is_setting_out: Bool = false,
   pub readonly visit: Visit? = none,
   // He can open it on the road, or in the middle of a visit.
   pub readonly book: Notebook? = none,
@@ -62,7 +59,7 @@ pub type App {
   pub readonly changed: Moment = Moment.epoch(),
 }
   // Going back can't drop a promise or change its date.
-  claim if @before is some(before) { before.has_promises_of(@state) }
+  claim if @step_back.year is some(before) { before.has_promises_of(@state) }
 
 pub fn App.unsaved(take state: Game) -> App { App { state } }
 
@@ -77,7 +74,7 @@ pub fn App.carrying_on(
   require if before is some(year) { year.has_promises_of(state) }
 
   notice: Notice? = if state.is_over() { none } else { :welcome }
-  var app = App { state, before, notice, opening: :carrying_on, earlier }
+  var app = App { state, step_back: StepBack.new(before), notice, opening: :carrying_on, earlier }
   app.note_save(changed, has_worked: true)
   app
 }
@@ -106,28 +103,27 @@ pub fn App.record(self) -> Record? {
   if @saving is :off { none } else { records.counting(@earlier, @state) }
 }
 
-pub fn App.bookmark(self) -> Bookmark? { diary.bookmark(try @before) }
-
 // Time that he took back counts too, since a save may have it.
 pub fn App.has_time_passed(self) -> Bool {
-  @state.now > 0 or @has_gone_back or @opening is :carrying_on
+  @state.now > 0 or @step_back.was_ever_taken or @opening is :carrying_on
 }
 
 // Whether there's anything new to save. There isn't until some time has passed.
 pub fn App.has_changed(self) -> Bool {
   // Once time has passed, no change to the moves, the round or the step back is overlooked.
-  claim if (@state.now > 0 or @has_gone_back or @opening is :carrying_on) and not result {
+  claim if (@state.now > 0 or @step_back.was_ever_taken or @opening is :carrying_on)
+      and not result {
     @last_tried is some((tried, mark))
       and tried.moves == @state.moves
       and tried.stops == @state.circuit.stops
-      and mark == @bookmark()
+      and mark == @step_back.to_save()
   }
 
-  @has_time_passed() and @last_tried != (diary.of(@state), @bookmark())
+  @has_time_passed() and @last_tried != (diary.of(@state), @step_back.to_save())
 }
 
 pub fn App.note_save(edit self, changed: Moment, has_worked: Bool) {
-  @last_tried = (diary.of(@state), @bookmark())
+  @last_tried = (diary.of(@state), @step_back.to_save())
   @changed = changed
   @saving = if has_worked { :saved } else { :failed }
 }
@@ -167,20 +163,17 @@ pub fn App.press(edit self, key: Key) {
   }
 }
 
-// The year before the walk that's under way, even if it hasn't taken a step, or else before the
-// last walk or rest.
-spec fn App.way_back(self) -> Game? {
-  match @walk {
-    some(:along(_)) if @is_setting_out => @state
-    some(:to(id)) if @is_setting_out and @state.land.doors.get(id) != @state.at => @state
-    else => @before
-  }
+// Where u would lead: to the year before the walk that's under way, even if it hasn't taken a step,
+// or else before the last walk or rest.
+spec fn App.year_a_step_back(self) -> Game? {
+  if @walk is not none and @step_back.awaits_first_step { @state } else { @step_back.year }
 }
 
 fn App.take_back(edit self) {
   spec start = old self
-  claim if start.way_back() is some(before) and (start.state.now < 3_650 or start.saving is :off) {
-    identical(@state, before) and @before is none and @walk is none and @visit is none
+  claim if start.year_a_step_back() is some(before)
+      and (start.state.now < 3_650 or start.saving is :off) {
+    identical(@state, before) and @step_back.year is none and @walk is none and @visit is none
   } else if start.walk is none {
     identical(self, App { ..start, hint: @hint })
   }
@@ -188,9 +181,8 @@ fn App.take_back(edit self) {
   // A year that's in the record stays finished. A walk that's still under way hasn't put it there.
   is_in_record = @state.is_over() and @saving is not :off
   @finish_walk()
-  if not is_in_record and @before.take() is some(before) {
+  if not is_in_record and @step_back.take() is some(before) {
     @state = before
-    @has_gone_back = true
     @visit = none
     @hint = "Back to {calendar.date_and_time(@state.now)}."
   } else {
@@ -262,9 +254,9 @@ fn App.press_on_road(edit self, key: Key) {
 }
 
 fn App.rest(edit self) {
-  claim identical(@before, some(old @state))
+  claim identical(@step_back.year, some(old @state))
 
-  @before = @state
+  @step_back.before_resting(@state)
   @state.rest_until_morning()
 }
 
@@ -334,7 +326,7 @@ fn App.press_on_calendar(edit self, key: Key, visit: Visit, due: Day) {
     :escape => @visit = Visit { ..visit, due: none }
     :enter => {
       @state.serve(visit.job, due) catch e { panic("the door offered a job that's refused: {e}") }
-      @before = none  // Going back now would drop the promise.
+      @step_back.after_a_job()
       @visit = none
     }
     else => {}
@@ -365,13 +357,14 @@ fn App.walk_to(edit self, id: HouseholdId) {
 
 fn App.set_out(edit self, walk: Walk) {
   claim if walk is :to(id) and @state.land.doors.get(id) == @state.at {
-    identical(@way_back(), old @before)
+    identical(@year_a_step_back(), old @step_back.year)
   } else {
-    identical(@way_back(), some(old @state))
+    identical(@year_a_step_back(), some(old @state))
   }
 
   @walk = walk
-  @is_setting_out = true
+  is_only_a_knock = walk is :to(id) and @state.at == @state.land.doors[id]
+  @step_back.before_setting_out(is_only_a_knock)
 }
 
 fn App.finish_walk(edit self) {
@@ -383,13 +376,10 @@ fn App.finish_walk(edit self) {
 
 pub fn App.take_step(edit self) {
   // However far a walk gets, u goes back to where it began.
-  claim identical(@way_back(), (old self).way_back())
+  claim identical(@year_a_step_back(), (old self).year_a_step_back())
 
   walk = @walk else return
-  is_only_a_knock = walk is :to(id) and @state.at == @state.land.doors[id]
-  if @is_setting_out and not is_only_a_knock { @before = @state }
-  @is_setting_out = false
-
+  @step_back.before_stepping(@state)
   match walk {
     :along(direction) => {
       _ = @state.walk(direction)

@@ -14,7 +14,7 @@ test "after any keys, replaying the diary gives the very same year" (seed: u8, c
   }
 
   expect of(current.state).replay() == current.state
-  if current.before is some(before) {
+  if current.step_back.year is some(before) {
     expect of(current.state).back_to(bookmark(before))?.replay() == before
   }
 }

@@ -83,13 +83,13 @@ test "whatever fails, he's left with the last year that was shown as saved, or a
       sitting.save_changes(edit current, tenancy)
       if current.state.now == 0 and current.saving is :nothing_yet { continue }
       if current.saving is not :failed { acceptable.clear() }
-      acceptable.push((current.state, current.before))
+      acceptable.push((current.state, current.step_back.year))
     }
 
     Fs.failing_changes = []
     _ = take tenancy
     if stint.power_cut is some(way) { Disk.restart(way) }
     (reopened, _) = sitting.open(saves, 1, false)
-    expect acceptable.has((reopened.state, reopened.before))
+    expect acceptable.has((reopened.state, reopened.step_back.year))
   }
 }

@@ -74,20 +74,20 @@ fn Folder.save_in(self, seed: u32, contents: [u8]) -> Save {
 }
 
 // A save whose year has been replayed.
-pub data SavedYear { state: Game, earlier: Record?, changed: Moment, bookmark: Bookmark? }
+pub data SavedYear { state: Game, earlier: Record?, changed: Moment, step_back: Bookmark? }
 
 fn Folder.year_in(self, seed: u32, contents: [u8]) -> SavedYear {
   found = @save_in(seed, contents)
   state = found.year.replay() else fail @bad_save(seed, "its moves break the rules")
-  SavedYear { state, earlier: found.earlier, changed: found.changed, bookmark: found.bookmark }
+  SavedYear { state, earlier: found.earlier, changed: found.changed, step_back: found.step_back }
 }
 
 // Returns none if the countryside has no save.
 pub fn Folder.load(self, seed: u32) -> SavedYear? { @year_in(seed, try @read_contents(seed)) }
 
 // Returns the year that u goes back to, if any. Only a year that will be played needs this replay.
-pub fn Folder.replay_to_bookmark(self, year: SavedYear) -> Game? {
-  mark = try year.bookmark
+pub fn Folder.replay_step_back(self, year: SavedYear) -> Game? {
+  mark = try year.step_back
   diary.of(year.state).back_to(mark)?.replay()
     else fail @bad_save(year.state.seed, "its step back breaks the rules")
 }

@@ -5,10 +5,13 @@ import ./diary { Bookmark, Diary }
 import ./records { Record }
 
 // `earlier` is the record of the years before this one. `changed` is kept here, since copying a
-// file can change its own time. `bookmark` is where u goes back to.
-pub data Save { year: Diary, earlier: Record?, changed: Moment, bookmark: Bookmark? = none }
+// file can change its own time. `step_back` is where u goes back to.
+pub data Save { year: Diary, earlier: Record?, changed: Moment, step_back: Bookmark? = none }
 
-pub Save is Bytes { is_saved = true }
+pub Save is Bytes {
+  is_saved = true
+  step_back as "bookmark"
+}
 
 const checksum_size = 4
 

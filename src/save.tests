@@ -38,5 +38,5 @@ test "a save of the first version still opens as the year that it was" {
     == "Countryside 1, Fri 16 Apr 1830: earned 14s 4d. Promises: 5 kept, 4 broken, 0 open."
   expect state.now == 460 and state.rooks_purse == 39 and state.shortcuts_known.size == 1
   expect save.earlier?.describe() == "Finished 2, best £18 4s with the shop."
-  expect save.bookmark is none
+  expect save.step_back is none
 }

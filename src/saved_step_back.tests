@@ -84,7 +84,7 @@ test "taking back a walk that was never saved leaves no step back for the next s
 
 test "a save is refused if its step back undoes a job or nothing, or has an unknown door"
     with Fs, Disk, FileInfo, FileControl = FakeDisk.new() {
-  bookmark = each(
+  step_back = each(
     diary.Bookmark { moves_made: 1, stops: [] },
     diary.Bookmark { moves_made: 3, stops: [] },
     diary.Bookmark { moves_made: 4, stops: [] },
@@ -94,6 +94,6 @@ test "a save is refused if its step back undoes a job or nothing, or has an unkn
   year = diary.Diary { seed: 1, moves: [:walk(:west), :serve(:quick, 9), :rest], stops: [] }
   saves = Folder { path: "saves" }
   saves.make()
-  saves.occupy(1).write(Save { year, earlier: none, changed: Clock.now(), bookmark })
+  saves.occupy(1).write(Save { year, earlier: none, changed: Clock.now(), step_back })
   expect sitting.open(saves, 1, false) fails :bad_save(_)
 }

@@ -23,7 +23,7 @@ fn open_countryside(saves: Folder, seed: u32, is_afresh: Bool) -> (App, Tenancy)
     none => App.first_year(seed)
     some(year) if is_afresh => App.afresh(year.state, year.earlier)
     some(year) =>
-      App.carrying_on(year.state, saves.replay_to_bookmark(year), year.earlier, year.changed)
+      App.carrying_on(year.state, saves.replay_step_back(year), year.earlier, year.changed)
   }
 
   (current, tenancy)
@@ -48,14 +48,14 @@ fn latest_save(current: App, tenancy: Tenancy) -> Save {
     year: diary.of(current.state),
     earlier: current.earlier,
     changed: if current.has_changed() { tenancy.now() } else { current.changed },
-    bookmark: current.bookmark(),
+    step_back: current.step_back.to_save(),
   }
 }
 
 spec fn is_save_of(written: Save, current: App) -> Bool {
   written.year == diary.of(current.state)
     and written.earlier == current.earlier
-    and written.bookmark == current.bookmark()
+    and written.step_back == current.step_back.to_save()
 }
 
 // If it fails, the game goes on, and says so.

@@ -1,5 +1,4 @@
 // Taking back a walk or a rest with u, within one sitting.
-import ./game { Game }
 import ./helpers/keys { down, escape, left, right, up }
 import ./helpers/players
 import ./helpers/screens { Player, player_after }

@@ -157,7 +157,7 @@ fn Sharer.new(is_afresh: Bool) -> Sharer {
 
 fn Sharer.is_on_disk(self) -> Bool {
   found = save.decode(shared_file() else return false) else return false
-  found.year == diary.of(@current.state) and found.bookmark == @current.bookmark()
+  found.year == diary.of(@current.state) and found.step_back == @current.step_back.to_save()
 }
 
 // `good` has every save that any window has written.
