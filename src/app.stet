@@ -2,7 +2,6 @@
 import extra/tui { Key }
 import ./blades { Job }
 import ./calendar { Day }
-import ./diary { Bookmark, Diary }
 import ./game { Game, HouseholdId }
 import ./notebook { Notebook, Page }
 import ./records { Record }
@@ -31,52 +30,40 @@ pub type Notice = welcome | help | quit_question
 // The screen that asks, in place of the welcome, whether to give up an unfinished year.
 pub data Warning { old_years_day: Day }
 
-// How this sitting began.
-pub type Opening = new_year | carrying_on
-
-// How the latest save went.
-pub type Saving = off | nothing_yet | saved | failed
+// How this sitting began. A year that's `unsaved` is played with --no-save, and has no record.
+pub type Opening = unsaved | new_year | carrying_on
 
 pub type App {
+  pub readonly opening: Opening,
+  // The record of this countryside's years before this one.
+  pub readonly earlier: Record? = none,
+
   pub readonly state: Game,
-  pub readonly step_back: StepBack = StepBack.new(none),
   pub readonly walk: Walk? = none,
+  pub readonly step_back: StepBack = StepBack.new(none),
+
+  // The screens that are open over the map. Each covers those that are listed before it.
   pub readonly visit: Visit? = none,
-  // He can open it on the road, or in the middle of a visit.
   pub readonly book: Notebook? = none,
   pub readonly warning: Warning? = none,
   pub readonly notice: Notice? = :welcome,
+
   // Why the last key did nothing, or when it took him back to.
   pub readonly hint: Text = "",
   pub readonly has_quit: Bool = false,
-  pub readonly opening: Opening = :new_year,
-  // The record of this countryside's years before this one.
-  pub readonly earlier: Record? = none,
-  pub readonly saving: Saving = :off,
-  // The year and its step back as they stood at the latest save, whether or not that worked.
-  last_tried: (Diary, Bookmark?)? = none,
-  // When the year came to stand like that. Saving it again doesn't make it a later change.
-  pub readonly changed: Moment = Moment.epoch(),
 }
   // Going back can't drop a promise or change its date.
   claim if @step_back.year is some(before) { before.has_promises_of(@state) }
 
-pub fn App.unsaved(take state: Game) -> App { App { state } }
+pub fn App.unsaved(take state: Game) -> App { App { opening: :unsaved, state } }
 
-pub fn App.first_year(seed: u32) -> App { App { state: Game.new(seed), saving: :nothing_yet } }
+pub fn App.first_year(seed: u32) -> App { App { opening: :new_year, state: Game.new(seed) } }
 
-pub fn App.carrying_on(
-  take state: Game,
-  take before: Game?,
-  earlier: Record?,
-  changed: Moment,
-) -> App {
+pub fn App.carrying_on(take state: Game, take before: Game?, earlier: Record?) -> App {
   require if before is some(year) { year.has_promises_of(state) }
 
   notice: Notice? = if state.is_over() { none } else { :welcome }
-  var app = App { state, step_back: StepBack.new(before), notice, opening: :carrying_on, earlier }
-  app.note_save(changed, has_worked: true)
-  app
+  App { state, step_back: StepBack.new(before), notice, opening: :carrying_on, earlier }
 }
 
 // He's at the warning that this gives up a year, or at its help, and that year is still safe.
@@ -100,32 +87,12 @@ pub fn App.afresh(last_year: Game, earlier: Record?) -> App {
 
 // The countryside's record, with this year if it's over. There's none if nothing is saved.
 pub fn App.record(self) -> Record? {
-  if @saving is :off { none } else { records.counting(@earlier, @state) }
+  if @opening is :unsaved { none } else { records.counting(@earlier, @state) }
 }
 
 // Time that he took back counts too, since a save may have it.
 pub fn App.has_time_passed(self) -> Bool {
   @state.now > 0 or @step_back.was_ever_taken or @opening is :carrying_on
-}
-
-// Whether there's anything new to save. There isn't until some time has passed.
-pub fn App.has_changed(self) -> Bool {
-  // Once time has passed, no change to the moves, the round or the step back is overlooked.
-  claim if (@state.now > 0 or @step_back.was_ever_taken or @opening is :carrying_on)
-      and not result {
-    @last_tried is some((tried, mark))
-      and tried.moves == @state.moves
-      and tried.stops == @state.circuit.stops
-      and mark == @step_back.to_save()
-  }
-
-  @has_time_passed() and @last_tried != (diary.of(@state), @step_back.to_save())
-}
-
-pub fn App.note_save(edit self, changed: Moment, has_worked: Bool) {
-  @last_tried = (diary.of(@state), @step_back.to_save())
-  @changed = changed
-  @saving = if has_worked { :saved } else { :failed }
 }
 
 // Escape stops a walk. Any other key finishes it first, so that what typing ahead does never
@@ -172,14 +139,14 @@ spec fn App.year_a_step_back(self) -> Game? {
 fn App.take_back(edit self) {
   spec start = old self
   claim if start.year_a_step_back() is some(before)
-      and (start.state.now < 3_650 or start.saving is :off) {
+      and (start.state.now < 3_650 or start.opening is :unsaved) {
     identical(@state, before) and @step_back.year is none and @walk is none and @visit is none
   } else if start.walk is none {
     identical(self, App { ..start, hint: @hint })
   }
 
   // A year that's in the record stays finished. A walk that's still under way hasn't put it there.
-  is_in_record = @state.is_over() and @saving is not :off
+  is_in_record = @state.is_over() and @opening is not :unsaved
   @finish_walk()
   if not is_in_record and @step_back.take() is some(before) {
     @state = before

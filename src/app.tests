@@ -6,10 +6,10 @@ import ./helpers/setups { resuming }
 // In countryside 1, the road east from the start passes Finch's door, and bends twice before it
 // meets a lane.
 test "an arrow follows the road to the next door, or around its bends to the next fork" {
-  at_door = player_after(right).current
+  at_door = player_after(right).app()
   expect at_door.visit?.id == 5
 
-  app = player_after(right + escape + right).current
+  app = player_after(right + escape + right).app()
   expect app.state.at.y != at_door.state.at.y
   expect app.state.map.network.exits(app.state.at).size > 2 and app.visit is none
 }
@@ -17,27 +17,27 @@ test "an arrow follows the road to the next door, or around its bends to the nex
 test "Escape stops a walk where he is" {
   var player = player_after(right + escape)
   player.type_impatiently(right, patience: 1)
-  expect player.current.walk is none and player.current.state.now == 4
+  expect player.app().walk is none and player.app().state.now == 4
 }
 
 test "typing ahead comes to the same as waiting for each walk" {
   typing = "f2\r{right}e\r\r"
   var hasty = player_after("")
   hasty.type_ahead(typing)
-  expect hasty.current == player_after(typing).current and hasty.current.state.promises().size == 2
+  expect hasty.app() == player_after(typing).app() and hasty.app().state.promises().size == 2
 }
 
 test "the rival's customer refuses a quick job, and is won back by a lasting one" {
   var player = player_after("e1\r")
-  while player.current.state.rooks_purse == 0 { player.type_keys("r") }
+  while player.app().state.rooks_purse == 0 { player.type_keys("r") }
   player.type_keys("\r\r")
-  expect player.current.hint == "They don't want that." and player.current.visit?.due is none
+  expect player.app().hint == "They don't want that." and player.app().visit?.due is none
 
   player.type_keys(escape + "r".repeat(12) + "\r1")
-  expect player.current.hint == "They don't want that."
+  expect player.app().hint == "They don't want that."
 
   player.type_keys("\r\r")
-  state = player.current.state
+  state = player.app().state
   expect state.households[4].standing(state.today()) is :waiting(_)
 }
 
@@ -45,10 +45,10 @@ test "a walk that reaches a door as the year ends doesn't knock" {
   var player = player_after("r".repeat(364))
   for door in ["e", "f", "e"] {
     player.type_keys(door)
-    if not player.current.state.is_over() { player.type_keys(escape) }
+    if not player.app().state.is_over() { player.type_keys(escape) }
   }
 
-  expect player.current.state.is_over() and player.current.visit is none
+  expect player.app().state.is_over() and player.app().visit is none
   player.type_keys("q")
   expect player.has_quit()
 }

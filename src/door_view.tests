@@ -73,7 +73,7 @@ test "a household in its rush pays well, and the calendar underlines the rush's 
   expect player.shows("Underlined: pig killing, 8 Nov to 24 Dec.")
 
   // The calendar's third week is the one of Monday 20 December.
-  frame = draw(player.current.state, player.current.visit else panic("he's at the calendar"))
+  frame = draw(player.app().state, player.app().visit else panic("he's at the calendar"))
   expect lines_of(frame)[8].words().list() == ["20", "21", "22", "23", "24", "25", "26"]
   underlined = cells_of(frame)[8].filter(cell => cell.style.underline)
   expect underlined.map(cell => "{cell.char}").join("") == "2021222324"

@@ -5,6 +5,7 @@ import server/scenarios
 import ./folder { Folder }
 import ./game { Game }
 import ./helpers/keys { ctrl_c, escape }
+import ./helpers/screens { Player }
 import ./helpers/windows { Window, meet_ellery, set_free_bytes }
 import ./main { on_a_new_machine }
 import ./sitting
@@ -57,6 +58,25 @@ test "q and quitting each try a failed save again" with scenarios {
   })
 }
 
+test "after a failed save, every screen says so, and still has the date and the purse"
+    with Fs, Disk, FileInfo, FileControl = FakeDisk.new() {
+  (opened, tenancy) = sitting.open(Folder { path: "saves" }, 1, false)
+  var current = opened
+  for key in [tui.Key.enter, :char('e'), :char('2'), :enter] { current.app.press(key) }
+  Fs.free_bytes = 0
+  current.save_changes(tenancy)
+
+  var player = Player.at(current)
+  player.type_ahead(
+    each("", "\r", "\r2", "\t", "\t\t", "\t\t\t", "?", "q", "a", "f", "r".repeat(365))
+  )
+  bar = player.screen.lines()[0]
+  expect bar.contains("Not saved") and bar.contains(" 1 Mar 183") and bar.contains("Purse 1s 5d")
+
+  player.resize((24, 2))
+  expect player.shows("Not saved")
+}
+
 // The disk may fail at one of the changes that saving this key's move makes.
 type Change = Int where 0 <= it <= 7
 data Press { choice: u8, failing_change: Change? }
@@ -79,17 +99,17 @@ test "whatever fails, he's left with the last year that was shown as saved, or a
     var current = opened
     for press in stint.presses {
       Fs.failing_changes = if press.failing_change is some(change) { [change] } else { [] }
-      current.press(keys[press.choice % keys.size])
-      sitting.save_changes(edit current, tenancy)
-      if current.state.now == 0 and current.saving is :nothing_yet { continue }
-      if current.saving is not :failed { acceptable.clear() }
-      acceptable.push((current.state, current.step_back.year))
+      current.app.press(keys[press.choice % keys.size])
+      current.save_changes(tenancy)
+      if current.app.state.now == 0 and current.saving() is :nothing_yet { continue }
+      if current.saving() is not :failed { acceptable.clear() }
+      acceptable.push((current.app.state, current.app.step_back.year))
     }
 
     Fs.failing_changes = []
     _ = take tenancy
     if stint.power_cut is some(way) { Disk.restart(way) }
     (reopened, _) = sitting.open(saves, 1, false)
-    expect acceptable.has((reopened.state, reopened.step_back.year))
+    expect acceptable.has((reopened.app.state, reopened.app.step_back.year))
   }
 }

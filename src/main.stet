@@ -14,7 +14,7 @@ import ./app { App }
 import ./folder { Folder, Refusal, Tenancy }
 import ./game { Game }
 import ./records
-import ./sitting
+import ./sitting { Sitting }
 import ./view
 import ./words
 
@@ -46,23 +46,23 @@ const time_to_stop = 5s
 
 // Takes over the terminal, runs the view until it ends, and then puts the terminal back. Also
 // returns the signal that ended it, if one did.
-fn run_on_screen(edit app: App, tenancy: Tenancy?) -> (ui.Ending, unix.SignalKind?) {
+fn run_on_screen(edit current: Sitting, tenancy: Tenancy?) -> (ui.Ending, unix.SignalKind?) {
   options = ui.Options { uses_mouse: false, uses_alt: false }
   terminal.full_screen(time_to_stop, screen => with ScreenIo = screen.io() {
-    ui.run(edit app, options, (edit draft, edit provider) => with ui.View = edit provider {
+    ui.run(edit current, options, (edit draft, edit provider) => with ui.View = edit provider {
       // This asks the terminal, since a key can arrive before term_ui has heard of a resize.
       (columns, rows) = ScreenIo.size()
       view.show(edit draft, columns, rows, (edit changed) => {
-        if tenancy is some(held) { sitting.save_changes(edit changed, held) }
+        if tenancy is some(held) { changed.save_changes(held) }
       })
     })
   })
 }
 
 // Returns false, and says why, if the last save fails.
-fn close_sitting(app: App, tenancy: Tenancy?) -> Bool {
+fn close_sitting(current: Sitting, tenancy: Tenancy?) -> Bool {
   held = tenancy else return true
-  sitting.close(app, held) catch e {
+  current.close(held) catch e {
     Log.line("Not saved: {e}. Your latest changes are lost.")
     return false
   }
@@ -71,15 +71,15 @@ fn close_sitting(app: App, tenancy: Tenancy?) -> Bool {
 }
 
 // Returns the exit code. With no tenancy, nothing is saved.
-fn play(take app: App, tenancy: Tenancy?) -> u8 {
-  (ending, received) = run_on_screen(edit app, tenancy) catch e {
-    _ = close_sitting(app, tenancy)
+fn play(take current: Sitting, tenancy: Tenancy?) -> u8 {
+  (ending, received) = run_on_screen(edit current, tenancy) catch e {
+    _ = close_sitting(current, tenancy)
     return io.report(1, "grinders-round: can't use the terminal: {e}")
   }
 
   // This comes before printing, which ends the program if the window has been closed.
-  has_closed = close_sitting(app, tenancy)
-  if app.has_time_passed() { Console.print(words.summary(app.state)) }
+  has_closed = close_sitting(current, tenancy)
+  if current.app.has_time_passed() { Console.print(words.summary(current.app.state)) }
   if not has_closed { return 1 }
 
   // If a signal stopped the program, it exits by that signal once main has returned.
@@ -117,11 +117,12 @@ fn list_years(saves: Folder) -> u8 {
 fn run(options: Options) -> u8 {
   if options.years { return list_years(options.folder()) }
   if options.no_save {
-    return play(App.unsaved(Game.new(options.seed else sitting.random_seed())), none)
+    state = Game.new(options.seed else sitting.random_seed())
+    return play(Sitting.new(App.unsaved(state)), none)
   }
 
-  (app, tenancy) = sitting.open(options.folder(), options.seed, options.new)
-  play(app, take tenancy)
+  (current, tenancy) = sitting.open(options.folder(), options.seed, options.new)
+  play(current, take tenancy)
 }
 
 fn main() -> u8 {

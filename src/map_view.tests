@@ -41,7 +41,7 @@ test "the footpath's one step south to Pym's door doesn't look like the lane tha
   expect screen.contains("Oakley shows you a footpath to Pym's door!")
   expect screen_after(courting_oakley() + "p", 8).contains("Sat 27 Mar 1830, 9 am")
 
-  state = player_after(courting_oakley(), 8).current.state
+  state = player_after(courting_oakley(), 8).app().state
   cells = cells_of(draw(state))
   (x, y) = (2 * state.at.x - 8, state.at.y)
   expect cells[y + 1][x].char == 'P'

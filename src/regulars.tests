@@ -1,8 +1,6 @@
 // What the screens say of regulars: making one, and its lapse after 70 days.
-import ./app { App }
-import ./game { Game }
 import ./helpers/keys { escape, soonest, soonest_plus }
-import ./helpers/screens { Player, screen_after }
+import ./helpers/screens { at_the_welcome, screen_after }
 
 test "knocking again and again in one day doesn't make a regular" {
   job_and_promise_for_tomorrow = "1{soonest}\r"
@@ -101,6 +99,6 @@ test "the calendar doesn't warn of a lapse that's after the year's end" {
 }
 
 test "the welcome and the help say how long a regular lasts" {
-  expect Player.at(App.unsaved(Game.new(1))).shows("last 70 days")
+  expect at_the_welcome().shows("last 70 days")
   expect screen_after("?").contains("last 70 days") and screen_after("?").contains("Footpaths")
 }

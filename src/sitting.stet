@@ -4,10 +4,17 @@ import ./diary
 import ./folder { Folder, Tenancy }
 import ./save { Save }
 
+// The latest try at saving. For a year that's carried on, that's at first the save that was opened.
+data Attempt { save: Save, has_worked: Bool }
+
+pub type Sitting { pub app: App, last_attempt: Attempt? = none }
+
+pub fn Sitting.new(take app: App) -> Sitting { Sitting { app } }
+
 pub fn random_seed() -> u32 { u32(Random.below(100_000)) }
 
 // With no seed, this opens the unfinished year that changed last, or else a new countryside.
-pub fn open(saves: Folder, seed: u32?, is_afresh: Bool) -> (App, Tenancy) {
+pub fn open(saves: Folder, seed: u32?, is_afresh: Bool) -> (Sitting, Tenancy) {
   saves.make()
   wanted = if seed is none and not is_afresh { saves.latest_unfinished() } else { seed }
   match wanted {
@@ -16,78 +23,114 @@ pub fn open(saves: Folder, seed: u32?, is_afresh: Bool) -> (App, Tenancy) {
   }
 }
 
-fn open_countryside(saves: Folder, seed: u32, is_afresh: Bool) -> (App, Tenancy) {
+fn open_countryside(saves: Folder, seed: u32, is_afresh: Bool) -> (Sitting, Tenancy) {
   // The save is read only once other windows are locked out.
   tenancy = saves.occupy(seed)
   current = match tenancy.load() {
-    none => App.first_year(seed)
-    some(year) if is_afresh => App.afresh(year.state, year.earlier)
-    some(year) =>
-      App.carrying_on(year.state, saves.replay_step_back(year), year.earlier, year.changed)
+    none => Sitting.new(App.first_year(seed))
+    some(year) if is_afresh => Sitting.new(App.afresh(year.state, year.earlier))
+    some(year) => {
+      app = App.carrying_on(year.state, saves.replay_step_back(year), year.earlier)
+      Sitting { last_attempt: Attempt { save: save_of(app, year.changed), has_worked: true }, app }
+    }
   }
 
   (current, tenancy)
 }
 
 // Opens the first countryside from this one on that has no save, and isn't open in another window.
-fn open_new_countryside(saves: Folder, first: u32) -> (App, Tenancy) {
+fn open_new_countryside(saves: Folder, first: u32) -> (Sitting, Tenancy) {
   taken = Set.of(saves.seeds())
   for seed in first..=u32.max_value() {
     if taken.has(seed) { continue }
     tenancy = saves.occupy(seed) catch :already_open(_) { continue }
 
     // Another window may have saved it since the folder was listed.
-    if not saves.seeds().has(seed) { return (App.first_year(seed), tenancy) }
+    if not saves.seeds().has(seed) { return (Sitting.new(App.first_year(seed)), tenancy) }
   }
 
   panic("no folder holds four billion saves")
 }
 
-fn latest_save(current: App, tenancy: Tenancy) -> Save {
-  Save {
-    year: diary.of(current.state),
-    earlier: current.earlier,
-    changed: if current.has_changed() { tenancy.now() } else { current.changed },
-    step_back: current.step_back.to_save(),
+// How the latest save went.
+pub type Saving = off | nothing_yet | saved | failed
+
+pub fn Sitting.saving(self) -> Saving {
+  match @last_attempt {
+    some(attempt) => if attempt.has_worked { :saved } else { :failed }
+    none => if @app.opening is :unsaved { :off } else { :nothing_yet }
   }
 }
 
-spec fn is_save_of(written: Save, current: App) -> Bool {
-  written.year == diary.of(current.state)
-    and written.earlier == current.earlier
-    and written.step_back == current.step_back.to_save()
+// Whether there's anything new since the last try at saving. There isn't until time has passed.
+pub fn Sitting.has_anything_new(self) -> Bool {
+  // Once time has passed, no change to the moves, the round or the step back is overlooked.
+  claim if (@app.state.now > 0 or @app.step_back.was_ever_taken or @app.opening is :carrying_on)
+      and not result {
+    @last_attempt?.save is some(tried)
+      and tried.year.moves == @app.state.moves
+      and tried.year.stops == @app.state.circuit.stops
+      and tried.step_back == @app.step_back.to_save()
+  }
+
+  if not @app.has_time_passed() { return false }
+  attempt = @last_attempt else return true
+  attempt.save.year != diary.of(@app.state) or attempt.save.step_back != @app.step_back.to_save()
+}
+
+fn save_of(app: App, changed: Moment) -> Save {
+  Save {
+    year: diary.of(app.state),
+    earlier: app.earlier,
+    changed,
+    step_back: app.step_back.to_save(),
+  }
+}
+
+// Saving the same year again doesn't make it a later change.
+fn Sitting.latest_save(self, tenancy: Tenancy) -> Save {
+  match @last_attempt {
+    some(attempt) if not @has_anything_new() => save_of(@app, attempt.save.changed)
+    else => save_of(@app, tenancy.now())
+  }
+}
+
+spec fn is_save_of(written: Save, app: App) -> Bool {
+  written.year == diary.of(app.state)
+    and written.earlier == app.earlier
+    and written.step_back == app.step_back.to_save()
 }
 
 // If it fails, the game goes on, and says so.
-pub fn save_changes(edit current: App, tenancy: Tenancy) {
+pub fn Sitting.save_changes(edit self, tenancy: Tenancy) {
   // Either the year has been written just as it stands, or it's marked as not saved.
-  claim if (old current).has_changed() and current.saving is not :failed {
-    any Tenancy.write(_, written) returned _ { is_save_of(written, current) }
+  claim if (old self).has_anything_new() and @saving() is not :failed {
+    any Tenancy.write(_, written) returned _ { is_save_of(written, @app) }
   }
 
   // What q says never rests on an earlier write.
-  claim if current.has_time_passed() and current.notice is :quit_question {
-    current.saving is :failed
-      or any Tenancy.write(_, written) returned _ { is_save_of(written, current) }
+  claim if @app.has_time_passed() and @app.notice is :quit_question {
+    @saving() is :failed or any Tenancy.write(_, written) returned _ { is_save_of(written, @app) }
   }
 
-  claim if not (old current).has_time_passed() { Tenancy.write never called }
-  claim identical(current.state, (old current).state)
+  claim if not (old @app).has_time_passed() { Tenancy.write never called }
+  claim identical(@app, old @app)
 
-  is_asking = current.has_time_passed() and current.notice is :quit_question
-  if not (current.has_changed() or is_asking) { return }
-  latest = latest_save(current, tenancy)
-  tenancy.write(latest) catch _ { return current.note_save(latest.changed, has_worked: false) }
-  current.note_save(latest.changed, has_worked: true)
+  is_asking = @app.has_time_passed() and @app.notice is :quit_question
+  if not (@has_anything_new() or is_asking) { return }
+  latest = @latest_save(tenancy)
+  var has_worked = true
+  tenancy.write(latest) catch _ { has_worked = false }
+  @last_attempt = Attempt { save: latest, has_worked }
 }
 
 // Saves a walk that was cut short, tries a failed save again, or replaces one that has been lost.
-pub fn close(current: App, tenancy: Tenancy) {
-  claim if succeeds and current.has_time_passed() {
-    any Tenancy.write(_, written) returned _ { is_save_of(written, current) }
+pub fn Sitting.close(self, tenancy: Tenancy) {
+  claim if succeeds and @app.has_time_passed() {
+    any Tenancy.write(_, written) returned _ { is_save_of(written, @app) }
   }
 
-  claim if not current.has_time_passed() { Tenancy.write never called }
+  claim if not @app.has_time_passed() { Tenancy.write never called }
 
-  if current.has_time_passed() { tenancy.write(latest_save(current, tenancy)) }
+  if @app.has_time_passed() { tenancy.write(@latest_save(tenancy)) }
 }

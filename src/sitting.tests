@@ -34,7 +34,7 @@ test "a new countryside has no save, good or bad, and isn't open in another wind
   saves.occupy(5).write(setups.after_resting(5, 365))
   io.save("saves/countryside-6.save", "")
   _other_window = saves.occupy(7)
-  expect open_new_countryside(saves, 5).0.state.seed == 8
+  expect open_new_countryside(saves, 5).0.app.state.seed == 8
 }
 
 const second_save = "/home/me/.grinders-round/countryside-2.save"

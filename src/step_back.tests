@@ -170,6 +170,6 @@ test "with each wrong turning taken back, the year goes as if he had made none" 
       careless.type_keys(meant)
     }
 
-    expect careless.screen == careful.screen and careless.current.state == careful.current.state
+    expect careless.screen == careful.screen and careless.app().state == careful.app().state
   }
 }

@@ -1,11 +1,12 @@
 // The screens around the game.
 import extra/tui { Frame }
-import ./app { Opening, Saving, Warning }
+import ./app { Opening, Warning }
 import ./calendar
 import ./game { Game }
 import ./household
 import ./paint
 import ./records { Record }
+import ./sitting { Saving }
 import ./verdict
 import ./words
 

@@ -4,7 +4,6 @@ import random { Rng }
 import system { FakeDisk }
 import extra/tui
 import server/scenarios { start_command }
-import ./app { App }
 import ./diary
 import ./folder { Folder, Tenancy }
 import ./helpers/keys { ctrl_c }
@@ -15,7 +14,7 @@ import ./helpers/windows {
 import ./main { on_a_new_machine }
 import ./own_saves { Memory, OwnSaves }
 import ./save
-import ./sitting
+import ./sitting { Sitting }
 
 test "a countryside is open in one window at a time, until that one is killed" with scenarios {
   on_a_new_machine(() => {
@@ -141,7 +140,7 @@ fn meddle(good: [List<u8>], edit rng: Rng) {
 
 // A window that has got into countryside 1, whether or not another has it open. `own` is the test's
 // note of the saves that it has opened or written.
-data Sharer { current: App, tenancy: Tenancy, memory: Memory, own: List<List<u8>> }
+data Sharer { current: Sitting, tenancy: Tenancy, memory: Memory, own: List<List<u8>> }
 
 fn Sharer.new(is_afresh: Bool) -> Sharer {
   io.remove("saves/.countryside-1.lock")
@@ -151,13 +150,13 @@ fn Sharer.new(is_afresh: Bool) -> Sharer {
   }
 
   var current = opened
-  current.press(:enter)
+  current.app.press(:enter)
   Sharer { current, tenancy, memory, own: if shared_file() is some(found) { [found] } else { [] } }
 }
 
 fn Sharer.is_on_disk(self) -> Bool {
   found = save.decode(shared_file() else return false) else return false
-  found.year == diary.of(@current.state) and found.step_back == @current.step_back.to_save()
+  found.year == diary.of(@current.app.state) and found.step_back == @current.app.step_back.to_save()
 }
 
 // `good` has every save that any window has written.
@@ -168,15 +167,15 @@ fn Sharer.is_anothers(self, good: [List<u8>]) -> Bool {
 fn Sharer.check_key(edit self, key: tui.Key, edit good: List<List<u8>>) {
   before = shared_file()
   is_anothers = @is_anothers(good)
-  @current.press(key)
-  is_asking = @current.notice is :quit_question
-  needs_saving = @current.has_changed() or (is_asking and @current.has_time_passed())
-  with OwnSaves = edit @memory { sitting.save_changes(edit @current, @tenancy) }
+  @current.app.press(key)
+  is_asking = @current.app.notice is :quit_question
+  needs_saving = @current.has_anything_new() or (is_asking and @current.app.has_time_passed())
+  with OwnSaves = edit @memory { @current.save_changes(@tenancy) }
 
   after = shared_file()
   if is_anothers { expect after == before }
-  if needs_saving { expect (@current.saving is :failed) == is_anothers }
-  if (needs_saving or is_asking) and @current.saving is :saved { expect @is_on_disk() }
+  if needs_saving { expect (@current.saving() is :failed) == is_anothers }
+  if (needs_saving or is_asking) and @current.saving() is :saved { expect @is_on_disk() }
 
   if after != before and after is some(written) {
     @own.push(written)
@@ -189,11 +188,11 @@ fn Sharer.check_closing(edit self, edit good: List<List<u8>>) {
   is_anothers = @is_anothers(good)
   var has_failed = false
   with OwnSaves = edit @memory {
-    sitting.close(@current, @tenancy) catch _ { has_failed = true }
+    @current.close(@tenancy) catch _ { has_failed = true }
   }
 
-  expect has_failed == (is_anothers and @current.has_time_passed())
-  if @current.has_time_passed() and not is_anothers {
+  expect has_failed == (is_anothers and @current.app.has_time_passed())
+  if @current.app.has_time_passed() and not is_anothers {
     expect @is_on_disk()
     good.push(shared_file() else panic("it's on the disk"))
   } else {

@@ -1,7 +1,7 @@
 // Puts the screen together, and passes keys and time to the app.
 import extra/term_ui as ui
 import extra/tui { Frame, Style }
-import ./app { App, Saving }
+import ./app { App }
 import ./calendar
 import ./door_view
 import ./game { Game }
@@ -11,6 +11,7 @@ import ./pages_view
 import ./paint
 import ./round_view
 import ./sidebar
+import ./sitting { Saving, Sitting }
 import ./story_view
 import ./verdict
 
@@ -19,21 +20,21 @@ const not_saved = "Not saved"
 
 // `columns` and `rows` are the window's size at this moment. `save` is called after each key and as
 // a walk ends, before anything is drawn.
-pub fn show(edit current: App, columns: Int, rows: Int, save: fn(edit App)) {
+pub fn show(edit sitting: Sitting, columns: Int, rows: Int, save: fn(edit Sitting)) {
   ui.intercept_keys(event => {
-    is_taken = take_event(edit current, event, columns, rows)
-    save(edit current)
+    is_taken = take_event(edit sitting.app, event, columns, rows)
+    save(edit sitting)
     is_taken
   })
 
-  if current.walk is not none and ui.every("step", step_time) {
-    current.take_step()
-    if current.walk is none { save(edit current) }
+  if sitting.app.walk is not none and ui.every("step", step_time) {
+    sitting.app.take_step()
+    if sitting.app.walk is none { save(edit sitting) }
   }
 
-  if current.has_quit { ui.quit() }
+  if sitting.app.has_quit { ui.quit() }
 
-  ui.canvas((edit frame) => draw_window(edit frame, current))
+  ui.canvas((edit frame) => draw_window(edit frame, sitting.app, sitting.saving()))
 }
 
 fn is_too_small(columns: Int, rows: Int) -> Bool { columns < paint.columns or rows < paint.rows }
@@ -49,29 +50,29 @@ fn take_event(edit current: App, event: tui.Event, columns: Int, rows: Int) -> B
   true
 }
 
-fn draw_window(edit frame: Frame, current: App) {
+fn draw_window(edit frame: Frame, current: App, saving: Saving) {
   frame = paint.blank(frame.columns, frame.rows)
   if is_too_small(frame.columns, frame.rows) {
     top = (frame.rows - 1) / 2
     paint.centered(edit frame, top, "Needs an 80 by 24 window", paint.warning)
-    alarm = if current.saving is :failed { "{not_saved}. " } else { "" }
+    alarm = if saving is :failed { "{not_saved}. " } else { "" }
     paint.centered(edit frame, top + 1, "{alarm}Ctrl-C quits", paint.plain)
   } else {
     frame.put_frame(
       (frame.columns - paint.columns) / 2,
       (frame.rows - paint.rows) / 2,
-      draw(current),
+      draw(current, saving),
     )
   }
 }
 
-fn draw(current: App) -> Frame {
+fn draw(current: App, saving: Saving) -> Frame {
   var frame = paint.blank(paint.columns, paint.rows)
-  draw_header(edit frame, current.state, current.saving)
+  draw_header(edit frame, current.state, saving)
   match current.notice {
     some(:welcome) => story_view.draw_welcome(edit frame, current.state, current.opening)
     some(:help) => story_view.draw_help(edit frame)
-    some(:quit_question) => story_view.draw_quit_question(edit frame, current.saving)
+    some(:quit_question) => story_view.draw_quit_question(edit frame, saving)
     none if current.warning is some(warning) => story_view.draw_warning(edit frame, warning)
     none => draw_game(edit frame, current)
   }

@@ -1,6 +1,6 @@
 // The window as a whole: how it passes on time and keys, and what it does when it's too small.
 import ./helpers/keys { escape, page_down, right, up }
-import ./helpers/screens { Player, player_after }
+import ./helpers/screens { at_the_welcome, player_after }
 
 test "a walk goes on by itself" {
   var player = player_after("")
@@ -32,25 +32,12 @@ test "no keys make the screen fail, or end the game unasked" (seed: u8, choices:
   current.press(:enter)
   for choice in choices {
     current.press(all_keys[choice % all_keys.size])
-    expect draw(current).text().contains("Purse") and not current.has_quit
+    expect draw(current, :off).text().contains("Purse") and not current.has_quit
   }
 }
 
-test "after a failed save, every screen says so, and still has the date and the purse" {
-  var current = App.first_year(1)
-  current.note_save(Moment.epoch(), has_worked: false)
-  var player = Player.at(current)
-  keys = each("", "\r", "\r2", "\t", "\t\t", "\t\t\t", "?", "q", "a", "f", "r".repeat(365))
-  player.type_ahead("\re2\r" + keys)
-  bar = player.screen.lines()[0]
-  expect bar.contains("Not saved") and bar.contains(" 1 Mar 183") and bar.contains("Purse 1s 5d")
-
-  player.resize((24, 2))
-  expect player.shows("Not saved")
-}
-
 test "a window that's too small says so" {
-  var player = Player.at(App.unsaved(Game.new(1)))
+  var player = at_the_welcome()
   player.resize(each((79, 24), (80, 23), (24, 2)))
   expect player.shows("Needs an 80 by 24 window") and player.shows("Ctrl-C quits")
 }
@@ -83,7 +70,7 @@ test "the game goes just as it would in a large window, with only the keys that 
 ) {
   openings = ["", "\r", "\r{up}", "\re", "\re2", "\re2\r\t", "\r?", "\rq"]
   keys = "\r\t{escape} srux12?qyef".char_list().map(char => "{char}") + [up, right, page_down]
-  var player = Player.at(App.unsaved(Game.new(1))), twin = Player.at(App.unsaved(Game.new(1)))
+  var player = at_the_welcome(), twin = at_the_welcome()
   var can_see = true
   player.type_ahead(openings[opening % openings.size])
   twin.type_ahead(openings[opening % openings.size])
@@ -106,7 +93,7 @@ test "the game goes just as it would in a large window, with only the keys that 
     }
 
     expect player.shows("Purse") == can_see
-    expect player.current == twin.current and player.has_quit() == twin.has_quit()
+    expect player.app() == twin.app() and player.has_quit() == twin.has_quit()
     if twin.has_quit() { return }
   }
 }

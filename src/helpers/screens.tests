@@ -3,21 +3,24 @@ import extra/term_ui as ui
 import extra/tui { Frame, InputParser, Style }
 import ../app { App }
 import ../game { Game }
+import ../sitting { Sitting }
 import ../view
 import ./keys { escape }
 import ./setups
 
 // `screen` is the text that he saw when he last looked.
-pub type Player { pub readonly current: App, session: ui.Session, pub readonly screen: Text = "" }
+pub type Player { sitting: Sitting, session: ui.Session, pub readonly screen: Text = "" }
 
-pub fn Player.at(take current: App) -> Player {
-  var player = Player { current, session: ui.Session.new((80, 24)) }
+pub fn Player.at(take sitting: Sitting) -> Player {
+  var player = Player { sitting, session: ui.Session.new((80, 24)) }
   player.look()
   player
 }
 
+pub fn at_the_welcome() -> Player { Player.at(Sitting.new(App.unsaved(Game.new(1)))) }
+
 // He has left the welcome.
-pub fn Player.new(take state: Game) -> Player { Player.at(setups.resuming(state)) }
+pub fn Player.new(take state: Game) -> Player { Player.at(Sitting.new(setups.resuming(state))) }
 
 pub fn player_after(typing: Str, seed: u32 = 1) -> Player {
   var player = Player.new(Game.new(seed))
@@ -29,7 +32,7 @@ pub fn screen_after(typing: Str, seed: u32 = 1) -> Text { player_after(typing, s
 
 fn Player.look(edit self) {
   frame = @session.render((edit provider) => with ui.View = edit provider {
-    ui.with_size((columns, rows) => view.show(edit @current, columns, rows, (edit _) => {}))
+    ui.with_size((columns, rows) => view.show(edit @sitting, columns, rows, (edit _) => {}))
   })
 
   @screen = frame.text()
@@ -55,10 +58,10 @@ pub fn Player.type_ahead(edit self, typing: Str) {
 
 // Lets a walk go on to its end, or for this many steps. Only the last of them is drawn.
 pub fn Player.watch_walk(edit self, steps: Size = Size.largest()) {
-  if @current.walk is none { return }
+  if @sitting.app.walk is none { return }
   for _ in 0..steps {
-    @current.take_step()
-    if @current.walk is none { break }
+    @sitting.app.take_step()
+    if @sitting.app.walk is none { break }
   }
 
   @look()
@@ -68,7 +71,7 @@ pub fn Player.watch_walk(edit self, steps: Size = Size.largest()) {
 pub fn Player.type_impatiently(edit self, key: Str, patience: Size) {
   @type_ahead(key)
   @watch_walk(patience)
-  if @current.walk is not none { @type_ahead(escape) }
+  if @sitting.app.walk is not none { @type_ahead(escape) }
 }
 
 pub fn Player.wait(edit self, time: Duration) {
@@ -80,6 +83,9 @@ pub fn Player.resize(edit self, size: (Int, Int)) {
   @session.resize(size)
   @look()
 }
+
+// What lies behind the screen.
+pub fn Player.app(self) -> read App { @sitting.app }
 
 pub fn Player.has_quit(self) -> Bool { @session.has_quit() }
 
