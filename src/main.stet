@@ -11,15 +11,17 @@ import terminal
 import unix
 import extra/term_ui as ui
 import ./app { App }
-import ./folder { Folder, Refusal, Tenancy }
+import ./folder { Folder, Refusal }
 import ./game { Game }
 import ./records
 import ./sitting { Sitting }
+import ./tenancy { Tenancy, occupy }
 import ./view
 import ./words
 
-// Only `Tenancy.write` changes a save. `make` and `occupy` make the folder and its lock file.
-claim never uses files except [files.read, Folder.make, Folder.occupy, Tenancy.write]
+// Only `Tenancy.ensure_saved` changes a save. `make` and `occupy` make the folder and its lock
+// file.
+claim never uses files except [files.read, Folder.make, occupy, Tenancy.ensure_saved]
 
 // Walk a countryside as a knife grinder for one year, which is saved as you play. With no options,
 // carry on with the unfinished year that changed last, or start a new countryside.
@@ -100,7 +102,7 @@ fn list_years(saves: Folder) -> u8 {
 
   var exit_code: u8 = 0
   for seed in seeds {
-    found = saves.load(seed) catch refusal {
+    found = saves.read(seed)?.replay() catch refusal {
       exit_code = io.report(1, "{refusal}")
       continue
     }

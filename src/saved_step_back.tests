@@ -9,6 +9,7 @@ import ./main { on_a_new_machine }
 import ./round
 import ./save { Save }
 import ./sitting
+import ./tenancy { occupy }
 
 test "taking back is saved before it's shown" with scenarios {
   on_a_new_machine(() => {
@@ -94,6 +95,6 @@ test "a save is refused if its step back undoes a job or nothing, or has an unkn
   year = diary.Diary { seed: 1, moves: [:walk(:west), :serve(:quick, 9), :rest], stops: [] }
   saves = Folder { path: "saves" }
   saves.make()
-  saves.occupy(1).write(Save { year, earlier: none, changed: Clock.now(), step_back })
+  occupy(saves, 1).ensure_saved(Save { year, earlier: none, changed: Clock.now(), step_back })
   expect sitting.open(saves, 1, false) fails :bad_save(_)
 }

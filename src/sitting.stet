@@ -1,8 +1,10 @@
 // One sitting: which year it opens, and keeping that year saved.
 import ./app { App }
 import ./diary
-import ./folder { Folder, Tenancy }
+import ./folder { Folder }
 import ./save { Save }
+import ./save_file { SaveFile }
+import ./tenancy { Tenancy, occupy }
 
 // The latest try at saving. For a year that's carried on, that's at first the save that was opened.
 data Attempt { save: Save, has_worked: Bool }
@@ -25,17 +27,24 @@ pub fn open(saves: Folder, seed: u32?, is_afresh: Bool) -> (Sitting, Tenancy) {
 
 fn open_countryside(saves: Folder, seed: u32, is_afresh: Bool) -> (Sitting, Tenancy) {
   // The save is read only once other windows are locked out.
-  tenancy = saves.occupy(seed)
-  current = match tenancy.load() {
+  tenancy = occupy(saves, seed)
+  current = match tenancy.adopt_save() {
     none => Sitting.new(App.first_year(seed))
-    some(year) if is_afresh => Sitting.new(App.afresh(year.state, year.earlier))
-    some(year) => {
-      app = App.carrying_on(year.state, saves.replay_step_back(year), year.earlier)
-      Sitting { last_attempt: Attempt { save: save_of(app, year.changed), has_worked: true }, app }
-    }
+    some(file) => if is_afresh { start_afresh(file) } else { carry_on(file) }
   }
 
   (current, tenancy)
+}
+
+fn start_afresh(file: SaveFile) -> Sitting {
+  year = file.replay()
+  Sitting.new(App.afresh(year.state, year.earlier))
+}
+
+fn carry_on(file: SaveFile) -> Sitting {
+  year = file.replay()
+  app = App.carrying_on(year.state, file.replay_step_back(year), year.earlier)
+  Sitting { last_attempt: Attempt { save: save_of(app, year.changed), has_worked: true }, app }
 }
 
 // Opens the first countryside from this one on that has no save, and isn't open in another window.
@@ -43,7 +52,7 @@ fn open_new_countryside(saves: Folder, first: u32) -> (Sitting, Tenancy) {
   taken = Set.of(saves.seeds())
   for seed in first..=u32.max_value() {
     if taken.has(seed) { continue }
-    tenancy = saves.occupy(seed) catch :already_open(_) { continue }
+    tenancy = occupy(saves, seed) catch :already_open(_) { continue }
 
     // Another window may have saved it since the folder was listed.
     if not saves.seeds().has(seed) { return (Sitting.new(App.first_year(seed)), tenancy) }
@@ -105,32 +114,33 @@ spec fn is_save_of(written: Save, app: App) -> Bool {
 pub fn Sitting.save_changes(edit self, tenancy: Tenancy) {
   // Either the year has been written just as it stands, or it's marked as not saved.
   claim if (old self).has_anything_new() and @saving() is not :failed {
-    any Tenancy.write(_, written) returned _ { is_save_of(written, @app) }
+    any Tenancy.ensure_saved(_, written) returned _ { is_save_of(written, @app) }
   }
 
   // What q says never rests on an earlier write.
   claim if @app.has_time_passed() and @app.notice is :quit_question {
-    @saving() is :failed or any Tenancy.write(_, written) returned _ { is_save_of(written, @app) }
+    @saving() is :failed
+      or any Tenancy.ensure_saved(_, written) returned _ { is_save_of(written, @app) }
   }
 
-  claim if not (old @app).has_time_passed() { Tenancy.write never called }
+  claim if not (old @app).has_time_passed() { Tenancy.ensure_saved never called }
   claim identical(@app, old @app)
 
   is_asking = @app.has_time_passed() and @app.notice is :quit_question
   if not (@has_anything_new() or is_asking) { return }
   latest = @latest_save(tenancy)
   var has_worked = true
-  tenancy.write(latest) catch _ { has_worked = false }
+  tenancy.ensure_saved(latest) catch _ { has_worked = false }
   @last_attempt = Attempt { save: latest, has_worked }
 }
 
 // Saves a walk that was cut short, tries a failed save again, or replaces one that has been lost.
 pub fn Sitting.close(self, tenancy: Tenancy) {
   claim if succeeds and @app.has_time_passed() {
-    any Tenancy.write(_, written) returned _ { is_save_of(written, @app) }
+    any Tenancy.ensure_saved(_, written) returned _ { is_save_of(written, @app) }
   }
 
-  claim if not @app.has_time_passed() { Tenancy.write never called }
+  claim if not @app.has_time_passed() { Tenancy.ensure_saved never called }
 
-  if @app.has_time_passed() { tenancy.write(@latest_save(tenancy)) }
+  if @app.has_time_passed() { tenancy.ensure_saved(@latest_save(tenancy)) }
 }

@@ -31,9 +31,9 @@ test "a new countryside has no save, good or bad, and isn't open in another wind
     with Fs, Disk, FileInfo, FileControl = FakeDisk.new() {
   saves = Folder { path: "saves" }
   saves.make()
-  saves.occupy(5).write(setups.after_resting(5, 365))
+  occupy(saves, 5).ensure_saved(setups.after_resting(5, 365))
   io.save("saves/countryside-6.save", "")
-  _other_window = saves.occupy(7)
+  _other_window = occupy(saves, 7)
   expect open_new_countryside(saves, 5).0.app.state.seed == 8
 }
 

@@ -5,7 +5,7 @@ import system { FakeDisk }
 import extra/tui
 import server/scenarios { start_command }
 import ./diary
-import ./folder { Folder, Tenancy }
+import ./folder { Folder }
 import ./helpers/keys { ctrl_c }
 import ./helpers/windows {
   Window, at_finchs, ellerys_line, finchs_line, first_save, listed_years, meet_ellery,
@@ -15,6 +15,7 @@ import ./main { on_a_new_machine }
 import ./own_saves { Memory, OwnSaves }
 import ./save
 import ./sitting { Sitting }
+import ./tenancy { Tenancy }
 
 test "a countryside is open in one window at a time, until that one is killed" with scenarios {
   on_a_new_machine(() => {
@@ -69,6 +70,9 @@ test "if a second window gets in, the first doesn't write over its promise" with
     expect first.shows("Not saved")
     first.press("q", "Your latest changes will be lost")
     first.quit("y", 1)
+    why = "\"{first_save}\" has a year that this window didn't open or save"
+    expect first.process.terminal_output()
+      .contains("Not saved: {why}. Your latest changes are lost.")
     expect listed_years() == second_windows_line
   })
 }

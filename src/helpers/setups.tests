@@ -3,6 +3,7 @@ import codec
 import ../app { App }
 import ../blades { Job }
 import ../diary { Diary }
+import ../folder { Folder }
 import ../game { Game, Move }
 import ../round { Round, Stop }
 import ../save { Save }
@@ -41,6 +42,12 @@ pub fn game_with(seed: u8, plan: Plan, rest: Days) -> Game {
   }
 
   state
+}
+
+pub fn made_folder() -> Folder {
+  saves = Folder { path: "games/saves" }
+  saves.make()
+  saves
 }
 
 pub fn after_resting(seed: u32, days: Size, changed: Moment = Moment.epoch()) -> Save {
