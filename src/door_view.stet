@@ -6,10 +6,10 @@ import ./calendar { Day }
 import ./game { Game, HouseholdId }
 import ./household
 import ./map_view
-import ./notes { Forecast }
+import ./notes { Forecast, Note, Pace }
 import ./paint
 import ./round { Stop }
-import ./trades { Trade }
+import ./trades { Rush, Trade }
 import ./ways
 import ./words
 
@@ -58,20 +58,24 @@ fn draw_door(edit frame: Frame, state: Game, visit: Visit) {
     frame.put(19, 8, "{tasks} {home.trade.tasks} since {calendar.short_date(since)}", paint.faint)
   }
 
-  note = state.note_at_door(visit.id)
-  rush = home.trade.rush
-  frame.put(1, 10, "How long a full edge lasts here", paint.faint)
-  for row, season in ["Most of the year", "{words.dates(rush)}, {rush.title}"] {
-    frame.put(1, 11 + row, season, paint.plain)
-    paint.right(
-      edit frame,
-      frame.columns - 1,
-      11 + row,
-      words.lifetime(note.pace(row == 1)),
-      paint.plain,
-    )
-  }
+  draw_paces(edit frame, state.note_at_door(visit.id), home.trade.rush)
+  draw_jobs(edit frame, state, visit)
+}
 
+fn draw_paces(edit frame: Frame, note: Note, rush: Rush) {
+  frame.put(1, 10, "How long a full edge lasts here", paint.faint)
+  seasons: List<(Text, Pace)> = [
+    ("Most of the year", note.pace(is_rush: false)),
+    ("{words.dates(rush)}, {rush.title}", note.pace(is_rush: true)),
+  ]
+
+  for row, (season, pace) in seasons {
+    frame.put(1, 11 + row, season, paint.plain)
+    paint.right(edit frame, frame.columns - 1, 11 + row, words.lifetime(pace), paint.plain)
+  }
+}
+
+fn draw_jobs(edit frame: Frame, state: Game, visit: Visit) {
   frame.put(1, 14, "    job      takes  edge  until    pay     goodwill", paint.faint)
   for job in Job.all {
     style = if job == visit.job { paint.chosen } else { paint.plain }
@@ -103,86 +107,49 @@ fn forecast_after(state: Game, id: HouseholdId, job: Job) -> Forecast {
   state.note_at_door(id).forecast(edge, state.today())
 }
 
+const weeks_top = 6
 const weeks_shown = 8
 
 fn draw_promise(edit frame: Frame, state: Game, visit: Visit, due: Day) {
-  days_off = due - state.today()
   frame.put(1, 3, "“I'll be back by {calendar.full_date(due)}.”", paint.good)
-  paint.right(
-    edit frame,
-    frame.columns - 1,
-    3,
-    "in {days_off.with_noun("day", "days")}",
-    paint.plain,
-  )
+  days_off = (due - state.today()).with_noun("day", "days")
+  paint.right(edit frame, frame.columns - 1, 3, "in {days_off}", paint.plain)
 
-  for weekday, name in calendar.weekday_names { frame.put(8 + 6 * weekday, 5, name, paint.faint) }
   forecast = forecast_after(state, visit.id, visit.job)
   first_week = max(state.today() / 7, due / 7 - weeks_shown + 2)
-  for row in 0..weeks_shown {
-    monday = 7 * (first_week + row)
-    if row == 0 or calendar.date_of(monday + 6).day <= 7 {
-      frame.put(1, 6 + row, calendar.month_name(monday + 6).first_bytes(3), paint.heading)
+  draw_weeks(edit frame, state, visit, forecast, first_week)
+
+  // Each remark has its own row below the weeks, which stays blank if there's nothing to say.
+  remarks: List<Run?> = [
+    lapse_remark(state, visit, due),
+    edge_remark(forecast, due),
+    round_remark(state, visit, due),
+    rush_remark(state.households[visit.id].trade.rush, first_week),
+    other_promises_remark(state, visit, due),
+  ]
+
+  for row, line in remarks {
+    if line is some(run) {
+      frame.put(1, weeks_top + weeks_shown + row, run.text, run.style)
+    }
+  }
+}
+
+fn draw_weeks(edit frame: Frame, state: Game, visit: Visit, forecast: Forecast, first_week: Int) {
+  for weekday, name in calendar.weekday_names {
+    frame.put(8 + 6 * weekday, weeks_top - 1, name, paint.faint)
+  }
+
+  for week in 0..weeks_shown {
+    row = weeks_top + week
+    monday = 7 * (first_week + week)
+    if week == 0 or calendar.date_of(monday + 6).day <= 7 {
+      frame.put(1, row, calendar.month_name(monday + 6).first_bytes(3), paint.heading)
     }
 
     for weekday in 0..7 {
-      frame.put_row(
-        7 + 6 * weekday,
-        6 + row,
-        calendar_cell(state, visit, forecast, monday + weekday),
-      )
+      frame.put_row(7 + 6 * weekday, row, calendar_cell(state, visit, forecast, monday + weekday))
     }
-  }
-
-  draw_lapse_warning(edit frame, state, visit, due)
-  (outlook, style) = outlook_for(forecast, due)
-  frame.put(1, 15, outlook, style)
-  rush = state.households[visit.id].trade.rush
-  if 7 * first_week <= rush.last and rush.first < 7 * (first_week + weeks_shown) {
-    frame.put(1, 17, "Underlined: {rush.title}, {words.dates(rush)}.", paint.plain)
-  }
-
-  match state.day_of_return(Stop { id: visit.id, job: visit.job }) {
-    none if state.circuit.begins_twice_with(visit.id) =>
-      frame.put(1, 16, "This door is the next stop on your round too.", paint.plain)
-    none => frame.put(1, 16, "Your round doesn't bring you back here yet.", paint.faint)
-    some(day) => {
-      text = "Your round as it stands is back here on {calendar.short_date(day)}."
-      frame.put(1, 16, text, if day > due { paint.bad } else { paint.plain })
-    }
-  }
-
-  others = promised_for(state, visit, due)
-  if not others.is_empty() {
-    frame.put(1, 18, "* Also promised that day: {words.short_list(others)}", paint.plain)
-  }
-}
-
-// Warns if the job would leave them a regular, but not until this day or the year's end.
-fn draw_lapse_warning(edit frame: Frame, state: Game, visit: Visit, due: Day) {
-  goodwill = state.households[visit.id].quote(visit.job, state.today()).goodwill
-  last_day = household.last_day_as_regular(state.today())
-  if goodwill >= household.regulars_goodwill and last_day < min(due, calendar.days_in_year) {
-    text = "They'll be a regular only until {calendar.short_date(last_day)}."
-    frame.put(1, 14, text, paint.warning)
-  }
-}
-
-fn outlook_for(forecast: Forecast, due: Day) -> (Text, Style) {
-  blunt_on = forecast.blunt_on else {
-    if forecast.is_guess {
-      return ("At a guess, the edge will see the year out.", paint.good)
-    }
-
-    return ("The edge should see the year out.", paint.good)
-  }
-
-  date = calendar.short_date(blunt_on)
-  match (due <= blunt_on, forecast.is_guess) {
-    (true, false) => ("The edge should hold until {date}.", paint.good)
-    (true, true) => ("At a guess, the edge will hold until {date}.", paint.good)
-    (false, true) => ("They might be blunt as soon as {date}.", paint.warning)
-    (false, false) => ("They'll be blunt by about {date}!", paint.bad)
   }
 }
 
@@ -207,6 +174,56 @@ fn calendar_cell(state: Game, visit: Visit, forecast: Forecast, day: Day) -> Lis
     Run { text: "{mark}{right}", style },
   ]
 }
+
+// Warns if the job would leave them a regular, but not until this day or the year's end.
+fn lapse_remark(state: Game, visit: Visit, due: Day) -> Run? {
+  goodwill = state.households[visit.id].quote(visit.job, state.today()).goodwill
+  last_day = household.last_day_as_regular(state.today())
+  if goodwill < household.regulars_goodwill or last_day >= min(due, calendar.days_in_year) {
+    return none
+  }
+
+  remark("They'll be a regular only until {calendar.short_date(last_day)}.", paint.warning)
+}
+
+fn edge_remark(forecast: Forecast, due: Day) -> Run {
+  will_hold = forecast.blunt_on.map(day => due <= day) else true
+  date = forecast.blunt_on.map(day => calendar.short_date(day))
+  match (date, will_hold, forecast.is_guess) {
+    (none, _, false) => remark("The edge should see the year out.", paint.good)
+    (none, _, true) => remark("At a guess, the edge will see the year out.", paint.good)
+    (some(day), true, false) => remark("The edge should hold until {day}.", paint.good)
+    (some(day), true, true) => remark("At a guess, the edge will hold until {day}.", paint.good)
+    (some(day), false, false) => remark("They'll be blunt by about {day}!", paint.bad)
+    (some(day), false, true) => remark("They might be blunt as soon as {day}.", paint.warning)
+  }
+}
+
+fn round_remark(state: Game, visit: Visit, due: Day) -> Run {
+  match state.day_of_return(Stop { id: visit.id, job: visit.job }) {
+    none if state.circuit.begins_twice_with(visit.id) =>
+      remark("This door is the next stop on your round too.", paint.plain)
+    none => remark("Your round doesn't bring you back here yet.", paint.faint)
+    some(day) => {
+      style = if day > due { paint.bad } else { paint.plain }
+      remark("Your round as it stands is back here on {calendar.short_date(day)}.", style)
+    }
+  }
+}
+
+// Explains the underlined days, if any are shown.
+fn rush_remark(rush: Rush, first_week: Int) -> Run? {
+  if rush.last < 7 * first_week or rush.first >= 7 * (first_week + weeks_shown) { return none }
+  remark("Underlined: {rush.title}, {words.dates(rush)}.", paint.plain)
+}
+
+fn other_promises_remark(state: Game, visit: Visit, due: Day) -> Run? {
+  others = promised_for(state, visit, due)
+  if others.is_empty() { return none }
+  remark("* Also promised that day: {words.short_list(others)}", paint.plain)
+}
+
+fn remark(take text: Text, style: Style) -> Run { Run { text, style } }
 
 // The other households that expect him on this day.
 fn promised_for(state: Game, visit: Visit, day: Day) -> List<Text> {
