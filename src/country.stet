@@ -228,7 +228,12 @@ fn best_link(network: Ways, doors: [Spot], from: Spot, way: Way) -> List<Spot>? 
     (at, direction) => {
       next = try at.toward(direction)
       if next.distance(to) > at.distance(to) { return none }
-      if network.exits(next).is_empty() { u32(1 + next.index() * 7 % 3) } else { 9 }
+      if network.exits(next).is_empty() { effort_off_the_ways(next) } else { 9 }
     },
   )
 }
+
+// On open ground, every direct course is as long as the next. This settles where one bends, by
+// making every third column the cheapest to go north or south in. Any other rule would move the
+// lanes and footpaths under the years that players have saved.
+fn effort_off_the_ways(spot: Spot) -> u32 { u32(1 + spot.x % 3) }

@@ -83,16 +83,25 @@ fn put_at(edit frame: Frame, spot: Spot, text: Str, style: Style) {
 }
 
 // A step south has no cell of its own, and no junction has a dotted arm. So where a footpath goes
-// south, whatever is drawn there is underlined, unless it's dotted already.
+// south, whatever is drawn there is underlined, unless it's dotted already. A junction also takes
+// the footpath's color, while a door or a grinder keeps its own.
 fn put_on_way(edit frame: Frame, state: Game, spot: Spot, mark: Char, style: Style) {
   underline = mark != '┆' and state.map.network.step(spot, :south)?.way is :footpath
-  put_at(edit frame, spot, "{mark}", Style { ..style, underline })
+  color = if underline and junctions.has(mark) { footpath_ink } else { style.color }
+  put_at(edit frame, spot, "{mark}", Style { ..style, color, underline })
+}
+
+// Which of its scenery's two looks a spot has. About one in five has the second. Squaring the index
+// modulo a prime scatters those without stripes, and the same way each time that the map is drawn.
+fn look_of(spot: Spot) -> Size {
+  scattered = spot.index() * spot.index() % 47
+  if scattered % 3 == 2 { 1 } else { 0 }
 }
 
 fn draw_spot(edit frame: Frame, state: Game, spot: Spot, season: Season, is_highlighted: Bool) {
   (looks, ink, background) = scenery(state.land.terrain_at(spot), season)
   ground = Style { color: :numbered(ink), background: :numbered(background) }
-  put_at(edit frame, spot, looks[spot.index() * spot.index() % 47 % 3 / 2], ground)
+  put_at(edit frame, spot, looks[look_of(spot)], ground)
 
   exits = Direction.all.map(direction => state.map.network.step(spot, direction)?.way)
   if exits.all(way => way is none) { return }
@@ -105,8 +114,7 @@ fn draw_spot(edit frame: Frame, state: Game, spot: Spot, season: Season, is_high
   }
 
   frame.put(2 * spot.x + 1, spot.y, "{eastward(exits[Int(Direction.east)])}", style)
-  color = if exits[Int(Direction.south)] is :footpath { footpath_ink } else { style.color }
-  put_on_way(edit frame, state, spot, junction(exits), Style { ..style, color })
+  put_on_way(edit frame, state, spot, junction(exits), style)
 }
 
 fn junction(exits: [Way?]) -> Char {
