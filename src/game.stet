@@ -72,7 +72,7 @@ pub type Game {
   // All that he has done so far. A saved year is brought back by doing it again.
   pub readonly moves: List<Move> = [],
 }
-  claim every method { keeps_the_record(old @households, @households) }
+  claim every method { keeps_promises_and_edges(old @households, @households) }
   claim every method { identical(@land, old @land) and @map.includes(old @map) }
   claim @households.size == household_count, @now <= hours_in_year
 
@@ -84,7 +84,7 @@ pub type Game {
 
 // No promise is lost or altered, nothing changes what work a household does on any day, and nothing
 // but that work dulls its blades.
-spec fn keeps_the_record(before: [Household], after: [Household]) -> Bool {
+spec fn keeps_promises_and_edges(before: [Household], after: [Household]) -> Bool {
   before.size == after.size and every id in 0..before.size {
     promises.keeps_every_promise(before[id].promises.all, after[id].promises.all)
       and blades.is_no_duller(before[id].blades, after[id].blades)
@@ -314,7 +314,7 @@ fn Game.timetable_after(self, call: Stop) -> List<Arrival> {
   }
 
   var after = copy @circuit
-  after.record_call(call, @households[call.id].standing(@today()) is :stranger)
+  after.update_for_call(call, @households[call.id].standing(@today()) is :stranger)
   @timetable_for(after, @now + call.job.hours)
 }
 
@@ -387,7 +387,7 @@ pub fn Game.serve(edit self, job: Job, due: Day) {
   if not @first_day_to_promise(job) <= due <= @last_day_to_promise() { fail Refusal.bad_date }
 
   @moves.push(:serve(job, due))
-  @circuit.record_call(Stop { id, job }, @households[id].standing(today) is :stranger)
+  @circuit.update_for_call(Stop { id, job }, @households[id].standing(today) is :stranger)
   pay = @households[id].serve(job, today, due)
   @purse += pay
   @heard.push(news.of_a_job(@households[id], pay, today, due))

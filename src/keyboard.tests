@@ -256,7 +256,7 @@ fn Player.pay_offered(self, key: Str) -> Int? {
   line.sum(word => pence_in(word))
 }
 
-// The player's own record of a promise, from what he saw on the screen as he made it.
+// The player's own note of a promise, from what he saw on the screen as he made it.
 data Memo { name: Text, made: Int, due: Int, came_back: Int? = none }
 
 // Every promise that's still good is listed with its date, and so isn't Rook's.

@@ -60,7 +60,7 @@ const promise_columns = [1, 6, 14, 24, 43]
 pub fn draw_promises(edit frame: Frame, state: Game, skipped: Size) {
   entries = state.promises()
   frame.put(1, 2, "Promises", paint.heading)
-  paint.right(edit frame, paint.columns - 1, 2, words.record_of(state), paint.plain)
+  paint.right(edit frame, paint.columns - 1, 2, words.promise_tally(state), paint.plain)
   put_cells(
     edit frame,
     3,

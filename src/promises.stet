@@ -1,5 +1,5 @@
-// The promises made to one household. They're also the only record of whose customer it is, so the
-// notebook and the household can't disagree about a date.
+// The promises made to one household. They alone say whose customer it is, so the notebook and the
+// household can't disagree about a date.
 import ./calendar { Day }
 
 // "I'll be back by `due`."
@@ -50,7 +50,7 @@ pub fn Promises.standing(self, today: Day) -> Standing {
   if today <= latest.due { :waiting(latest.due) } else { :disappointed(latest.due) }
 }
 
-// Records that the grinder has come back, and his next promise.
+// Writes down that the grinder has come back, and his next promise.
 pub fn Promises.renew(edit self, today: Day, due: Day) {
   claim @all.size == old @all.size + 1
   claim @all.last() == some(Promise { made: today, due })

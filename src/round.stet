@@ -33,7 +33,7 @@ pub fn Round.start_at(edit self, position: Size) {
 
 // The round moves on if he has served its next stop. A new customer goes on the end, so a first
 // round is simply the way that he came. Any other call leaves the round as it is.
-pub fn Round.record_call(edit self, call: Stop, is_new_customer: Bool) {
+pub fn Round.update_for_call(edit self, call: Stop, is_new_customer: Bool) {
   claim if (old @stops).first()?.id == call.id { @stops == (old @stops)[1..] + [call] }
 
   if @stops.first()?.id == call.id {

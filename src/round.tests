@@ -13,20 +13,20 @@ fn round_of(ids: [HouseholdId]) -> Round {
 
 test "new customers join the round in the order that they're met" {
   var round = Round.new()
-  for id in [2, 0, 1] { round.record_call(Stop { id, job: :lasting }, true) }
+  for id in [2, 0, 1] { round.update_for_call(Stop { id, job: :lasting }, true) }
   expect round == round_of([2, 0, 1])
 }
 
 test "serving the next stop moves the round on, and remembers the job" {
   var round = round_of([2, 0, 1])
-  round.record_call(Stop { id: 2, job: :quick }, false)
+  round.update_for_call(Stop { id: 2, job: :quick }, false)
   expect round.stops.map(stop => stop.id) == [0, 1, 2] and round.stops[2].job == :quick
 }
 
 test "a call out of turn changes nothing" {
   var round = round_of([2, 0])
-  round.record_call(Stop { id: 0, job: :quick }, each(false, true))
-  round.record_call(Stop { id: 1, job: :quick }, false)
+  round.update_for_call(Stop { id: 0, job: :quick }, each(false, true))
+  round.update_for_call(Stop { id: 1, job: :quick }, false)
   expect round == round_of([2, 0])
 }
 

@@ -114,7 +114,7 @@ pub fn draw_ending(edit frame: Frame, state: Game, record: Record?) {
       "{household.money(state.purse)}, for a lease of {household.money(verdict.lease)}",
     ),
     ("Regulars", "{verdict.regulars(state)}, of the {verdict.regulars_needed} that a shop needs"),
-    ("Promises", words.record_of(state)),
+    ("Promises", words.promise_tally(state)),
     ("Footpaths", "{state.shortcuts_known.size} of {state.land.shortcuts.size}"),
     (
       "Silas Rook",

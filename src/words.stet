@@ -46,7 +46,7 @@ pub fn dates(rush: Rush) -> Text {
   "{calendar.short_date(rush.first)} to {calendar.short_date(rush.last)}"
 }
 
-pub fn record_of(state: Game) -> Text {
+pub fn promise_tally(state: Game) -> Text {
   outcomes = state.promises().map(entry => entry.promise.outcome(state.today()))
   kept = outcomes.count(outcome => outcome is :kept)
   open = outcomes.count(outcome => outcome is :open)
@@ -55,7 +55,7 @@ pub fn record_of(state: Game) -> Text {
 
 pub fn summary(state: Game) -> Text {
   "Countryside {state.seed}, {calendar.full_date(state.today())}: earned {household.money(state.purse)}. "
-    + "Promises: {record_of(state)}."
+    + "Promises: {promise_tally(state)}."
 }
 
 pub fn greeting(home: Household, today: Day) -> Text {
