@@ -1,6 +1,6 @@
-// A plain model of blades, promises, goodwill, pay and regulars, written from NOTES.md. All that it
-// takes from the game is each household's trade and work, the date, and the days on which Rook
-// knocks.
+// A plain model of blades, promises, goodwill, pay and regulars, written from NOTES.md and
+// README.md. All that it takes from the game is each household's trade and work, the date, and the
+// days on which Rook knocks.
 import random
 import ./blades { Job }
 import ./game { Game, HouseholdId }
